@@ -1,0 +1,96 @@
+// Decides which folder is scanned next: the one whose turn it is, or now and then one that
+// shouldn't wait, such as a folder that has just appeared.
+import ./rounds { Rounds }
+import ./tree { FolderId }
+
+// A few polled folders aren't scanned hundreds of times a second just because the allowance is
+// large.
+const shortest_round = 1s
+
+// While a round is under way, it gets this many scans for each one that's made out of turn.
+const turns_per_extra = 3
+
+type Streak = Int where 0 <= it <= turns_per_extra
+
+pub type Schedule {
+  pub readonly rounds: Rounds = Rounds(),
+  next_round_at: MonotonicTime = MonotonicTime.distant_past(),
+  streak: Streak = 0,  // turns since the last extra scan
+  hurried: Deque<FolderId> = Deque(),
+  in_hurried: Set<FolderId> = Set(),
+}
+
+pub fn Schedule.new() -> Schedule { Schedule {} }
+
+pub fn Schedule.is_polled(self, id: FolderId) -> Bool { @rounds.polled.has(id) }
+
+pub fn Schedule.poll(edit self, id: FolderId) {
+  claim @is_polled(id)
+  claim @scans_left() == (old self).scans_left()
+
+  @rounds.join(id)
+}
+
+pub fn Schedule.stop_polling(edit self, id: FolderId) {
+  claim @scans_left() == (old self).scans_left()
+
+  @rounds.leave(id)
+}
+
+// Polls a folder, and asks for an extra scan of it soon.
+pub fn Schedule.hurry(edit self, id: FolderId) {
+  claim @is_polled(id)
+  claim @scans_left() == (old self).scans_left()
+
+  @poll(id)
+  if @in_hurried.add(id) { @hurried.push_back(id) }
+}
+
+// The most scans that can be made before this round is over. Nothing makes it grow during a round,
+// and every scan makes it shrink, so no amount of other work can hold a round up.
+spec fn Schedule.scans_left(self) -> Int {
+  if @rounds.due.is_empty() { 0 } else { @rounds.due.size + (@rounds.due.size + @streak) / 3 }
+}
+
+// The earliest time at which `next` may have a folder.
+pub fn Schedule.ready_at(self) -> MonotonicTime {
+  if not (@rounds.due.is_empty() and @hurried.is_empty()) { return MonotonicTime.distant_past() }
+  if @rounds.upcoming.is_empty() { MonotonicTime.distant_future() } else { @next_round_at }
+}
+
+// Returns the folder to scan now, which the caller then has to scan.
+pub fn Schedule.next(edit self, now: MonotonicTime) -> FolderId? {
+  claim if (old self).scans_left() > 0 { @scans_left() < (old self).scans_left() }
+
+  // A polled folder leaves the round only by being scanned.
+  claim every id in @rounds.polled {
+    if (old @rounds).due.has(id) { @rounds.due.has(id) or result == id }
+  }
+
+  claim identical(@rounds.polled, old @rounds.polled)
+
+  if @rounds.due.is_empty() and now >= @next_round_at and not @rounds.upcoming.is_empty() {
+    @rounds.begin()
+    @next_round_at = now + shortest_round
+  }
+
+  if @streak == turns_per_extra and @take_extra() is some(id) { return id }
+  id = @rounds.take_turn() else return @take_extra()
+  @streak = min(@streak + 1, turns_per_extra)
+  id
+}
+
+fn Schedule.take_extra(edit self) -> FolderId? {
+  claim identical(@rounds, old @rounds)
+  claim @streak == if result is none { old @streak } else { 0 }
+
+  while @hurried.pop_front() is some(id) {
+    @in_hurried.swap_remove(id)
+    if @is_polled(id) {
+      @streak = 0
+      return id
+    }
+  }
+
+  none
+}

@@ -1,0 +1,32 @@
+fn polling(count: Int) -> Schedule {
+  var schedule = Schedule()
+  for id in 0..count { schedule.poll(FolderId(id)) }
+  schedule
+}
+
+fn Schedule.run(edit self, now: MonotonicTime, scans: Int) -> List<Int> {
+  var scanned = List<Int>()
+  for _ in 0..scans { scanned.push(Int(@next(now) else break)) }
+  scanned
+}
+
+test "a small round waits a second before it's repeated" {
+  start = Clock.monotonic()
+  var schedule = polling(2)
+  expect schedule.run(start, 99) == [0, 1] and schedule.ready_at() == start + 1s
+  expect schedule.run(start + 999ms, 99) == []
+  expect schedule.run(start + 1s, 99) == [0, 1]
+}
+
+test "hurried folders get one scan in four, and all that a round doesn't need" {
+  start = Clock.monotonic()
+  var schedule = polling(8)
+  expect schedule.run(start, 1) == [0]
+  for id in [10, 11, 10, 12, 13, 14] { schedule.hurry(FolderId(id)) }
+  schedule.stop_polling(FolderId(13))
+  expect schedule.run(start, 99) == [1, 2, 10, 3, 4, 5, 11, 6, 7, 12, 14]
+}
+
+test "with nothing to poll there's nothing to wake for" {
+  expect Schedule().ready_at() == MonotonicTime.distant_future()
+}
