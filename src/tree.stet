@@ -21,6 +21,10 @@ pub fn Folder.name(self) -> Str {
   after else before
 }
 
+pub fn Folder.shown_path(self) -> Str {
+  if @path.is_empty() { "." } else { @path }
+}
+
 fn Folder.path_of(self, name: Str) -> Text {
   if @path.is_empty() { name } else { "{@path}/{name}" }
 }
