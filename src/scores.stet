@@ -1,0 +1,70 @@
+// Scores folders by recent activity, and says which watched folder should give way to a busier one.
+//
+// A folder earns a point for each second in which it's seen to change, and its points halve with
+// every half-life. Counting seconds and not changes keeps one bulk copy from outweighing an
+// afternoon's editing.
+import sorted { SortedMap }
+import ./tree { FolderId }
+
+// A score is kept as the time at which it decays to one point, which is in the past if it's lower.
+// All scores decay alike, so these times compare as the scores do, and never have to be updated.
+type Score { one_point_at: MonotonicTime, earned_at: MonotonicTime }
+
+// The upper limit keeps the arithmetic below within a Duration's range.
+pub type HalfLife = Duration where 0s < it <= 8760h, "has to be more than 0s, and at most a year"
+
+fn Score.points(self, now: MonotonicTime, half_life: HalfLife) -> F64 {
+  ((@one_point_at - now).float_seconds() / half_life.float_seconds()).exp2()
+}
+
+fn Score.plus_point(self, now: MonotonicTime, half_life: HalfLife) -> Score {
+  half_lives = (@points(now, half_life) + 1.0).log2()
+  lasts = Duration.from_float_seconds(half_lives * half_life.float_seconds())
+    else panic("a point a second adds up to fewer than 30 half-lives")
+  Score { one_point_at: now + lasts, earned_at: now }
+}
+
+pub type Scores {
+  half_life: HalfLife,
+  by_folder: Map<FolderId, Score> = Map(),
+  watched: SortedMap<(MonotonicTime, Int), FolderId> = SortedMap(),  // the lowest score first
+}
+
+pub fn Scores.new(half_life: HalfLife) -> Scores { Scores { half_life } }
+
+// Starts a folder off with one point, earned at `changed_at`.
+pub fn Scores.add(edit self, id: FolderId, changed_at: MonotonicTime) {
+  @by_folder[id] = Score { one_point_at: changed_at, earned_at: changed_at }
+}
+
+pub fn Scores.remove(edit self, id: FolderId) {
+  @mark_unwatched(id)
+  @by_folder.swap_remove(id)
+}
+
+fn Scores.rank(self, id: FolderId) -> (MonotonicTime, Int) {
+  (@by_folder[id].one_point_at, Int(id))
+}
+
+pub fn Scores.mark_watched(edit self, id: FolderId) { _ = @watched.put(@rank(id), id) }
+
+pub fn Scores.mark_unwatched(edit self, id: FolderId) { _ = @watched.remove(@rank(id)) }
+
+pub fn Scores.note_change(edit self, id: FolderId, now: MonotonicTime) {
+  if now - @by_folder[id].earned_at < 1s { return }
+  is_watched = @watched.remove(@rank(id)) is not none
+  @by_folder[id] = @by_folder[id].plus_point(now, @half_life)
+  if is_watched { @mark_watched(id) }
+}
+
+// Returns the watched folder with the lowest score, if this one's is more than twice as high. That
+// margin keeps two folders that are about as busy from passing a watch back and forth.
+pub fn Scores.outscored_by(self, id: FolderId) -> FolderId? {
+  weakest = (try @watched.first()).value
+  lead = @by_folder[id].one_point_at - @by_folder[weakest].one_point_at
+  if lead > @half_life { weakest } else { none }
+}
+
+pub fn Scores.highest_first(self, ids: [FolderId]) -> List<FolderId> {
+  ids.sorted_by(id => @rank(id)).reversed()
+}

@@ -1,0 +1,49 @@
+const a = FolderId(1)
+const b = FolderId(2)
+const c = FolderId(3)
+
+fn never_changed() -> Scores {
+  var scores = Scores(1m)
+  for id in [a, b, c] { scores.add(id, MonotonicTime.distant_past()) }
+  scores
+}
+
+test "a score is the sum of its points, each halved for every half-life" (gaps: List<u8>) {
+  var scores = never_changed(), now = Clock.monotonic(), times = List<MonotonicTime>()
+  for gap in gaps {
+    now += 1s * (Int(gap) + 1)
+    scores.note_change(a, now)
+    times.push(now)
+  }
+
+  later = now + 90s
+  expected = times.sum(time => 0.5.pow((later - time).float_seconds() / 60.0))
+  expect (scores.by_folder[a].points(later, 1m) - expected).abs() <= expected * 0.0001
+}
+
+test "a burst of changes earns one point" {
+  now = Clock.monotonic()
+  var scores = never_changed()
+  for i in 0..1000 { scores.note_change(a, now + 1ms * i) }
+  expect scores.by_folder[a].points(now, 1m) == 1.0
+}
+
+test "the weakest watched folder gives way, and only to one with over twice its score" {
+  start = Clock.monotonic()
+  var scores = never_changed()
+  expect scores.outscored_by(c) is none
+  for id in [a, b] { scores.mark_watched(id) }
+  expect scores.outscored_by(c) is none
+
+  for second in 0..4 { scores.note_change(a, start + 1s * second) }
+  scores.note_change(b, start)
+  for second in 0..2 { scores.note_change(c, start + 1s * second) }
+  expect scores.highest_first([c, b, a]) == [a, c, b]
+  expect scores.outscored_by(c) == b
+  scores.remove(b)
+  expect scores.outscored_by(c) is none
+
+  // By now, a's four points have decayed to a quarter of one.
+  scores.note_change(c, start + 4m)
+  expect scores.outscored_by(c) == a
+}
