@@ -1,0 +1,123 @@
+// The kernel's watches. No other module may use the Watch port, so the allowance is kept here.
+import io
+import system { FsError }
+import tasks
+import unix { Watch, Watcher }
+import ./tree { FolderId }
+
+// What the kernel said, in terms of folders.
+pub type Notice =
+  | entry(FolderId, Text)  // something happened to this name
+  | itself(FolderId)       // the folder's own metadata changed
+  | ended(FolderId)        // the folder was removed, moved or unmounted
+  | overflow               // notices were lost
+
+pub type Watches {
+  watcher: Watcher?,  // none if the allowance is 0
+  pub readonly allowance: Size,
+  // The allowance, or less while the system has no more watches to give.
+  ceiling: Size,
+  // Every watch that the kernel may still hold for us, by its id.
+  pub readonly holders: Map<Int, FolderId> = Map(),
+  ids: Map<FolderId, Int> = Map(),
+  refused: Set<FolderId> = Set(),
+}
+  claim @holders.size <= @allowance and @ceiling <= @allowance
+
+fn failure(reason: FsError) -> io.Error { io.Error { path: "inotify", reason } }
+
+pub fn Watches.open(allowance: Size) -> Watches {
+  claim if succeeds { result.allowance == allowance and result.holders.is_empty() }
+
+  if allowance == 0 { return Watches { watcher: none, allowance, ceiling: 0 } }
+  match Watch.open() {
+    :ok(watcher) => Watches { watcher, allowance, ceiling: allowance }
+    :failed(reason) => fail failure(reason)
+  }
+}
+
+pub fn Watches.has(self, folder: FolderId) -> Bool { @ids.has(folder) }
+
+pub fn Watches.folders(self) -> List<FolderId> { @ids.keys() }
+
+pub fn Watches.has_room(self) -> Bool { @holders.size < @ceiling }
+
+pub fn Watches.was_refused(self, folder: FolderId) -> Bool { @refused.has(folder) }
+
+// Has the kernel asked again for what it has refused, since others may have given their watches up.
+pub fn Watches.forget_refusals(edit self) {
+  claim identical(@holders, old @holders) and @allowance == old @allowance
+
+  @ceiling = @allowance
+  @refused.clear()
+}
+
+// Returns whether the folder is now watched. One that isn't can still be polled.
+pub fn Watches.add(edit self, folder: FolderId, path: Path) -> Bool {
+  require not @has(folder)
+
+  // The kernel is asked only when there's room, and whatever it gives is counted.
+  claim before Watch.add(_, _) { old @holders.size < old @allowance }
+  claim Watch.add.calls.size <= 1
+  claim every Watch.add(_, _) returned answer {
+    if answer is :ok(id) { @holders.has(id) }
+  }
+
+  claim every id, _ in old @holders { @holders.has(id) }
+  claim @allowance == old @allowance
+
+  if not @has_room() { return false }
+  watcher = @watcher else return false
+  match Watch.add(watcher, path) {
+    :ok(id) if not @holders.has(id) => {
+      @holders[id] = folder
+      @ids[folder] = id
+      return true
+    }
+    // The kernel has one watch for a folder, however many paths it has after a move or a mount.
+    :ok(_) => @refused.add(folder)
+    :failed(:full) => @ceiling = @holders.size
+    :failed(_) => @refused.add(folder)
+  }
+
+  false
+}
+
+pub fn Watches.remove(edit self, folder: FolderId) {
+  // A watch is counted until the kernel has been told to remove it.
+  claim every id, _ in old @holders { @holders.has(id) or Watch.remove(id: id) called }
+  claim @allowance == old @allowance
+
+  id = @ids.get(folder) else return
+  watcher = @watcher else panic("only a watcher gives ids")
+
+  // Linux only fails this if there's no such watch, as when its folder has been removed.
+  _ = Watch.remove(watcher, id)
+  @holders.swap_remove(id)
+  @ids.swap_remove(folder)
+}
+
+// Waits for notices. Returns none if there was nothing to read in all that time.
+pub fn Watches.read(self, patience: Duration) -> List<Notice>? {
+  watcher = @watcher else {
+    _ = tasks.sleep(patience)
+    return none
+  }
+
+  match tasks.limit_waits(patience, () => Watch.read(watcher)) {
+    :ok(changes) => changes.filter_map(change => @notice_of(change))
+    :timed_out => none
+    :canceled => []
+    :malformed => [:overflow]
+    :failed(reason) => fail failure(reason)
+  }
+}
+
+// Events of a watch that has been removed are dropped. Its folder is polled, and a scan finds them.
+fn Watches.notice_of(self, change: unix.Change) -> Notice? {
+  if change.kind is :events_lost { return :overflow }
+  folder = try @holders.get(change.id)
+  if change.kind is :watch_ended { return :ended(folder) }
+  if change.name.is_empty() { return :itself(folder) }
+  :entry(folder, system.decode_file_name(change.name))
+}
