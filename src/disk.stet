@@ -33,6 +33,11 @@ pub fn identify(top: Path) -> Identity {
   identity_of(file_details.metadata_of(io.Folder.open_to_read(top)))
 }
 
+pub fn path_of(top: Path, folder: Folder) -> Path {
+  if folder.path.is_empty() { return top }
+  top.inside(folder.path) else panic("a folder's path is made of names from listings")
+}
+
 // Looks at every name in a folder.
 pub fn scan(top: Path, folder: Folder) -> Look {
   look_in(top, folder, opened => {

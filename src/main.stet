@@ -6,15 +6,20 @@ import io
 import sockets
 import ./monitor { Monitor, Settings, TopIsGone }
 import ./pacer { PerSecond }
+import ./scores { HalfLife }
 
 // Reports each change below FOLDER as a line of JSON.
 data Options {
   folder: cli.File,
-  polls: PerSecond = 1000,  // the most folders to scan in a second
-  settle: Period = 20ms,    // how long to let a change settle; at least a tick of the disk's clock
+  watches: Size = 1000,      // the most kernel watches to hold
+  polls: PerSecond = 1000,   // the most folders to scan in a second
+  half_life: HalfLife = 1m,  // how long an idle folder takes to lose half its score
+  settle: Period = 20ms,     // how long to let a change settle; at least a tick of the disk's clock
 }
 
-Options is cli.Cli { folder as "FOLDER", settle as "--settle DURATION" }
+Options is cli.Cli {
+  folder as "FOLDER", half_life as "--half-life DURATION", settle as "--settle DURATION"
+}
 
 type Period = Duration where it > 0s, "has to be more than 0s"
 
@@ -23,7 +28,7 @@ fn run(edit running: Monitor, top: Path) -> u8 {
     return match e {
       TopIsGone(_) => io.report(1, "watchbudget: {top.display()} was removed, moved or replaced")
       io.Error { reason: :closed, .. } => 141
-      io.Error(cause) => io.report(3, "watchbudget: output was lost: {cause}")
+      io.Error(cause) => io.report(3, "watchbudget: {cause}")
     }
   }
 
@@ -33,7 +38,13 @@ fn run(edit running: Monitor, top: Path) -> u8 {
 fn main() -> u8 {
   options = cli.read<Options>("watchbudget") catch e { return cli.report(e) }
   top = options.folder.path()
-  settings = Settings { polls: options.polls, settle: options.settle }
+  settings = Settings {
+    watches: options.watches,
+    polls: options.polls,
+    half_life: options.half_life,
+    settle: options.settle,
+  }
+
   var running = Monitor.start(top, settings) catch e { return io.report(2, "watchbudget: {e}") }
 
   // A signal leaves time to write the lines that are being held.

@@ -1,18 +1,28 @@
 // The event loop, which owns all the state. It takes an inventory, and then keeps it up to date.
+//
+// Each folder is either watched or polled. It gets a watch just before a scan, and leaves the
+// rotation only if that scan succeeds, so the watch hears of whatever the scan came too early for.
+// A folder that loses its watch is polled again at once.
 import tasks
 import ./disk { Findings, Look }
+import ./hints { Hints }
 import ./pacer { Pacer, PerSecond }
 import ./schedule { Schedule }
+import ./scores { HalfLife, Scores }
 import ./stream { Inventory, Line, Problem, Stream }
 import ./tree { FolderId, Outcome, Sighting, Tree }
+import ./watches { Notice, Watches }
 
-pub data Settings { polls: PerSecond, settle: Duration }
+pub data Settings { watches: Size, polls: PerSecond, half_life: HalfLife, settle: Duration }
 
 // The top folder was removed, moved or replaced.
 pub data TopIsGone {}
 
 // Scans are made in batches, about this far apart and for no longer than this.
 const scan_slice = 10ms
+
+// Hints are followed up for no longer than this at a time, so that they can't crowd out the scans.
+const hint_slice = 5ms
 
 // Even when there's work to do, the loop waits this long, so that it hears about the outside world.
 const shortest_wait = 100us
@@ -25,6 +35,9 @@ pub type Monitor {
   statuses: Map<FolderId, Status> = Map(),  // has the same keys as the tree
   schedule: Schedule = Schedule(),
   pacer: Pacer,
+  scores: Scores,
+  watches: Watches,
+  hints: Hints,
   stream: Stream,
   next_slice_at: MonotonicTime,
 }
@@ -36,6 +49,9 @@ pub fn Monitor.start(top: Path, settings: Settings) -> Monitor {
     top,
     tree: Tree(disk.identify(top)),
     pacer: Pacer(settings.polls, now),
+    scores: Scores(settings.half_life),
+    watches: Watches.open(settings.watches),
+    hints: Hints(settings.settle),
     stream: Stream(settings.settle),
     next_slice_at: now,
   }
@@ -49,18 +65,34 @@ fn Monitor.take_inventory(edit self) {
   var problems = List<(FolderId, Findings)>()
   while waiting.pop() is some(id) {
     @statuses[id] = Status {}
-    @schedule.poll(id)
+    findings = match disk.scan(@top, @tree.folders[id]) {
+      :found(found) => found
+      :gone => Findings {}  // It's dealt with at its turn.
+    }
 
-    // A folder that has just gone is dealt with at its turn.
-    :found(findings) = disk.scan(@top, @tree.folders[id]) else continue
+    @scores.add(id, last_written(findings.sightings))
     outcome = @tree.observe(id, findings.sightings)
     entry_count += outcome.changes.size
     waiting.extend(outcome.added)
     if findings.problem is not none { problems.push((id, findings)) }
   }
 
+  // The first folders to be scanned get the watches.
+  for id in @scores.highest_first(@tree.folders.keys()) { @schedule.poll(id) }
+
   @stream.add(:ready(Inventory { folders: @tree.folders.size, entries: entry_count }))
   for (id, findings) in problems { @note_problem(id, findings) }
+}
+
+// When the newest of these files was written, which is the best guess at a folder's activity before
+// any has been seen. A date in the future counts as now.
+fn last_written(sightings: [Sighting]) -> MonotonicTime {
+  times = sightings.filter_map(seen => {
+    if seen.stamp?.version is some(:of_file(_, modified, _)) { modified } else { none }
+  })
+
+  newest = times.max() else return MonotonicTime.distant_past()
+  Clock.monotonic() - max(Clock.now() - newest.moment(), 0s)
 }
 
 // Reports changes until the task is canceled.
@@ -76,14 +108,41 @@ pub fn Monitor.run(edit self) {
 }
 
 fn Monitor.step(edit self) {
+  @follow_hints()
   @scan_some()
   @stream.write_ready()
-  _ = tasks.sleep(max(@wake_at() - Clock.monotonic(), shortest_wait))
+
+  // While hints are overdue, events are left in the kernel's queue, which has a limit.
+  now = Clock.monotonic()
+  if @hints.ready_at() <= now {
+    _ = tasks.sleep(0s)
+  } else if @watches.read(max(@wake_at() - now, shortest_wait)) is some(notices) {
+    for notice in notices { @hear(notice) }
+  }
 }
 
 fn Monitor.wake_at(self) -> MonotonicTime {
   next_scan_at = max(@next_slice_at, max(@pacer.ready_at(), @schedule.ready_at()))
-  min(next_scan_at, @stream.ready_at())
+  min(next_scan_at, min(@hints.ready_at(), @stream.ready_at()))
+}
+
+fn Monitor.hear(edit self, notice: Notice) {
+  match notice {
+    :entry(id, name) => @hints.add(id, name, Clock.monotonic())
+    :itself(id) => if @tree.folders[id].parent is some(parent) {
+      @hints.add(parent, @tree.folders[id].name(), Clock.monotonic())
+    }
+    :ended(id) => @unwatch(id)
+    // The end of any watch may be among what was lost, so none of them can be trusted.
+    :overflow => for id in @scores.highest_first(@watches.folders()) { @unwatch(id) }
+  }
+}
+
+fn Monitor.follow_hints(edit self) {
+  deadline = Clock.monotonic() + hint_slice
+  while Clock.monotonic() < deadline and @hints.take_ready(Clock.monotonic()) is some((id, names)) {
+    if @tree.folders.has(id) { @absorb(id, disk.check(@top, @tree.folders[id], names)) }
+  }
 }
 
 fn Monitor.scan_some(edit self) {
@@ -98,9 +157,32 @@ fn Monitor.scan_some(edit self) {
 }
 
 fn Monitor.scan(edit self, id: FolderId) {
+  if @deserves_watch(id) { @watch(id) }
   look = disk.scan(@top, @tree.folders[id])
-  if look is :found(Findings { problem: none, .. }) { @statuses[id].is_unreadable = false }
+  if look is :found(Findings { problem: none, .. }) {
+    @statuses[id].is_unreadable = false
+    if @watches.has(id) { @schedule.stop_polling(id) }
+  }
+
   @absorb(id, look)
+}
+
+fn Monitor.deserves_watch(self, id: FolderId) -> Bool {
+  if @watches.has(id) or @watches.was_refused(id) or @statuses[id].is_unreadable { return false }
+  @watches.has_room() or @scores.outscored_by(id) is not none
+}
+
+fn Monitor.watch(edit self, id: FolderId) {
+  if not @watches.has_room() and @scores.outscored_by(id) is some(weakest) { @unwatch(weakest) }
+  if @watches.add(id, disk.path_of(@top, @tree.folders[id])) { @scores.mark_watched(id) }
+}
+
+// The folder is scanned soon, since events that are still in the kernel's queue will be dropped.
+fn Monitor.unwatch(edit self, id: FolderId) {
+  if not @watches.has(id) { return }
+  @watches.remove(id)
+  @scores.mark_unwatched(id)
+  @schedule.hurry(id)
 }
 
 fn Monitor.absorb(edit self, id: FolderId, look: Look) {
@@ -115,6 +197,7 @@ fn Monitor.absorb(edit self, id: FolderId, look: Look) {
 fn Monitor.trace_loss(edit self, id: FolderId) {
   var lost = id
   while @tree.folders[lost].parent is some(parent) {
+    @unwatch(lost)  // If it comes back before the check, a scan finds what was missed.
     name: Text = @tree.folders[lost].name()
     if disk.check(@top, @tree.folders[parent], [name]) is :found(findings) {
       return @record(parent, findings)
@@ -135,19 +218,27 @@ fn Monitor.record(edit self, id: FolderId, findings: Findings) {
   for folder in dropped {
     @statuses.swap_remove(folder)
     @schedule.stop_polling(folder)
+    @scores.remove(folder)
+    @watches.remove(folder)
   }
 
   for folder in added {
     @statuses[folder] = Status {}
+    @scores.add(folder, Clock.monotonic())
     @schedule.hurry(folder)
   }
 
   @note_problem(id, findings)
+  if not changes.is_empty() {
+    @scores.note_change(id, Clock.monotonic())
+    if @deserves_watch(id) { @schedule.hurry(id) }
+  }
 }
 
-// A folder that can't be read is reported once, and not again until a scan of it has succeeded.
+// A folder that can't be read is reported once, and then polled until a scan of it succeeds.
 fn Monitor.note_problem(edit self, id: FolderId, findings: Findings) {
   problem = findings.problem else return
+  @unwatch(id)
   if replace(edit @statuses[id].is_unreadable, true) { return }
   @stream.add(:unreadable(Problem { path: @tree.folders[id].shown_path(), reason: "{problem}" }))
 }

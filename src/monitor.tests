@@ -11,9 +11,17 @@ fn sample_disk() -> FakeDisk {
   fake
 }
 
-with Fs, Disk, Disks, FileInfo, FileControl = sample_disk(), Stdout, Console = FakeStdout.new()
+with Fs, Disk, Disks, FileInfo, FileControl = sample_disk(),
+  Watch = FakeWatch.new(),
+  Stdout, Console = FakeStdout.new()
 
-fn start(polls: PerSecond = 100) -> Monitor { Monitor.start("t", Settings { polls, settle: 20ms }) }
+fn start(watches: Size, polls: PerSecond = 100) -> Monitor {
+  Monitor.start("t", Settings { watches, polls, half_life: 10s, settle: 20ms })
+}
+
+fn Monitor.watched(self) -> Text {
+  @watches.folders().map(id => copy @tree.folders[id].shown_path()).sorted().join(" ")
+}
 
 // Takes the lines that have been written since the last call.
 fn take_lines() -> List<Line> {
@@ -46,8 +54,8 @@ fn Monitor.told_within(edit self, time: Duration) -> Text {
   summary(take_lines())
 }
 
-test "polling reports each kind of change once" {
-  var monitor = start()
+test "each kind of change is reported once, with any number of watches" {
+  var monitor = start(watches: each(0, 2, 99))
   expect monitor.told_within(3s) == ""
   io.save("t/a/one", "new")
   expect monitor.told_within(3s) == "~a/one"
@@ -60,17 +68,64 @@ test "polling reports each kind of change once" {
 }
 
 test "an unreadable folder is reported once, and its changes when it can be read again" {
-  var monitor = start()
+  var monitor = start(watches: each(0, 2, 99))
   io.remove("t/b/three")
   file_details.chmod("t/b", 0)
-  expect monitor.told_within(5s) == "~b ?b"
+
+  // The mode is seen in the parent, which may be scanned before or after the folder itself.
+  expect monitor.told_within(5s).words().list().sorted() == ["?b", "~b"]
   file_details.chmod("t/b", 0o755)
-  expect Set.of(monitor.told_within(5s).words().list()) == Set.of(["~b", "-b/three"])
+  expect monitor.told_within(5s).words().list().sorted() == ["-b/three", "~b"]
 }
 
 test "when the top goes, all that was in it is reported as removed" {
-  var monitor = start()
+  var monitor = start(watches: each(0, 2, 99))
   io.rename("t", "u")
   expect monitor.run() fails TopIsGone {}
   expect summary(take_lines()) == "-a/deep/two -a/deep -a/one -a -b/three -b -c/four -c"
+}
+
+test "the watches start in the folders that were written last" {
+  for folder in ["c", "a", "b"] {
+    _ = tasks.sleep(1h)
+    io.save("t/{folder}/new", "")
+  }
+
+  var monitor = start(watches: 2)
+  monitor.pass(3s)
+  expect monitor.watched() == "a b"
+}
+
+test "the watch follows the work, and changes then come at once" {
+  var monitor = start(watches: 1, polls: 2)
+  monitor.pass(1m)
+  for folder in ["b", "c", "a", "b"] {
+    for count in 0..20 {
+      io.save("t/{folder}/work", "{count}")
+      monitor.pass(2s)
+    }
+
+    expect monitor.watched() == folder
+    _ = take_lines()
+    io.save("t/{folder}/work", "last")
+    expect monitor.told_within(50ms) == "~{folder}/work"
+  }
+}
+
+test "a change that the kernel dropped is still reported" {
+  var monitor = start(watches: 99)
+  monitor.pass(3s)
+  Fs.files["t/b/unheard"] = []
+  Watch.emit(-1, :events_lost, false, 0, [])
+  expect monitor.told_within(1s) == "+b/unheard" and monitor.watched() == ". a a/deep b c"
+}
+
+test "folders that the system won't watch are polled" {
+  Fs.max_watches = 1
+  var monitor = start(watches: 99)
+  monitor.pass(3s)
+  for folder in ["a", "b", "c"] {
+    io.save("t/{folder}/new", "")
+    expect monitor.told_within(3s) == "+{folder}/new"
+  }
 }
