@@ -108,8 +108,12 @@ pub fn Monitor.run(edit self) {
 }
 
 fn Monitor.step(edit self) {
-  @follow_hints()
-  @scan_some()
+  // A request to stop would make a look fail, as if its folder were unreadable.
+  tasks.uncanceled(forever, () => {
+    @follow_hints()
+    @scan_some()
+  })
+
   @stream.write_ready()
 
   // While hints are overdue, events are left in the kernel's queue, which has a limit.

@@ -4,6 +4,7 @@ import io
 import json
 import system { Disks, FakeDisk, FakeStdout }
 import unix { FakeWatch }
+import ./reader { Reader, whole_tree }
 
 fn sample_disk() -> FakeDisk {
   var fake = FakeDisk.new()
@@ -128,4 +129,85 @@ test "folders that the system won't watch are polled" {
     io.save("t/{folder}/new", "")
     expect monitor.told_within(3s) == "+{folder}/new"
   }
+}
+
+test "a request to stop doesn't make a folder look unreadable" {
+  var monitor = start(watches: 0)
+  tasks.limit_waits(0s, () => monitor.step())
+  expect monitor.told_within(3s) == ""
+}
+
+// Few places, so that steps often meet. Each can hold a file or a folder.
+table Place  | path: Str {
+  a          | "a"
+  b          | "b"
+  c          | "c"
+  a_one      | "a/one"
+  a_deep     | "a/deep"
+  a_deep_two | "a/deep/two"
+  b_deep     | "b/deep"
+  b_deep_two | "b/deep/two"
+  c_four     | "c/four"
+}
+
+table Pause | length: Duration {
+  instant   | 1ms
+  short     | 25ms
+  medium    | 300ms
+  long      | 1500ms
+}
+
+type Step =
+  | write(Place)
+  | save(Place)
+  | make_folder(Place)
+  | remove(Place)
+  | move(Place, Place)
+  | overflow
+  | pause(Pause)
+
+fn Place.on_disk(self) -> Path {
+  top: Path = "t"
+  top.inside(@path) else panic("it's a relative path")
+}
+
+// A step that the disk refuses, such as a write to a folder, just changes nothing.
+fn Monitor.perform(edit self, step: Step, number: Int) {
+  contents = number.zero_pad(9)  // A file's size doesn't give a write away.
+  match step {
+    :write(place) => _ = Fs.write(place.on_disk(), contents)
+    :save(place) => io.save(place.on_disk(), contents) catch _ {}
+    :make_folder(place) => io.make_folders(place.on_disk()) catch _ {}
+    :remove(place) => io.remove_tree(place.on_disk()) catch _ {}
+    :move(from, to) => io.rename(from.on_disk(), to.on_disk()) catch _ {}
+    :overflow => Watch.emit(-1, :events_lost, false, 0, [])
+    :pause(pause) => @pass(pause.length)
+  }
+}
+
+type Allowance = Int where 0 <= it <= 6
+
+test "whatever happens, a reader hears of each lasting change once" (
+  allowance: Allowance,
+  is_slow: Bool,
+  steps: List<Step>,
+) {
+  // The short half-life makes the watches change hands all the time.
+  polls = if is_slow { 5 } else { 200 }
+  var monitor =
+    Monitor.start("t", Settings { watches: allowance, polls, half_life: 100ms, settle: 20ms })
+  var follower = Reader()
+  Fs.max_watches = allowance
+  monitor.stream.finish()
+  for number, step in steps + [:pause(:long); 8] {
+    monitor.perform(step, number)
+    monitor.stream.finish()
+    follower.follow(take_lines())
+    for id, _ in monitor.tree.folders {
+      expect monitor.watches.has(id) != monitor.schedule.is_polled(id)
+    }
+  }
+
+  expect follower.known == whole_tree()
+  expect not Watch.add.calls.any(call => call.result is :failed(:full))
 }
