@@ -27,6 +27,10 @@ const hint_slice = 5ms
 // Even when there's work to do, the loop waits this long, so that it hears about the outside world.
 const shortest_wait = 100us
 
+// The kernel doesn't report a write through a memory map, through a hard link in another folder or
+// from another machine, and nor a mount. So watched folders are scanned too, this often.
+const audit_period = 1m
+
 type Status { is_unreadable: Bool = false }
 
 pub type Monitor {
@@ -40,6 +44,7 @@ pub type Monitor {
   hints: Hints,
   stream: Stream,
   next_slice_at: MonotonicTime,
+  next_audit_at: MonotonicTime,
 }
 
 // Takes the inventory that later changes are measured against.
@@ -54,6 +59,7 @@ pub fn Monitor.start(top: Path, settings: Settings) -> Monitor {
     hints: Hints(settings.settle),
     stream: Stream(settings.settle),
     next_slice_at: now,
+    next_audit_at: now + audit_period,
   }
 
   monitor.take_inventory()
@@ -108,6 +114,8 @@ pub fn Monitor.run(edit self) {
 }
 
 fn Monitor.step(edit self) {
+  if Clock.monotonic() >= @next_audit_at { @begin_audit() }
+
   // A request to stop would make a look fail, as if its folder were unreadable.
   tasks.uncanceled(forever, () => {
     @follow_hints()
@@ -127,7 +135,14 @@ fn Monitor.step(edit self) {
 
 fn Monitor.wake_at(self) -> MonotonicTime {
   next_scan_at = max(@next_slice_at, max(@pacer.ready_at(), @schedule.ready_at()))
-  min(next_scan_at, min(@hints.ready_at(), @stream.ready_at()))
+  times = [next_scan_at, @next_audit_at, @hints.ready_at(), @stream.ready_at()]
+  times.min() else panic("there are several times")
+}
+
+fn Monitor.begin_audit(edit self) {
+  @schedule.audit(@watches.folders())
+  @watches.forget_refusals()
+  @next_audit_at = Clock.monotonic() + audit_period
 }
 
 fn Monitor.hear(edit self, notice: Notice) {
@@ -221,7 +236,7 @@ fn Monitor.record(edit self, id: FolderId, findings: Findings) {
   for change in changes { @stream.add(Line.of(change)) }
   for folder in dropped {
     @statuses.swap_remove(folder)
-    @schedule.stop_polling(folder)
+    @schedule.forget(folder)
     @scores.remove(folder)
     @watches.remove(folder)
   }

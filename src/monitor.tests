@@ -121,7 +121,15 @@ test "a change that the kernel dropped is still reported" {
   expect monitor.told_within(1s) == "+b/unheard" and monitor.watched() == ". a a/deep b c"
 }
 
-test "folders that the system won't watch are polled" {
+test "a change that the kernel never mentions is found within about a minute" {
+  var monitor = start(watches: 99)
+  monitor.pass(3s)
+  Fs.files["t/b/unheard"] = []
+  expect monitor.told_within(50s) == ""
+  expect monitor.told_within(10s) == "+b/unheard"
+}
+
+test "folders that the system won't watch are polled, and watched once it will" {
   Fs.max_watches = 1
   var monitor = start(watches: 99)
   monitor.pass(3s)
@@ -129,6 +137,9 @@ test "folders that the system won't watch are polled" {
     io.save("t/{folder}/new", "")
     expect monitor.told_within(3s) == "+{folder}/new"
   }
+
+  Fs.max_watches = none
+  expect monitor.told_within(1m) == "" and monitor.watched() == ". a a/deep b c"
 }
 
 test "a request to stop doesn't make a folder look unreadable" {

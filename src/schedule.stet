@@ -18,6 +18,7 @@ pub type Schedule {
   streak: Streak = 0,  // turns since the last extra scan
   hurried: Deque<FolderId> = Deque(),
   in_hurried: Set<FolderId> = Set(),
+  audits: Set<FolderId> = Set(),  // get the extra scans that no hurried folder needs
 }
 
 pub fn Schedule.new() -> Schedule { Schedule {} }
@@ -46,6 +47,21 @@ pub fn Schedule.hurry(edit self, id: FolderId) {
   if @in_hurried.add(id) { @hurried.push_back(id) }
 }
 
+// Asks for an extra scan of each of these, some time. It's ignored until the last lot is done.
+pub fn Schedule.audit(edit self, ids: [FolderId]) {
+  claim @scans_left() == (old self).scans_left()
+
+  if @audits.is_empty() { @audits.extend(ids) }
+}
+
+// Makes sure that `next` doesn't return a folder that no longer exists.
+pub fn Schedule.forget(edit self, id: FolderId) {
+  claim @scans_left() == (old self).scans_left()
+
+  @stop_polling(id)
+  @audits.swap_remove(id)
+}
+
 // The most scans that can be made before this round is over. Nothing makes it grow during a round,
 // and every scan makes it shrink, so no amount of other work can hold a round up.
 spec fn Schedule.scans_left(self) -> Int {
@@ -54,7 +70,8 @@ spec fn Schedule.scans_left(self) -> Int {
 
 // The earliest time at which `next` may have a folder.
 pub fn Schedule.ready_at(self) -> MonotonicTime {
-  if not (@rounds.due.is_empty() and @hurried.is_empty()) { return MonotonicTime.distant_past() }
+  is_idle = @rounds.due.is_empty() and @hurried.is_empty() and @audits.is_empty()
+  if not is_idle { return MonotonicTime.distant_past() }
   if @rounds.upcoming.is_empty() { MonotonicTime.distant_future() } else { @next_round_at }
 }
 
@@ -92,5 +109,9 @@ fn Schedule.take_extra(edit self) -> FolderId? {
     }
   }
 
-  none
+  if @audits.is_empty() { return none }
+  id = @audits.key_at(@audits.size - 1)
+  @audits.swap_remove(id)
+  @streak = 0
+  id
 }

@@ -30,3 +30,11 @@ test "hurried folders get one scan in four, and all that a round doesn't need" {
 test "with nothing to poll there's nothing to wake for" {
   expect Schedule().ready_at() == MonotonicTime.distant_future()
 }
+
+test "audits come after hurried folders, and a forgotten folder has none" {
+  var schedule = polling(4)
+  schedule.audit([FolderId(20), FolderId(21)])
+  schedule.hurry(FolderId(10))
+  schedule.forget(FolderId(21))
+  expect schedule.run(Clock.monotonic(), 99) == [0, 1, 2, 10, 3, 10, 20]
+}
