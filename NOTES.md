@@ -18,4 +18,4 @@ SPEC.md is silent on these, so this is what was decided.
 4. No change is reported twice.
 5. Every unwatched folder gets one turn in each round, however busy the others are.
 6. The watches follow my work: a busy folder gets one, and an idle folder gives its own up.
-7. A change doesn't take longer to reach me than the delay that was reported for its area.
+7. A change that I made before a report reaches me within the delay that it gives for that area.

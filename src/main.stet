@@ -11,14 +11,17 @@ import ./scores { HalfLife }
 // Reports each change below FOLDER as a line of JSON.
 data Options {
   folder: cli.File,
-  watches: Size = 1000,      // the most kernel watches to hold
-  polls: PerSecond = 1000,   // the most folders to scan in a second
+  watches: Size = 1000,  // the most kernel watches to hold
+  polls: PerSecond = 1000,  // the most folders to scan in a second
   half_life: HalfLife = 1m,  // how long an idle folder takes to lose half its score
-  settle: Period = 20ms,     // how long to let a change settle; at least a tick of the disk's clock
+  settle: Period = 20ms,  // how long to let a change settle; at least a tick of the disk's clock
+  report_every: Period = 10s,  // how often to report the delays
+  area_depth: Size = 1,  // how many levels down an area begins
 }
 
 Options is cli.Cli {
   folder as "FOLDER", half_life as "--half-life DURATION", settle as "--settle DURATION"
+  report_every as "--report-every DURATION"
 }
 
 type Period = Duration where it > 0s, "has to be more than 0s"
@@ -43,6 +46,8 @@ fn main() -> u8 {
     polls: options.polls,
     half_life: options.half_life,
     settle: options.settle,
+    report_every: options.report_every,
+    area_depth: options.area_depth,
   }
 
   var running = Monitor.start(top, settings) catch e { return io.report(2, "watchbudget: {e}") }

@@ -1,4 +1,5 @@
 // These tests run the real main on a simulated machine.
+import sim
 import tasks
 import server/scenarios { CommandResult, run_command, start_command, write_file }
 
@@ -7,6 +8,7 @@ fn with_tool(scene: fn()) {
 }
 
 test "it reports changes until a signal stops it" with scenarios {
+  sim.set_max_delay(0ms)  // The delays include the time that scans take.
   with_tool(() => {
     process = start_command("t")
     _ = tasks.sleep(1s)
@@ -16,6 +18,9 @@ test "it reports changes until a signal stops it" with scenarios {
     expect process.wait_for_exit(1s) == 143
     expect process.stdout().lines() == [
       `{"event":"ready","folders":2,"entries":2}`,
+      `{"event":"delays","round":1,"watches":1,"areas":[`
+        + `{"area":".","worst_delay_ms":68,"watched":0,"polled":1,"unreadable":0},`
+        + `{"area":"a","worst_delay_ms":85,"watched":1,"polled":0,"unreadable":0}]}`,
       `{"event":"created","path":"a/two","kind":"file"}`,
     ]
   })
@@ -25,7 +30,7 @@ test "it refuses a bad folder or option" with scenarios {
   with_tool(() => {
     expect run_command("x")
       == CommandResult { exit_code: 2, stderr: "watchbudget: \"x\": no such file or folder\n" }
-    for arguments in ["", "t/a/one", "t --polls 0", "t --settle 0s"] {
+    for arguments in ["", "t/a/one", "t --polls 0", "t --watches -1", "t --settle 0s"] {
       expect run_command(arguments).exit_code == 2
     }
   })

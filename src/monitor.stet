@@ -4,16 +4,24 @@
 // rotation only if that scan succeeds, so the watch hears of whatever the scan came too early for.
 // A folder that loses its watch is polled again at once.
 import tasks
+import ./areas { Areas }
 import ./disk { Findings, Look }
 import ./hints { Hints }
 import ./pacer { Pacer, PerSecond }
 import ./schedule { Schedule }
 import ./scores { HalfLife, Scores }
-import ./stream { Inventory, Line, Problem, Stream }
+import ./stream { Delays, Inventory, Line, Problem, Stream }
 import ./tree { FolderId, Outcome, Sighting, Tree }
 import ./watches { Notice, Watches }
 
-pub data Settings { watches: Size, polls: PerSecond, half_life: HalfLife, settle: Duration }
+pub data Settings {
+  watches: Size,
+  polls: PerSecond,
+  half_life: HalfLife,
+  settle: Duration,
+  report_every: Duration,
+  area_depth: Size,
+}
 
 // The top folder was removed, moved or replaced.
 pub data TopIsGone {}
@@ -31,10 +39,17 @@ const shortest_wait = 100us
 // from another machine, and nor a mount. So watched folders are scanned too, this often.
 const audit_period = 1m
 
-type Status { is_unreadable: Bool = false }
+type Status {
+  // Every change in the folder before this time has been noticed. While the folder is watched, this
+  // isn't kept up to date (see `Monitor.known_until`).
+  known_until: MonotonicTime,
+  scan_time: Duration = 0s,  // how long its last scan took
+  is_unreadable: Bool = false,
+}
 
 pub type Monitor {
   top: Path,
+  settings: Settings,
   tree: Tree,
   statuses: Map<FolderId, Status> = Map(),  // has the same keys as the tree
   schedule: Schedule = Schedule(),
@@ -45,6 +60,8 @@ pub type Monitor {
   stream: Stream,
   next_slice_at: MonotonicTime,
   next_audit_at: MonotonicTime,
+  next_report_at: MonotonicTime,
+  heard_until: MonotonicTime,  // when the kernel's queue was last found empty
 }
 
 // Takes the inventory that later changes are measured against.
@@ -52,6 +69,7 @@ pub fn Monitor.start(top: Path, settings: Settings) -> Monitor {
   now = Clock.monotonic()
   var monitor = Monitor {
     top,
+    settings,
     tree: Tree(disk.identify(top)),
     pacer: Pacer(settings.polls, now),
     scores: Scores(settings.half_life),
@@ -60,6 +78,8 @@ pub fn Monitor.start(top: Path, settings: Settings) -> Monitor {
     stream: Stream(settings.settle),
     next_slice_at: now,
     next_audit_at: now + audit_period,
+    next_report_at: now,
+    heard_until: now,
   }
 
   monitor.take_inventory()
@@ -70,12 +90,13 @@ fn Monitor.take_inventory(edit self) {
   var waiting: List<FolderId> = [tree.top], entry_count = 0
   var problems = List<(FolderId, Findings)>()
   while waiting.pop() is some(id) {
-    @statuses[id] = Status {}
+    began = Clock.monotonic()
     findings = match disk.scan(@top, @tree.folders[id]) {
       :found(found) => found
       :gone => Findings {}  // It's dealt with at its turn.
     }
 
+    @statuses[id] = Status { known_until: began, scan_time: Clock.monotonic() - began }
     @scores.add(id, last_written(findings.sightings))
     outcome = @tree.observe(id, findings.sightings)
     entry_count += outcome.changes.size
@@ -122,20 +143,26 @@ fn Monitor.step(edit self) {
     @scan_some()
   })
 
+  if Clock.monotonic() >= @next_report_at { @report_delays() }
   @stream.write_ready()
+  @listen()
+}
 
+fn Monitor.listen(edit self) {
   // While hints are overdue, events are left in the kernel's queue, which has a limit.
   now = Clock.monotonic()
   if @hints.ready_at() <= now {
     _ = tasks.sleep(0s)
   } else if @watches.read(max(@wake_at() - now, shortest_wait)) is some(notices) {
     for notice in notices { @hear(notice) }
+  } else {
+    @heard_until = now
   }
 }
 
 fn Monitor.wake_at(self) -> MonotonicTime {
   next_scan_at = max(@next_slice_at, max(@pacer.ready_at(), @schedule.ready_at()))
-  times = [next_scan_at, @next_audit_at, @hints.ready_at(), @stream.ready_at()]
+  times = [next_scan_at, @next_audit_at, @next_report_at, @hints.ready_at(), @stream.ready_at()]
   times.min() else panic("there are several times")
 }
 
@@ -177,13 +204,13 @@ fn Monitor.scan_some(edit self) {
 
 fn Monitor.scan(edit self, id: FolderId) {
   if @deserves_watch(id) { @watch(id) }
+  began = Clock.monotonic()
   look = disk.scan(@top, @tree.folders[id])
+  @absorb(id, look)
   if look is :found(Findings { problem: none, .. }) {
-    @statuses[id].is_unreadable = false
+    @statuses[id] = Status { known_until: began, scan_time: Clock.monotonic() - began }
     if @watches.has(id) { @schedule.stop_polling(id) }
   }
-
-  @absorb(id, look)
 }
 
 fn Monitor.deserves_watch(self, id: FolderId) -> Bool {
@@ -199,6 +226,7 @@ fn Monitor.watch(edit self, id: FolderId) {
 // The folder is scanned soon, since events that are still in the kernel's queue will be dropped.
 fn Monitor.unwatch(edit self, id: FolderId) {
   if not @watches.has(id) { return }
+  @statuses[id].known_until = @known_until(id)
   @watches.remove(id)
   @scores.mark_unwatched(id)
   @schedule.hurry(id)
@@ -242,7 +270,7 @@ fn Monitor.record(edit self, id: FolderId, findings: Findings) {
   }
 
   for folder in added {
-    @statuses[folder] = Status {}
+    @statuses[folder] = Status { known_until: @known_until(id) }
     @scores.add(folder, Clock.monotonic())
     @schedule.hurry(folder)
   }
@@ -260,4 +288,47 @@ fn Monitor.note_problem(edit self, id: FolderId, findings: Findings) {
   @unwatch(id)
   if replace(edit @statuses[id].is_unreadable, true) { return }
   @stream.add(:unreadable(Problem { path: @tree.folders[id].shown_path(), reason: "{problem}" }))
+}
+
+// A change that a watch has heard of may still be among the hints, which wait for `settle`.
+fn Monitor.known_until(self, id: FolderId) -> MonotonicTime {
+  scanned = @statuses[id].known_until
+  if @schedule.is_polled(id) { scanned } else { max(scanned, @heard_until - @settings.settle) }
+}
+
+// An area's delay covers every change that has been made there so far, from when it was made to
+// when its line is written.
+fn Monitor.delays(self, now: MonotonicTime) -> Delays {
+  var summary = Areas(@settings.area_depth)
+
+  // A line is held for `settle`. The loop may also be in the middle of other work when a change can
+  // be heard, looked at and written, and a scan of a huge folder overruns its slice.
+  var longest_scan = 0s
+  for _, status in @statuses { longest_scan = max(longest_scan, status.scan_time) }
+  margin = @settings.settle + (scan_slice + hint_slice) * 3 + longest_scan
+  backlog = max(now - @hints.ready_at(), 0s)
+  for id in @watches.folders() {
+    summary.add(@tree.folders[id].path, :watched(@settings.settle + backlog + margin))
+  }
+
+  @schedule.forecast(
+    now,
+    @pacer.interval(),
+    id => @statuses[id].scan_time,
+    (id, wait) => {
+      status = @statuses[id]
+      delay = now - status.known_until + wait + margin
+      summary.add(
+        @tree.folders[id].path,
+        if status.is_unreadable { :unreadable } else { :polled(delay) },
+      )
+    },
+  )
+
+  Delays { round: @schedule.rounds.number, watches: @watches.holders.size, areas: summary.sorted() }
+}
+
+fn Monitor.report_delays(edit self) {
+  @stream.add(:delays(@delays(Clock.monotonic())))
+  @next_report_at = Clock.monotonic() + @settings.report_every
 }

@@ -2,6 +2,7 @@
 import file_details
 import io
 import json
+import sim
 import system { Disks, FakeDisk, FakeStdout }
 import unix { FakeWatch }
 import ./reader { Reader, whole_tree }
@@ -16,8 +17,15 @@ with Fs, Disk, Disks, FileInfo, FileControl = sample_disk(),
   Watch = FakeWatch.new(),
   Stdout, Console = FakeStdout.new()
 
-fn start(watches: Size, polls: PerSecond = 100) -> Monitor {
-  Monitor.start("t", Settings { watches, polls, half_life: 10s, settle: 20ms })
+fn start(watches: Size, polls: PerSecond = 100, half_life: HalfLife = 10s) -> Monitor {
+  Monitor.start("t", Settings {
+    watches,
+    polls,
+    half_life,
+    settle: 20ms,
+    report_every: 10s,
+    area_depth: 1,
+  })
 }
 
 fn Monitor.watched(self) -> Text {
@@ -34,7 +42,7 @@ fn take_lines() -> List<Line> {
 fn summary(lines: [Line]) -> Text {
   lines
     .filter_map(line => match line {
-      :ready(_) => none
+      :ready(_) | :delays(_) => none
       :created(entry) => "+{entry.path}"
       :modified(entry) => "~{entry.path}"
       :removed(entry) => "-{entry.path}"
@@ -148,6 +156,48 @@ test "a request to stop doesn't make a folder look unreadable" {
   expect monitor.told_within(3s) == ""
 }
 
+fn Monitor.delays_now(self) -> Map<Text, areas.Area> {
+  Map.of(@delays(Clock.monotonic()).areas, area => (area.area, area))
+}
+
+test "a watched area's delay is short, and a polled one's is about a round" {
+  sim.set_max_delay(0ms)  // The delays include the time that scans take.
+  for number in 0..95 { io.make_folders("t/c/{number}") }
+  _ = tasks.sleep(1h)
+  io.save("t/b/three", "newest")
+  var monitor = start(watches: 1, polls: 10)
+  monitor.pass(25s)
+  delays = monitor.delays_now()
+  expect delays["b"] == areas.Area { area: "b", worst_delay_ms: 85, watched: 1 }
+
+  // A round of 99 folders takes 10 s, or a third more if every extra scan is used.
+  expect delays["c"].polled == 96 and 10_000 < delays["c"].worst_delay_ms < 14_000
+}
+
+test "a change comes within its area's delay, however busy the other areas are" (
+  allowance: Allowance,
+  lead_in: u8,
+  target: u8,
+) {
+  sim.set_max_delay(0ms)  // The forecast goes by how long scans have taken.
+  for number in 0..20 { io.make_folders("t/c/{number}") }
+  var monitor = start(allowance, polls: 20)
+  monitor.pass(10ms * Int(lead_in))
+
+  // After the report, new folders flood in and take every extra scan.
+  io.save("t/c/{target % 20}/quiet", "")
+  promised = Duration.from_ms(monitor.delays_now()["c"].worst_delay_ms)
+  deadline = Clock.monotonic() + promised
+  var count = 0
+  while Clock.monotonic() < deadline {
+    count += 1
+    for folder in ["a", "b"] { io.make_folders("t/{folder}/new{count}/inner") }
+    monitor.pass(min(100ms, deadline - Clock.monotonic()))
+  }
+
+  expect summary(take_lines()).words().has("+c/{target % 20}/quiet")
+}
+
 // Few places, so that steps often meet. Each can hold a file or a folder.
 table Place  | path: Str {
   a          | "a"
@@ -196,6 +246,15 @@ fn Monitor.perform(edit self, step: Step, number: Int) {
   }
 }
 
+// Passes on all that has been found so far, and returns whether there was any change in it.
+fn Monitor.tell(edit self, edit follower: Reader) -> Bool {
+  for id, _ in @tree.folders { expect @watches.has(id) != @schedule.is_polled(id) }
+  @stream.finish()
+  lines = take_lines()
+  follower.follow(lines)
+  not summary(lines).is_empty()
+}
+
 type Allowance = Int where 0 <= it <= 6
 
 test "whatever happens, a reader hears of each lasting change once" (
@@ -205,20 +264,37 @@ test "whatever happens, a reader hears of each lasting change once" (
 ) {
   // The short half-life makes the watches change hands all the time.
   polls = if is_slow { 5 } else { 200 }
-  var monitor =
-    Monitor.start("t", Settings { watches: allowance, polls, half_life: 100ms, settle: 20ms })
+  var monitor = start(allowance, polls, half_life: 100ms)
   var follower = Reader()
   Fs.max_watches = allowance
   monitor.stream.finish()
-  for number, step in steps + [:pause(:long); 8] {
+  monitor.next_audit_at = MonotonicTime.distant_future()  // An audit could cover up a loss.
+  for number, step in steps {
     monitor.perform(step, number)
-    monitor.stream.finish()
-    follower.follow(take_lines())
-    for id, _ in monitor.tree.folders {
-      expect monitor.watches.has(id) != monitor.schedule.is_polled(id)
+    _ = monitor.tell(edit follower)
+  }
+
+  // Each level of a new tree waits for its own scan, so this goes on until a whole round has no
+  // news.
+  var last_news = monitor.schedule.rounds.number
+  loop {
+    monitor.pass(1s)
+    if monitor.tell(edit follower) {
+      last_news = monitor.schedule.rounds.number
+    } else if monitor.schedule.rounds.number >= last_news + 2
+        or monitor.schedule.rounds.polled.is_empty() {
+      break
     }
   }
 
   expect follower.known == whole_tree()
   expect not Watch.add.calls.any(call => call.result is :failed(:full))
+}
+
+test "a deep tree that's moved in is found in the end, even at a few scans a second" {
+  var monitor = start(watches: 1, polls: 5)
+  io.make_folders("outside/1/2/3/4/5/6/7")
+  io.rename("outside/1", "t/1")
+  expect monitor.told_within(20s)
+    == "+1 +1/2 +1/2/3 +1/2/3/4 +1/2/3/4/5 +1/2/3/4/5/6 +1/2/3/4/5/6/7"
 }

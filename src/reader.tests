@@ -47,7 +47,7 @@ pub fn Reader.follow(edit self, lines: [Line]) {
         expect not @known.any((path, _) => path.starts_with("{entry.path}/"))
       }
       :unreadable(problem) => panic("{problem.path} can be read")
-      :ready(_) => {}
+      :ready(_) | :delays(_) => {}
     }
   }
 }

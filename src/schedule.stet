@@ -115,3 +115,25 @@ fn Schedule.take_extra(edit self) -> FolderId? {
   @streak = 0
   id
 }
+
+// Tells `note` the longest that each polled folder may have to wait for its turn to be over. That's
+// if every extra scan is used. A scan takes `interval`, or its folder's `cost` if that's more.
+pub fn Schedule.forecast(
+  self,
+  now: MonotonicTime,
+  interval: Duration,
+  cost: fn(FolderId) -> Duration,
+  note: fn(FolderId, Duration),
+) {
+  var wait = 0s
+  for number, round in [@rounds.due.keys().reversed(), @rounds.upcoming.keys()] {
+    if number > 0 { wait = max(wait, @next_round_at - now) }
+    wait += interval  // An extra scan may come first.
+    for id in round {
+      // A folder that has left may be back in time for its turn.
+      turn = if @is_polled(id) { max(interval, cost(id)) } else { interval }
+      wait += turn + turn / turns_per_extra
+      if @is_polled(id) { note(id, wait) }
+    }
+  }
+}

@@ -2,6 +2,7 @@
 import io
 import json { Json }
 import tasks
+import ./areas { Area }
 import ./tree { Change }
 
 pub type Line =
@@ -10,10 +11,12 @@ pub type Line =
   | modified(Entry)
   | removed(Entry)
   | unreadable(Problem)
+  | delays(Delays)
 
 pub data Inventory { folders: Int, entries: Int }
 pub data Entry { path: Text, kind: Text }
 pub data Problem { path: Text, reason: Text }
+pub data Delays { round: Int, watches: Int, areas: List<Area> }
 
 pub Line is Json { tag = :member("event") }
 
