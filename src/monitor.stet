@@ -192,6 +192,9 @@ fn Monitor.follow_hints(edit self) {
 }
 
 fn Monitor.scan_some(edit self) {
+  // Each scan has been paid for.
+  claim before Monitor.scan(_, _) { Pacer.spend.calls.size == Monitor.scan.calls.size + 1 }
+
   @next_slice_at = Clock.monotonic() + scan_slice
   loop {
     now = Clock.monotonic()

@@ -198,6 +198,39 @@ test "a change comes within its area's delay, however busy the other areas are" 
   expect summary(take_lines()).words().has("+c/{target % 20}/quiet")
 }
 
+test "under a flood, each quiet folder is scanned once a round, and the allowance is kept" {
+  sim.set_max_delay(0ms)  // Each step then makes at most one scan, at the step's start.
+  for number in 0..20 { io.make_folders("t/c/quiet{number}") }
+  var monitor = start(watches: 2, polls: 20)
+  quiet = monitor.tree.folders.filter((_, folder) => folder.path.contains("quiet")).keys()
+
+  var turns = List<(Int, FolderId)>(), scan_times = List<MonotonicTime>(), count = 0
+  while monitor.schedule.rounds.number <= 4 {
+    count += 1
+    _ = tasks.sleep(10ms)
+    io.save("t/b/busy", "{count}")
+    if count % 10 == 0 { io.make_folders("t/a/new{count}") }
+
+    began = Clock.monotonic()
+    before = Map.of(monitor.statuses.keys(), id => (id, monitor.statuses[id].known_until))
+    monitor.step()
+    for id, was in before {
+      if monitor.statuses[id].known_until == was or monitor.statuses[id].known_until < began {
+        continue
+      }
+
+      scan_times.push(began)
+      turns.push((monitor.schedule.rounds.number, id))
+    }
+  }
+
+  for round in 1..=4 {
+    for id in quiet { expect turns.count(turn => turn == (round, id)) == 1 }
+  }
+
+  for first in 0..scan_times.size - 20 { expect scan_times[first + 20] - scan_times[first] >= 1s }
+}
+
 // Few places, so that steps often meet. Each can hold a file or a folder.
 table Place  | path: Str {
   a          | "a"
