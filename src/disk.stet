@@ -38,13 +38,13 @@ pub fn path_of(top: Path, folder: Folder) -> Path {
   top.inside(folder.path) else panic("a folder's path is made of names from listings")
 }
 
-// Looks at every name in a folder.
-pub fn scan(top: Path, folder: Folder) -> Look {
+// Looks at every name in a folder, apart from those to skip.
+pub fn scan(top: Path, folder: Folder, skip: Set<Text>) -> Look {
   look_in(top, folder, opened => {
     // A listing may leave out a name that's being replaced, so the known names are examined too.
     var names = folder.entries.stamps.keys()
     for name in opened.list_names() {
-      if not folder.entries.stamps.has(name) { names.push(name) }
+      if not folder.entries.stamps.has(name) and not skip.has(name) { names.push(name) }
     }
 
     examine(opened, names)

@@ -17,13 +17,16 @@ data Options {
   settle: Period = 20ms,  // how long to let a change settle; at least a tick of the disk's clock
   report_every: Period = 10s,  // how often to report the delays
   area_depth: Size = 1,  // how many levels down an area begins
+  skip: List<Name>,  // leave out everything with this name, at any depth
 }
 
 Options is cli.Cli {
   folder as "FOLDER", half_life as "--half-life DURATION", settle as "--settle DURATION"
+  skip as "--skip NAME"
   report_every as "--report-every DURATION"
 }
 
+type Name = Text where not it.is_empty() and not it.contains("/"), "has to be one name, not a path"
 type Period = Duration where it > 0s, "has to be more than 0s"
 
 fn run(edit running: Monitor, top: Path) -> u8 {
@@ -48,6 +51,7 @@ fn main() -> u8 {
     settle: options.settle,
     report_every: options.report_every,
     area_depth: options.area_depth,
+    skip: Set.of(options.skip),
   }
 
   var running = Monitor.start(top, settings) catch e { return io.report(2, "watchbudget: {e}") }

@@ -26,11 +26,26 @@ test "it reports changes until a signal stops it" with scenarios {
   })
 }
 
+test "a name that's skipped is never reported, watched or not" with scenarios {
+  with_tool(() => {
+    process = start_command("t --skip a --skip log --watches {each(0, 9)}")
+    _ = tasks.sleep(1s)
+    for name in ["a/two", "log", "seen"] { write_file("t/{name}", "2") }
+    _ = tasks.sleep(2s)
+    expect process.stdout().lines().filter(line => not line.contains("delays")) == [
+      `{"event":"ready","folders":1,"entries":0}`,
+      `{"event":"created","path":"seen","kind":"file"}`,
+    ]
+  })
+}
+
 test "it refuses a bad folder or option" with scenarios {
   with_tool(() => {
     expect run_command("x")
       == CommandResult { exit_code: 2, stderr: "watchbudget: \"x\": no such file or folder\n" }
-    for arguments in ["", "t/a/one", "t --polls 0", "t --watches -1", "t --settle 0s"] {
+    for arguments in [
+      "", "t/a/one", "t --polls 0", "t --skip a/one", "t --watches -1", "t --settle 0s",
+    ] {
       expect run_command(arguments).exit_code == 2
     }
   })

@@ -21,6 +21,7 @@ pub data Settings {
   settle: Duration,
   report_every: Duration,
   area_depth: Size,
+  skip: Set<Text> = Set(),  // names that are left out, at any depth
 }
 
 // The top folder was removed, moved or replaced.
@@ -91,7 +92,7 @@ fn Monitor.take_inventory(edit self) {
   var problems = List<(FolderId, Findings)>()
   while waiting.pop() is some(id) {
     began = Clock.monotonic()
-    findings = match disk.scan(@top, @tree.folders[id]) {
+    findings = match disk.scan(@top, @tree.folders[id], @settings.skip) {
       :found(found) => found
       :gone => Findings {}  // It's dealt with at its turn.
     }
@@ -174,7 +175,7 @@ fn Monitor.begin_audit(edit self) {
 
 fn Monitor.hear(edit self, notice: Notice) {
   match notice {
-    :entry(id, name) => @hints.add(id, name, Clock.monotonic())
+    :entry(id, name) => if not @settings.skip.has(name) { @hints.add(id, name, Clock.monotonic()) }
     :itself(id) => if @tree.folders[id].parent is some(parent) {
       @hints.add(parent, @tree.folders[id].name(), Clock.monotonic())
     }
@@ -208,7 +209,7 @@ fn Monitor.scan_some(edit self) {
 fn Monitor.scan(edit self, id: FolderId) {
   if @deserves_watch(id) { @watch(id) }
   began = Clock.monotonic()
-  look = disk.scan(@top, @tree.folders[id])
+  look = disk.scan(@top, @tree.folders[id], @settings.skip)
   @absorb(id, look)
   if look is :found(Findings { problem: none, .. }) {
     @statuses[id] = Status { known_until: began, scan_time: Clock.monotonic() - began }
