@@ -41,13 +41,21 @@ pub fn path_of(top: Path, folder: Folder) -> Path {
 // Looks at every name in a folder, apart from those to skip.
 pub fn scan(top: Path, folder: Folder, skip: Set<Text>) -> Look {
   look_in(top, folder, opened => {
-    // A listing may leave out a name that's being replaced, so the known names are examined too.
-    var names = folder.entries.stamps.keys()
-    for name in opened.list_names() {
-      if not folder.entries.stamps.has(name) and not skip.has(name) { names.push(name) }
+    var names = Set.of(opened.list_names().filter(name => not skip.has(name)))
+    unlisted = folder.entries.stamps.keys().filter(name => not names.has(name))
+
+    // A listing may leave out a name that's being replaced, so such names are examined too.
+    var findings = examine(opened, unlisted + names.keys())
+
+    // But on a disk that ignores case, a file still answers to the name that it was renamed from.
+    if findings.sightings.any(seen => seen.stamp is not none and not names.has(seen.name)) {
+      names.extend(opened.list_names())
+      for edit seen in findings.sightings {
+        if not names.has(seen.name) { seen.stamp = none }
+      }
     }
 
-    examine(opened, names)
+    findings
   })
 }
 

@@ -50,6 +50,19 @@ test "a folder is gone if anything else has its name, even a link to it" {
   expect scan("t", folder, Set()).summary() == "gone"
 }
 
+test "a name that one listing leaves out isn't taken for missing" {
+  folder = known_folder()
+  Fs.list.answer_next(:ok([]))
+  expect scan("t", folder, Set()).summary() == "file one, file two"
+}
+
+test "a rename that only changes case removes the old name, on a disk that ignores case" {
+  Fs.ignores_case = true
+  folder = known_folder()
+  io.rename("t/a/one", "t/a/ONE")
+  expect scan("t", folder, Set()).summary() == "no one, file ONE, file two"
+}
+
 test "what can't be examined isn't taken for missing" {
   folder = known_folder()
   Fs.denied = ["t/a/one"]
