@@ -19,3 +19,26 @@ SPEC.md is silent on these, so this is what was decided.
 5. Every unwatched folder gets one turn in each round, however busy the others are.
 6. The watches follow my work: a busy folder gets one, and an idle folder gives its own up.
 7. A change that I made before a report reaches me within the delay that it gives for that area.
+
+## Other rules
+- A folder earns a point for each second in which it's seen to change. At the start it has one point,
+  dated by its newest file. A new folder has one point.
+- A polled folder takes a free watch, or the lowest-scoring folder's if its own score is over twice that.
+- Rounds begin at least a second apart. A folder that joins during a round has its turn in the next.
+- A new folder, or one that's about to get or has just lost a watch, has an extra scan out of turn.
+  While a round is under way, extra scans get at most one in four.
+- Watched folders are scanned about once a minute too, with the extra scans that are left over. That
+  finds what the kernel doesn't report, such as a write through a memory map, another hard link or NFS.
+- If the system refuses a watch, the folder is polled, and the system is asked again within a minute.
+- If the kernel's queue overflows, all watches are dropped, and then earned again by scans.
+- A delay leaves out unreadable folders, which are counted apart, and folders inside a new one that
+  hasn't been scanned yet, since each level waits for its own scan. A watched folder's delay also
+  leaves out what the kernel doesn't report or drops.
+- A file is modified when its size, times or inode change, which covers its mode, owner and links.
+  Contents are never read. A folder is modified only when its mode or owner changes.
+- A folder is reported as created before what's in it, and as removed after. Lines that come from
+  different folders are in the order found, which may not be the order in which things happened.
+- Links below the top aren't followed. Mounts are entered.
+- In a path, a byte that isn't UTF-8 is written as the character U+10FE00 plus that byte.
+- If the top is removed, moved or replaced, all that was in it is reported as removed before the exit.
+- After SIGINT, SIGTERM or SIGHUP, the changes that were already found are written before the exit.

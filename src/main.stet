@@ -21,9 +21,11 @@ data Options {
 }
 
 Options is cli.Cli {
-  folder as "FOLDER", half_life as "--half-life DURATION", settle as "--settle DURATION"
-  skip as "--skip NAME"
+  folder as "FOLDER"
+  half_life as "--half-life DURATION"
+  settle as "--settle DURATION"
   report_every as "--report-every DURATION"
+  skip as "--skip NAME"
 }
 
 type Name = Text where not it.is_empty() and not it.contains("/"), "has to be one name, not a path"
