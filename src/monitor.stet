@@ -207,6 +207,16 @@ fn Monitor.scan_some(edit self) {
 }
 
 fn Monitor.scan(edit self, id: FolderId) {
+  // The watch comes first, so that no change can fall between the scan and the watch.
+  claim before Watches.add(_, watched, _) { watched == id and disk.scan never called }
+
+  // Polling stops only for a watched folder, and only once all of it has been seen.
+  claim before Schedule.stop_polling(_, left) {
+    left == id
+      and last disk.scan returned :found(Findings { problem: none, .. })
+      and last Watches.has(_, id) returned true
+  }
+
   if @deserves_watch(id) { @watch(id) }
   began = Clock.monotonic()
   look = disk.scan(@top, @tree.folders[id], @settings.skip)

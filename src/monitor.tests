@@ -3,8 +3,8 @@ import file_details
 import io
 import json
 import sim
-import system { Disks, FakeDisk, FakeStdout }
-import unix { FakeWatch }
+import system { At, Disks, FakeDisk, FakeStdout }
+import unix { FakeWatch, Watcher }
 import ./reader { Reader, whole_tree }
 
 fn sample_disk() -> FakeDisk {
@@ -119,6 +119,85 @@ test "the watch follows the work, and changes then come at once" {
     io.save("t/{folder}/work", "last")
     expect monitor.told_within(50ms) == "~{folder}/work"
   }
+}
+
+// Stands for another program with the worst possible timing. It makes a new file in t/b just before
+// and just after a call.
+fn meddling<T>(call: fn() -> T) -> T {
+  add_file()
+  answer = call()
+  add_file()
+  answer
+}
+
+fn add_file() {
+  {
+    folder = io.Folder.open_to_edit("t/b")
+    var number = 0
+    while file_details.metadata_in(folder, "new{number}") is not none { number += 1 }
+    _ = folder.open_to_write("new{number}")
+  } catch e {
+    panic("{e}")
+  }
+}
+
+type MeddledWatch {}
+
+MeddledWatch is Watch {
+  forward open, add_tree, read, close
+
+  fn add(self, watcher: Watcher, path: Path) -> Watch.add {
+    meddling(() => Watch.add(watcher, path))
+  }
+
+  fn remove(self, watcher: Watcher, id: Int) -> Watch.remove {
+    meddling(() => Watch.remove(watcher, id))
+  }
+}
+
+type MeddledFs {}
+
+MeddledFs is Fs {
+  forward begin,
+    read,
+    write,
+    list_with_stat,
+    stat_path,
+    prefetch,
+    mkdir,
+    mkdir_above,
+    rename,
+    remove
+
+  fn list(self, at: At) -> Fs.list { meddling(() => Fs.list(at)) }
+}
+
+// Runs for a while, with a change around each listing and each watch that's taken or given up.
+// Expects a line for each of them, well before an audit could cover up a loss.
+fn Monitor.withstand_meddling(edit self) {
+  before = io.list_names("t/b")
+  with Watch = MeddledWatch {} {
+    with Fs = MeddledFs {} { @pass(2s) }
+  }
+
+  made = io.list_names("t/b").filter(name => not before.has(name))
+  expect not made.is_empty()
+  expect @told_within(2s).words().list().sorted().join(" ")
+    == made.map(name => "+b/{name}").join(" ")
+}
+
+test "a change at any moment of a switch to watching is reported once" {
+  var monitor = start(watches: each(1, 99))
+  monitor.withstand_meddling()
+  expect monitor.watched().words().has("b")
+}
+
+test "a change at any moment of a switch to polling and back is reported once" {
+  var monitor = start(watches: 99)
+  monitor.pass(3s)
+  Watch.emit(-1, :events_lost, false, 0, [])
+  monitor.withstand_meddling()
+  expect Watch.remove.calls.size == 5 and monitor.watched().words().has("b")
 }
 
 test "a change that the kernel dropped is still reported" {

@@ -58,7 +58,7 @@ pub fn Schedule.audit(edit self, ids: [FolderId]) {
 pub fn Schedule.forget(edit self, id: FolderId) {
   claim @scans_left() == (old self).scans_left()
 
-  @stop_polling(id)
+  @rounds.leave(id)
   @audits.swap_remove(id)
 }
 
