@@ -1,10 +1,15 @@
 // These tests run the real main on a simulated machine.
 import sim
 import tasks
-import server/scenarios { CommandResult, run_command, start_command, write_file }
+import unix { SignalKind }
+import server/scenarios { CommandResult, HostProcess, run_command, start_command, write_file }
 
 fn with_tool(scene: fn()) {
   scenarios.run(main, autostart: false, files: [("t/a/one", "1")], scene)
+}
+
+fn changes(process: HostProcess) -> List<Text> {
+  process.stdout().lines().filter(line => line.contains(`"path"`)).map(line => copy line)
 }
 
 test "it reports changes until a signal stops it" with scenarios {
@@ -23,6 +28,23 @@ test "it reports changes until a signal stops it" with scenarios {
         + `{"area":"a","worst_delay_ms":85,"watched":1,"polled":0,"unreadable":0}]}`,
       `{"event":"created","path":"a/two","kind":"file"}`,
     ]
+  })
+}
+
+test "each signal leaves time to write what was found, and no line is written early"
+    with scenarios {
+  (signal, exit_code) = each((SignalKind.int, 130), (SignalKind.term, 143), (SignalKind.hup, 129))
+  with_tool(() => {
+    // This is longer than the 5 s that any stop is given.
+    process = start_command("t --watches 0 --settle 10s")
+    _ = tasks.sleep(15s)
+    write_file("t/a/two", "2")
+    _ = tasks.sleep(2s)
+    process.signal(signal)
+    _ = tasks.sleep(7s)
+    expect changes(process).is_empty()
+    expect process.wait_for_exit(4s) == exit_code
+    expect changes(process) == [`{"event":"created","path":"a/two","kind":"file"}`]
   })
 }
 

@@ -125,6 +125,9 @@ fn last_written(sightings: [Sighting]) -> MonotonicTime {
 
 // Reports changes until the task is canceled.
 pub fn Monitor.run(edit self) {
+  // No line that was found is left unwritten, unless the output or the inotify handle has failed.
+  claim if succeeds or fails TopIsGone { @stream.waiting().is_empty() }
+
   while not tasks.is_canceled() {
     @step() catch TopIsGone(gone) {
       @stream.finish()

@@ -34,33 +34,65 @@ pub fn Line.of(change: Change) -> Line {
 // the tick is over, the line that's written stands for that write too.
 pub type Stream { hold: Duration, held: Deque<Held> = Deque() }
 
-type Held { until: MonotonicTime, text: Text }
+type Held { until: MonotonicTime, text: Text, line: ProofOnly<Line> }
+  claim json.spells(@text, @line)
 
 pub fn Stream.new(hold: Duration) -> Stream { Stream { hold } }
 
+// The lines that have been added and not yet written.
+pub spec fn Stream.waiting(self) -> [Line] { @held.items().map(held => held.line) }
+
+spec fn as_output(lines: [Held]) -> [u8] { lines.flat_map(held => held.text.bytes + ['\n']) }
+
 pub fn Stream.add(edit self, line: Line) {
-  @held.push_back(Held { until: Clock.monotonic() + @hold, text: json.encode(line) })
+  claim @waiting() == (old self).waiting() + [line]
+
+  until = Clock.monotonic() + @hold
+  @held.push_back(Held { until, text: json.encode(line), line: proof_only(line) })
 }
 
 pub fn Stream.ready_at(self) -> MonotonicTime {
   @held.first()?.until else MonotonicTime.distant_future()
 }
 
-// Writes the lines that have been held long enough. It waits for a slow reader, and a request to
-// stop doesn't cut a line short.
-pub fn Stream.write_ready(edit self) {
-  now = Clock.monotonic()
+// Writes the lines that have been held long enough.
+pub fn Stream.write_ready(edit self) { @write_until(Clock.monotonic()) }
+
+// Writes all that's left, even after a request to stop.
+pub fn Stream.finish(edit self) {
+  claim if succeeds {
+    @waiting().is_empty() and io.printed() == as_output((old @held).items())
+  }
+
+  if not @held.is_empty() { _ = tasks.uncanceled(forever, () => tasks.sleep(@hold)) }
+  @write_until(MonotonicTime.distant_future())
+}
+
+// It waits for a slow reader, and a request to stop doesn't cut a line short.
+fn Stream.write_until(edit self, time: MonotonicTime) {
+  spec lines = (old @held).items()
+
+  // The lines that leave the stream are just those that are written, each once and in order.
+  claim lines == @gone_from(lines) + @held.items()
+  claim if succeeds { io.printed() == as_output(@gone_from(lines)) }
+
+  // No line is written early, and the first that's left isn't due yet.
+  claim every held in @gone_from(lines) { held.until <= time }
+  claim @held.is_empty() or @ready_at() > time
+
   var output = ""
-  while @ready_at() <= now and @held.pop_front() is some(line) {
-    output.add(line.text)
+  while @ready_at() <= time and @held.pop_front() is some(held) {
+    invariant lines == @gone_from(lines) + @held.items()
+    invariant output.bytes == as_output(@gone_from(lines))
+    invariant every done in @gone_from(lines) { done.until <= time }
+
+    output.add(held.text)
     output.push('\n')
   }
 
   if not output.is_empty() { tasks.uncanceled(forever, () => io.write_stdout(output)) }
 }
 
-// Writes all that's left, even after a request to stop.
-pub fn Stream.finish(edit self) {
-  if not @held.is_empty() { _ = tasks.uncanceled(forever, () => tasks.sleep(@hold)) }
-  @write_ready()
+spec fn Stream.gone_from(self, earlier: [Held]) -> [Held] {
+  earlier[..max(earlier.size - @held.size, 0)]
 }
