@@ -4,7 +4,7 @@ import io
 import system { FsError }
 import unix { Metadata }
 import ./entries { Identity, Stamp }
-import ./tree { Folder, Sighting }
+import ./tree { Folder, Sighting, has_no_name_twice }
 
 // What was found in a folder. If `problem` is set, some or all of its names couldn't be examined.
 // They have no sighting, since a name that can't be examined may well still be there.
@@ -12,6 +12,25 @@ pub data Findings { sightings: List<Sighting> = [], problem: FsError? = none }
 
 // `gone` means that the folder's path now leads to something else, or to nothing.
 pub type Look = found(Findings) | gone
+
+pub spec fn Look.has_no_name_twice(self) -> Bool {
+  if self is :found(findings) { has_no_name_twice(findings.sightings) }
+}
+
+// Whether the name has a sighting, or else the look says that it's incomplete.
+spec fn Look.covers(self, name: Str) -> Bool {
+  if self is :found(findings) { findings.covers(name) }
+}
+
+spec fn Findings.covers(self, name: Str) -> Bool {
+  @problem is not none or @sightings.any(seen => seen.name == name)
+}
+
+pub spec fn are_distinct(names: [Text]) -> Bool {
+  every j in 0..names.size {
+    every i in 0..j { names[i] != names[j] }
+  }
+}
 
 fn identity_of(metadata: Metadata) -> Identity {
   Identity { device: metadata.device, inode: metadata.inode }
@@ -40,6 +59,15 @@ pub fn path_of(top: Path, folder: Folder) -> Path {
 
 // Looks at every name in a folder, apart from those to skip.
 pub fn scan(top: Path, folder: Folder, skip: Set<Text>) -> Look {
+  claim result.has_no_name_twice()
+
+  // It passes over no name that was known, and none that its listing gave.
+  claim every name, _ in folder.entries.stamps { result.covers(name) }
+  claim result is :gone | :found(Findings { problem: some(_), .. })
+    or any io.Folder.list_names(_, _) returned listed {
+      every name in listed { skip.has(name) or result.covers(name) }
+    }
+
   look_in(top, folder, opened => {
     var names = Set.of(opened.list_names().filter(name => not skip.has(name)))
     unlisted = folder.entries.stamps.keys().filter(name => not names.has(name))
@@ -61,6 +89,11 @@ pub fn scan(top: Path, folder: Folder, skip: Set<Text>) -> Look {
 
 // Looks at just these names.
 pub fn check(top: Path, folder: Folder, names: [Text]) -> Look {
+  proved require are_distinct(names)
+
+  claim result.has_no_name_twice()
+  claim every name in names { result.covers(name) }
+
   look_in(top, folder, opened => examine(opened, names))
 }
 
@@ -79,8 +112,15 @@ fn look_in(top: Path, folder: Folder, find: fn(io.Folder) -> Findings fails io.E
 }
 
 fn examine(opened: io.Folder, names: [Text]) -> Findings {
+  proved require are_distinct(names)
+
+  claim has_no_name_twice(result.sightings)
+  claim every name in names { result.covers(name) }
+
   var findings = Findings {}
-  for name in names {
+  for at, name in names {
+    invariant every seen in findings.sightings { names[..at].has(seen.name) }
+
     metadata = file_details.metadata_in(opened, name) catch e {
       findings.problem = e.reason
       continue

@@ -1,5 +1,6 @@
 // Names that the kernel has mentioned, waiting to be looked at. They wait a moment, so that the
 // many events of one save cost one look and give one line.
+import ./disk { are_distinct }
 import ./tree { FolderId }
 
 pub type Hints {
@@ -21,6 +22,8 @@ pub fn Hints.ready_at(self) -> MonotonicTime {
 }
 
 pub fn Hints.take_ready(edit self, now: MonotonicTime) -> (FolderId, List<Text>)? {
+  claim if result is some((_, names)) { are_distinct(names) }
+
   if now < @ready_at() { return none }
   (_, id) = try @queue.pop_front()
   names = @names.swap_remove(id) else panic("a queued folder has names")

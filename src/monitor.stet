@@ -250,6 +250,8 @@ fn Monitor.unwatch(edit self, id: FolderId) {
 }
 
 fn Monitor.absorb(edit self, id: FolderId, look: Look) {
+  proved require look.has_no_name_twice()
+
   match look {
     :found(findings) => @record(id, findings)
     :gone => @trace_loss(id)
@@ -277,6 +279,8 @@ fn Monitor.trace_loss(edit self, id: FolderId) {
 
 // Every change that's reported passes through here.
 fn Monitor.record(edit self, id: FolderId, findings: Findings) {
+  proved require tree.has_no_name_twice(findings.sightings)
+
   Outcome { changes, added, dropped } = @tree.observe(id, findings.sightings)
   for change in changes { @stream.add(Line.of(change)) }
   for folder in dropped {

@@ -1,5 +1,7 @@
 // The whole tree as it has been reported so far. It turns what a look found into changes, and knows
 // nothing of when or why anybody looks.
+part tree_terms
+
 import system { FileKind }
 import ./entries { Entries, Identity, Stamp }
 
@@ -27,6 +29,8 @@ pub fn Folder.shown_path(self) -> Str {
 }
 
 fn Folder.path_of(self, name: Str) -> Text {
+  claim result.bytes == joined(@path.bytes, name.bytes)
+
   if @path.is_empty() { name } else { "{@path}/{name}" }
 }
 
@@ -51,35 +55,8 @@ pub type Tree { pub readonly folders: Folders, last_id: Int = 0 }
 
   // A name has a folder of its own here exactly as long as it stands reported as a folder.
   claim every _, folder in @folders {
-    every name: Text {
-      folder.children.has(name) == is_folder(folder.entries.stamps.get(name))
-    }
+    every name: Text { folder.children.has(name) == is_folder(folder.stamp(name)) }
   }
-
-spec fn is_folder(stamp: Stamp?) -> Bool { stamp is some(known) and known.kind is :folder }
-
-// Parents and children agree, so every folder can be reached from the top, and by one way only.
-spec fn is_linked(folders: Folders) -> Bool {
-  folders.has(top) and every id, folder in folders {
-    is_attached(folders, id, folder) and has_children(folders, id, folder)
-  }
-}
-
-spec fn is_attached(folders: Folders, id: FolderId, folder: Folder) -> Bool {
-  match folder.parent {
-    none => id == top
-    some(parent) => Int(parent) < Int(id)
-      and id != top
-      and folders.get(parent) is some(above)
-      and above.children.get(folder.key) == id
-  }
-}
-
-spec fn has_children(folders: Folders, id: FolderId, folder: Folder) -> Bool {
-  every name, child in folder.children {
-    folders.get(child) is some(below) and below.parent == id and below.key == name
-  }
-}
 
 pub fn Tree.new(identity: Identity) -> Tree {
   claim every id: FolderId { result.folders.has(id) == (id == top) }
@@ -87,14 +64,95 @@ pub fn Tree.new(identity: Identity) -> Tree {
   Tree { folders: Map.of_pairs([(top, Folder { path: "", identity, parent: none })]) }
 }
 
-// Records what was seen in a folder. Each name may be given only once.
+// Records what was seen in a folder.
 pub fn Tree.observe(edit self, id: FolderId, sightings: [Sighting]) -> Outcome {
+  require @folders.has(id)
+  proved require has_no_name_twice(sightings)
+
+  spec before = old @folders
+
+  // What was seen is remembered, and no other entry changes in a folder that stays.
+  claim @folders.has(id)
+  claim every seen in sightings { @folders[id].stamp(seen.name) == seen.stamp }
+  claim keeps_the_rest(before, @folders, id, sightings)
+
+  // No change is lost. Each name has its lines, and so does all that was in a dropped folder.
+  claim every seen in sightings { tells(result.changes, before[id], seen.name, seen.stamp) }
+  claim every other in result.dropped { tells_removal(result.changes, before[other]) }
+
+  // No change is told twice, since there are no more lines than those.
+  claim result.changes.size
+    == lines_for_names(before[id], sightings) + lines_for_folders(before, result.dropped)
+
+  // The outcome lists just the folders that have come and gone.
+  claim accounts_for(result, before, @folders)
+
   var outcome = Outcome {}
-  for Sighting { name, stamp } in sightings { @observe_name(id, name, stamp, edit outcome) }
+  for at, seen in sightings {
+    invariant @folders.has(id) and @folders[id].path == before[id].path
+    invariant every done in sightings[..at] { @folders[id].stamp(done.name) == done.stamp }
+    invariant keeps_the_rest(before, @folders, id, sightings[..at])
+    invariant accounts_for(outcome, before, @folders)
+    invariant every other in outcome.dropped { Int(id) < Int(other) <= old @last_id }
+    invariant @last_id >= old @last_id
+    invariant every new in outcome.added {
+      Int(new) > old @last_id
+        and @folders[new].parent == id
+        and sightings[..at].any(done => done.name == @folders[new].key)
+    }
+
+    invariant every done in sightings[..at] {
+      tells(outcome.changes, before[id], done.name, done.stamp)
+    }
+
+    invariant outcome.changes.size
+      == lines_for_names(before[id], sightings[..at]) + lines_for_folders(before, outcome.dropped)
+
+    spec earlier = outcome
+    spec midway = @folders
+    @observe_name(id, seen.name, seen.stamp, edit outcome)
+
+    // The count grows by this name's lines, and by those of the folders that it has dropped.
+    spec gone = outcome.dropped[earlier.dropped.size..]
+    prove midway[id].stamp(seen.name) == before[id].stamp(seen.name)
+    prove every other in gone { identical(midway.get(other), before.get(other)) }
+    prove lines_for_folders(midway, gone) == lines_for_folders(before, gone)
+    prove lines_for_folders(before, outcome.dropped)
+      == lines_for_folders(before, earlier.dropped) + lines_for_folders(before, gone)
+  }
+
   outcome
 }
 
 fn Tree.observe_name(edit self, id: FolderId, name: Str, stamp: Stamp?, edit outcome: Outcome) {
+  proved require @folders.has(id)
+
+  spec before = old @folders
+  spec earlier = old outcome
+
+  claim @folders.has(id) and @folders[id].path == before[id].path and @last_id >= old @last_id
+  claim every other: Text {
+    @folders[id].stamp(other) == if other == name { stamp } else { before[id].stamp(other) }
+  }
+
+  claim every other, was in before {
+    other == id or not @folders.has(other) or identical(@folders[other], was)
+  }
+
+  claim every other, folder in @folders {
+    before.has(other) or (Int(other) > old @last_id and folder.parent == id and folder.key == name)
+  }
+
+  claim every other: FolderId {
+    outcome.added.has(other)
+      == (earlier.added.has(other) or (@folders.has(other) and not before.has(other)))
+  }
+
+  claim drops_only_below(before, @folders, id, name)
+    and tells_drops(earlier, outcome, before, @folders)
+  claim tells(outcome.changes, before[id], name, stamp)
+  claim other_lines(earlier, outcome, before) == lines_for_name(before[id].stamp(name), stamp)
+
   told = @folders[id].entries.observe(name, stamp)
   if told is :modified(new) {
     outcome.changes.push(@folders[id].change(:modified, name, new))
@@ -119,24 +177,13 @@ fn Folder.change(self, action: Action, name: Str, stamp: Stamp) -> Change {
   Change { action, path: @path_of(name), kind: stamp.kind }
 }
 
-// Whether these are the same folder with the same entries. Their children may differ.
-spec fn is_unchanged(before: Folder, after: Folder) -> Bool {
-  identical(after, Folder { ..before, children: after.children })
-}
-
 fn add_child(edit folders: Folders, parent: FolderId, name: Str, id: FolderId, identity: Identity) {
   proved require is_linked(folders) and Int(parent) < Int(id) and not folders.has(id)
   proved require folders.get(parent) is some(above) and not above.children.has(name)
 
-  claim is_linked(folders)
+  claim is_linked(folders) and has_child_set(old folders, folders, parent, name, id)
   claim every other: FolderId {
     other == id or other == parent or identical(folders.get(other), (old folders).get(other))
-  }
-
-  claim folders.has(parent) and is_unchanged((old folders)[parent], folders[parent])
-  claim every other: Text {
-    folders[parent].children.get(other)
-      == if other == name { some(id) } else { (old folders)[parent].children.get(other) }
   }
 
   claim folders.get(id) is some(added)
@@ -153,35 +200,41 @@ fn drop_child(edit folders: Folders, parent: FolderId, name: Str, edit outcome: 
   proved require is_linked(folders)
   proved require folders.get(parent) is some(above) and above.children.has(name)
 
-  claim is_linked(folders)
+  spec before = old folders
+  spec earlier = old outcome
+
+  claim is_linked(folders) and has_child_set(before, folders, parent, name, none)
   claim every other, folder in folders {
-    other == parent or identical(some(folder), (old folders).get(other))
+    other == parent or identical(some(folder), before.get(other))
   }
 
-  claim folders.has(parent) and is_unchanged((old folders)[parent], folders[parent])
-  claim every other: Text {
-    folders[parent].children.get(other)
-      == if other == name { none } else { (old folders)[parent].children.get(other) }
-  }
+  claim drops_only_below(before, folders, parent, name)
+    and tells_drops(earlier, outcome, before, folders)
+  claim other_lines(earlier, outcome, before) == 0 and outcome.added == earlier.added
 
   doomed = with_descendants(folders, folders[parent].children[name])
   for at, id in reverse doomed {
     invariant every other: FolderId {
-      identical(
-        folders.get(other),
-        if doomed[at..].has(other) { none } else { (old folders).get(other) },
-      )
+      identical(folders.get(other), if doomed[at..].has(other) { none } else { before.get(other) })
     }
+
+    invariant tells_drops(earlier, outcome, before, folders)
+    invariant other_lines(earlier, outcome, before) == 0
 
     folder = folders.swap_remove(id) else panic("a child is in the tree")
-    for inner_name, inner in folder.entries.stamps {
-      outcome.changes.push(folder.change(:removed, inner_name, inner))
-    }
-
+    folder.add_removals(edit outcome.changes)
     outcome.dropped.push(id)
   }
 
   folders[parent].children.swap_remove(name)
+}
+
+fn Folder.add_removals(self, edit changes: List<Change>) {
+  claim (old changes).is_prefix_of(changes)
+    and changes.size == old changes.size + @entries.stamps.size
+  claim tells_removal(changes, self)
+
+  for name, stamp in @entries.stamps { changes.push(@change(:removed, name, stamp)) }
 }
 
 // Lists a folder and all those below it, each after its parent.
@@ -196,21 +249,11 @@ fn with_descendants(folders: Folders, root: FolderId) -> List<FolderId> {
 
   var found: List<FolderId> = [root], done = 0
   while done < found.size {
-    invariant found.has(root)
     invariant every id in found { is_within(folders, id, root, found) }
-    invariant every id in found[..done] {
-      every _, child in folders[id].children { found.has(child) }
-    }
 
     found.append(folders[found[done]].children.values())
     done += 1
   }
 
   found
-}
-
-spec fn is_within(folders: Folders, id: FolderId, root: FolderId, found: [FolderId]) -> Bool {
-  Int(id) >= Int(root)
-    and folders.get(id) is some(folder)
-    and (id == root or folder.parent is some(parent) and found.has(parent))
 }
