@@ -5,8 +5,9 @@ import cli
 import io
 import sockets
 import ./monitor { Monitor, Settings, TopIsGone }
-import ./pacer { PerSecond }
+import ./pacer { Pacer, PerSecond }
 import ./scores { HalfLife }
+import ./watches { Watches }
 
 // Reports each change below FOLDER as a line of JSON.
 data Options {
@@ -44,6 +45,17 @@ fn run(edit running: Monitor, top: Path) -> u8 {
 }
 
 fn main() -> u8 {
+  // The allowances are those on the command line, and nothing starts them afresh.
+  claim before Monitor.start(_, settings) {
+    any cli.read<Options>(_, _, _, _, _) returned options {
+      settings.watches == options.watches and settings.polls == options.polls
+    }
+  }
+
+  claim Monitor.start.calls.size <= 1
+  claim never uses Watches.open except [Monitor.start]
+  claim never uses Pacer.new except [Monitor.start]
+
   options = cli.read<Options>("watchbudget") catch e { return cli.report(e) }
   top = options.folder.path()
   settings = Settings {

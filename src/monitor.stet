@@ -6,6 +6,7 @@
 import tasks
 import ./areas { Areas }
 import ./disk { Findings, Look }
+import ./entries { Identity }
 import ./hints { Hints }
 import ./pacer { Pacer, PerSecond }
 import ./schedule { Schedule }
@@ -52,8 +53,8 @@ pub type Monitor {
   top: Path,
   settings: Settings,
   tree: Tree,
-  statuses: Map<FolderId, Status> = Map(),  // has the same keys as the tree
-  schedule: Schedule = Schedule(),
+  statuses: Map<FolderId, Status>,  // has the same keys as the tree
+  schedule: Schedule,
   pacer: Pacer,
   scores: Scores,
   watches: Watches,
@@ -64,17 +65,39 @@ pub type Monitor {
   next_report_at: MonotonicTime,
   heard_until: MonotonicTime,  // when the kernel's queue was last found empty
 }
+  // Every folder is watched or else in the rotation, and nothing is spent on one that has gone.
+  claim every id: FolderId {
+    @tree.folders.has(id) == (@watches.has(id) or @schedule.is_polled(id))
+  }
+
+  claim @watches.allowance == @settings.watches and @pacer.allowance == @settings.polls
 
 // Takes the inventory that later changes are measured against.
 pub fn Monitor.start(top: Path, settings: Settings) -> Monitor {
   now = Clock.monotonic()
+  identity = disk.identify(top)
+  watches = Watches.open(settings.watches)
+  Survey { known, statuses, scores, entry_count, problems } =
+    take_inventory(top, identity, settings)
+
+  // The first folders to be scanned get the watches.
+  var schedule = Schedule()
+  ranked = scores.highest_first(known.folders.keys())
+  for at, id in ranked {
+    invariant every other: FolderId { schedule.is_polled(other) == ranked[..at].has(other) }
+
+    schedule.poll(id)
+  }
+
   var monitor = Monitor {
     top,
     settings,
-    tree: Tree(disk.identify(top)),
+    tree: known,
+    statuses,
+    schedule,
     pacer: Pacer(settings.polls, now),
-    scores: Scores(settings.half_life),
-    watches: Watches.open(settings.watches),
+    scores,
+    watches,
     hints: Hints(settings.settle),
     stream: Stream(settings.settle),
     next_slice_at: now,
@@ -83,33 +106,39 @@ pub fn Monitor.start(top: Path, settings: Settings) -> Monitor {
     heard_until: now,
   }
 
-  monitor.take_inventory()
+  monitor.stream.add(:ready(Inventory { folders: monitor.tree.folders.size, entries: entry_count }))
+  for (id, findings) in problems { monitor.note_problem(id, findings) }
   monitor
 }
 
-fn Monitor.take_inventory(edit self) {
-  var waiting: List<FolderId> = [tree.top], entry_count = 0
-  var problems = List<(FolderId, Findings)>()
+// What the inventory has found.
+type Survey {
+  known: Tree,
+  scores: Scores,
+  statuses: Map<FolderId, Status> = Map(),
+  entry_count: Int = 0,
+  problems: List<(FolderId, Findings)> = [],
+}
+
+fn take_inventory(top: Path, identity: Identity, settings: Settings) -> Survey {
+  var survey = Survey { known: Tree(identity), scores: Scores(settings.half_life) }
+  var waiting: List<FolderId> = [tree.top]
   while waiting.pop() is some(id) {
     began = Clock.monotonic()
-    findings = match disk.scan(@top, @tree.folders[id], @settings.skip) {
+    findings = match disk.scan(top, survey.known.folders[id], settings.skip) {
       :found(found) => found
       :gone => Findings {}  // It's dealt with at its turn.
     }
 
-    @statuses[id] = Status { known_until: began, scan_time: Clock.monotonic() - began }
-    @scores.add(id, last_written(findings.sightings))
-    outcome = @tree.observe(id, findings.sightings)
-    entry_count += outcome.changes.size
+    survey.statuses[id] = Status { known_until: began, scan_time: Clock.monotonic() - began }
+    survey.scores.add(id, last_written(findings.sightings))
+    outcome = survey.known.observe(id, findings.sightings)
+    survey.entry_count += outcome.changes.size
     waiting.extend(outcome.added)
-    if findings.problem is not none { problems.push((id, findings)) }
+    if findings.problem is not none { survey.problems.push((id, findings)) }
   }
 
-  // The first folders to be scanned get the watches.
-  for id in @scores.highest_first(@tree.folders.keys()) { @schedule.poll(id) }
-
-  @stream.add(:ready(Inventory { folders: @tree.folders.size, entries: entry_count }))
-  for (id, findings) in problems { @note_problem(id, findings) }
+  survey
 }
 
 // When the newest of these files was written, which is the best guess at a folder's activity before
@@ -281,17 +310,28 @@ fn Monitor.trace_loss(edit self, id: FolderId) {
 fn Monitor.record(edit self, id: FolderId, findings: Findings) {
   proved require tree.has_no_name_twice(findings.sightings)
 
+  known_until = @known_until(id)
   Outcome { changes, added, dropped } = @tree.observe(id, findings.sightings)
   for change in changes { @stream.add(Line.of(change)) }
-  for folder in dropped {
+  for at, folder in dropped {
+    invariant every other: FolderId {
+      (@watches.has(other) or @schedule.is_polled(other))
+        == ((old @tree).folders.has(other) and not dropped[..at].has(other))
+    }
+
     @statuses.swap_remove(folder)
     @schedule.forget(folder)
     @scores.remove(folder)
     @watches.remove(folder)
   }
 
-  for folder in added {
-    @statuses[folder] = Status { known_until: @known_until(id) }
+  for at, folder in added {
+    invariant every other: FolderId {
+      (@watches.has(other) or @schedule.is_polled(other))
+        == (@tree.folders.has(other) and ((old @tree).folders.has(other) or added[..at].has(other)))
+    }
+
+    @statuses[folder] = Status { known_until }
     @scores.add(folder, Clock.monotonic())
     @schedule.hurry(folder)
   }
@@ -305,6 +345,8 @@ fn Monitor.record(edit self, id: FolderId, findings: Findings) {
 
 // A folder that can't be read is reported once, and then polled until a scan of it succeeds.
 fn Monitor.note_problem(edit self, id: FolderId, findings: Findings) {
+  claim identical(@tree, old @tree)
+
   problem = findings.problem else return
   @unwatch(id)
   if replace(edit @statuses[id].is_unreadable, true) { return }

@@ -25,14 +25,22 @@ pub fn Schedule.new() -> Schedule { Schedule {} }
 
 pub fn Schedule.is_polled(self, id: FolderId) -> Bool { @rounds.polled.has(id) }
 
+// Whether this folder is now polled or not, as given, and all the others are as they were.
+spec fn Schedule.only_sets(self, before: Schedule, id: FolderId, is_polled: Bool) -> Bool {
+  every other: FolderId {
+    @is_polled(other) == if other == id { is_polled } else { before.is_polled(other) }
+  }
+}
+
 pub fn Schedule.poll(edit self, id: FolderId) {
-  claim @is_polled(id)
+  claim @only_sets(old self, id, true)
   claim @scans_left() == (old self).scans_left()
 
   @rounds.join(id)
 }
 
 pub fn Schedule.stop_polling(edit self, id: FolderId) {
+  claim @only_sets(old self, id, false)
   claim @scans_left() == (old self).scans_left()
 
   @rounds.leave(id)
@@ -40,7 +48,7 @@ pub fn Schedule.stop_polling(edit self, id: FolderId) {
 
 // Polls a folder, and asks for an extra scan of it soon.
 pub fn Schedule.hurry(edit self, id: FolderId) {
-  claim @is_polled(id)
+  claim @only_sets(old self, id, true)
   claim @scans_left() == (old self).scans_left()
 
   @poll(id)
@@ -56,6 +64,7 @@ pub fn Schedule.audit(edit self, ids: [FolderId]) {
 
 // Makes sure that `next` doesn't return a folder that no longer exists.
 pub fn Schedule.forget(edit self, id: FolderId) {
+  claim @only_sets(old self, id, false)
   claim @scans_left() == (old self).scans_left()
 
   @rounds.leave(id)

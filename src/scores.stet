@@ -66,5 +66,7 @@ pub fn Scores.outscored_by(self, id: FolderId) -> FolderId? {
 }
 
 pub fn Scores.highest_first(self, ids: [FolderId]) -> List<FolderId> {
+  claim every id: FolderId { result.has(id) == ids.has(id) }
+
   ids.sorted_by(id => @rank(id)).reversed()
 }

@@ -24,6 +24,11 @@ pub type Watches {
 }
   claim @holders.size <= @allowance and @ceiling <= @allowance
 
+  // A folder counts as watched just when the events of a watch of its own lead to it.
+  claim every folder, id in @ids { @holders.get(id) == folder }
+  claim every id, folder in @holders { @ids.get(folder) == id }
+  claim @watcher is not none or @ids.is_empty()
+
 fn failure(reason: FsError) -> io.Error { io.Error { path: "inotify", reason } }
 
 pub fn Watches.open(allowance: Size) -> Watches {
@@ -64,6 +69,11 @@ pub fn Watches.add(edit self, folder: FolderId, path: Path) -> Bool {
   }
 
   claim every id, _ in old @holders { @holders.has(id) }
+  claim every other: FolderId {
+    @has(other) == if other == folder { result } else { (old self).has(other) }
+  }
+
+  claim if result { Watch.add(path: path) returned :ok(_) }
   claim @allowance == old @allowance
 
   if not @has_room() { return false }
@@ -86,6 +96,7 @@ pub fn Watches.add(edit self, folder: FolderId, path: Path) -> Bool {
 pub fn Watches.remove(edit self, folder: FolderId) {
   // A watch is counted until the kernel has been told to remove it.
   claim every id, _ in old @holders { @holders.has(id) or Watch.remove(id: id) called }
+  claim every other: FolderId { @has(other) == (other != folder and (old self).has(other)) }
   claim @allowance == old @allowance
 
   id = @ids.get(folder) else return
