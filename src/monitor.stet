@@ -157,6 +157,13 @@ pub fn Monitor.run(edit self) {
   // No line that was found is left unwritten, unless the output or the inotify handle has failed.
   claim if succeeds or fails TopIsGone { @stream.waiting().is_empty() }
 
+  // Turns, watches and the end of polling all go through the functions that have the claims on
+  // them.
+  claim never uses Schedule.new
+  claim never uses Schedule.next except [Monitor.scan_some]
+  claim never uses Schedule.stop_polling except [Monitor.scan]
+  claim never uses Watches.add except [Monitor.scan]
+
   while not tasks.is_canceled() {
     @step() catch TopIsGone(gone) {
       @stream.finish()
@@ -168,6 +175,9 @@ pub fn Monitor.run(edit self) {
 }
 
 fn Monitor.step(edit self) {
+  // However much else there is to do, each step has time for scans and for the output.
+  claim if succeeds { Monitor.scan_some called and Stream.write_ready called }
+
   if Clock.monotonic() >= @next_audit_at { @begin_audit() }
 
   // A request to stop would make a look fail, as if its folder were unreadable.
@@ -194,6 +204,8 @@ fn Monitor.listen(edit self) {
 }
 
 fn Monitor.wake_at(self) -> MonotonicTime {
+  claim result <= max(@next_slice_at, max(@pacer.ready_at(), @schedule.ready_at()))
+
   next_scan_at = max(@next_slice_at, max(@pacer.ready_at(), @schedule.ready_at()))
   times = [next_scan_at, @next_audit_at, @next_report_at, @hints.ready_at(), @stream.ready_at()]
   times.min() else panic("there are several times")
@@ -228,6 +240,15 @@ fn Monitor.scan_some(edit self) {
   // Each scan has been paid for.
   claim before Monitor.scan(_, _) { Pacer.spend.calls.size == Monitor.scan.calls.size + 1 }
 
+  // The folder whose turn it is gets scanned.
+  claim after Schedule.next(_, _) returned some(id) { Monitor.scan(_, id) called }
+
+  // It stops only when the slice is over, the allowance is spent or no scan is due.
+  claim if succeeds {
+    last Schedule.next returned none
+      or last Clock.monotonic returned now and (now >= @next_slice_at or not @pacer.is_ready(now))
+  }
+
   @next_slice_at = Clock.monotonic() + scan_slice
   loop {
     now = Clock.monotonic()
@@ -239,6 +260,11 @@ fn Monitor.scan_some(edit self) {
 }
 
 fn Monitor.scan(edit self, id: FolderId) {
+  claim disk.scan.calls.size == 1
+  claim before disk.scan(top, folder, _) {
+    top == old @top and identical(some(folder), (old @tree).folders.get(id))
+  }
+
   // The watch comes first, so that no change can fall between the scan and the watch.
   claim before Watches.add(_, watched, _) { watched == id and disk.scan never called }
 

@@ -20,6 +20,10 @@ pub type Schedule {
   in_hurried: Set<FolderId> = Set(),
   audits: Set<FolderId> = Set(),  // get the extra scans that no hurried folder needs
 }
+  // Nothing but `next` takes a turn, begins a round or puts the next one off.
+  claim every method except [next, take_extra] {
+    identical(@rounds.due, old @rounds.due) and @next_round_at == old @next_round_at
+  }
 
 pub fn Schedule.new() -> Schedule { Schedule {} }
 
@@ -79,6 +83,10 @@ spec fn Schedule.scans_left(self) -> Int {
 
 // The earliest time at which `next` may have a folder.
 pub fn Schedule.ready_at(self) -> MonotonicTime {
+  // A caller that sleeps until then misses no turn, and no round.
+  claim if not @rounds.due.is_empty() { result == MonotonicTime.distant_past() }
+  claim every _ in @rounds.polled { result <= @next_round_at }
+
   is_idle = @rounds.due.is_empty() and @hurried.is_empty() and @audits.is_empty()
   if not is_idle { return MonotonicTime.distant_past() }
   if @rounds.upcoming.is_empty() { MonotonicTime.distant_future() } else { @next_round_at }
@@ -94,6 +102,18 @@ pub fn Schedule.next(edit self, now: MonotonicTime) -> FolderId? {
   }
 
   claim identical(@rounds.polled, old @rounds.polled)
+  claim if result is none { @rounds.due.is_empty() }
+
+  // Once a round is over and a second old, the next one begins, with every polled folder in it.
+  spec is_time = (old @rounds).due.is_empty() and now >= old @next_round_at
+  claim every id in @rounds.polled {
+    if is_time { @rounds.due.has(id) or result == id }
+  }
+
+  claim @next_round_at == old @next_round_at or (is_time and @next_round_at == now + 1s)
+
+  // Until then, no folder gets another turn.
+  claim every id in @rounds.due { is_time or (old @rounds).due.has(id) }
 
   if @rounds.due.is_empty() and now >= @next_round_at and not @rounds.upcoming.is_empty() {
     @rounds.begin()
@@ -107,7 +127,7 @@ pub fn Schedule.next(edit self, now: MonotonicTime) -> FolderId? {
 }
 
 fn Schedule.take_extra(edit self) -> FolderId? {
-  claim identical(@rounds, old @rounds)
+  claim identical(@rounds, old @rounds) and @next_round_at == old @next_round_at
   claim @streak == if result is none { old @streak } else { 0 }
 
   while @hurried.pop_front() is some(id) {
