@@ -61,6 +61,13 @@ pub fn path_of(top: Path, folder: Folder) -> Path {
 pub fn scan(top: Path, folder: Folder, skip: Set<Text>) -> Look {
   claim result.has_no_name_twice()
 
+  // It lists one folder, and at most twice.
+  claim never uses Fs.list except [io.Folder.list_names]
+  claim io.Folder.list_names.calls.size <= 2
+  claim before io.Folder.list_names(opened, below) {
+    below == "" and every io.Folder.list_names(first, _) returned _ { first.name == opened.name }
+  }
+
   // It passes over no name that was known, and none that its listing gave.
   claim every name, _ in folder.entries.stamps { result.covers(name) }
   claim result is :gone | :found(Findings { problem: some(_), .. })

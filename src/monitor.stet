@@ -164,6 +164,10 @@ pub fn Monitor.run(edit self) {
   claim never uses Schedule.stop_polling except [Monitor.scan]
   claim never uses Watches.add except [Monitor.scan]
 
+  // No folder is listed, except by a scan that the pacer has granted.
+  claim never uses Fs.list except [disk.scan]
+  claim never uses disk.scan except [Monitor.scan_some]
+
   while not tasks.is_canceled() {
     @step() catch TopIsGone(gone) {
       @stream.finish()
@@ -237,8 +241,10 @@ fn Monitor.follow_hints(edit self) {
 }
 
 fn Monitor.scan_some(edit self) {
-  // Each scan has been paid for.
+  // Each scan has been paid for, at the time when it was begun.
   claim before Monitor.scan(_, _) { Pacer.spend.calls.size == Monitor.scan.calls.size + 1 }
+  claim before disk.scan(_, _, _) { Pacer.spend.calls.size == disk.scan.calls.size + 1 }
+  claim before Pacer.spend(_, time) { last Clock.monotonic returned now and time == now }
 
   // The folder whose turn it is gets scanned.
   claim after Schedule.next(_, _) returned some(id) { Monitor.scan(_, id) called }

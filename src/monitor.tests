@@ -310,6 +310,23 @@ test "under a flood, each quiet folder is scanned once a round, and the allowanc
   for first in 0..scan_times.size - 20 { expect scan_times[first + 20] - scan_times[first] >= 1s }
 }
 
+test "the disk sees as many listings as are allowed and no more, whatever calls for them" {
+  sim.set_max_delay(0ms)
+  for number in 0..30 { io.make_folders("t/c/{number}") }
+  var monitor = start(watches: each(0, 3, 99), polls: 10)
+  var counts: List<Int> = [Fs.list.calls.size]
+  for number in 0..50 {
+    io.make_folders("t/a/new{number}/inner")
+    io.save("t/b/busy", "{number}")
+    if number == 20 { monitor.begin_audit() }
+    if number == 30 { Watch.emit(-1, :events_lost, false, 0, []) }
+    monitor.pass(100ms)
+    counts.push(Fs.list.calls.size)
+  }
+
+  for first in 0..=40 { expect 9 <= counts[first + 10] - counts[first] <= 10 }
+}
+
 // Few places, so that steps often meet. Each can hold a file or a folder.
 table Place  | path: Str {
   a          | "a"

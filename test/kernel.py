@@ -1,13 +1,16 @@
 #!/usr/bin/env python3
 """Tries the built program, $PROGRAM, against the real kernel. It runs in an empty folder."""
 import contextlib
+import ctypes
 import glob
 import json
+import math
 import os
 import random
 import shutil
 import signal
 import stat
+import struct
 import subprocess
 import threading
 import time
@@ -160,6 +163,40 @@ def test_queue_overflow():
         assert sum(path.startswith("loud/") for _, path in run.changes) == count
 
 
+def record_listings(folders, count, meanwhile):
+    """Has the kernel tell which of these folders are listed, and returns the next ones in order."""
+    libc = ctypes.CDLL(None)
+    in_access, listed = 1, []
+    with open(libc.inotify_init1(os.O_NONBLOCK), "rb") as events:
+        by_id = {libc.inotify_add_watch(events.fileno(), f.encode(), in_access): f for f in folders}
+        assert -1 not in by_id
+        events.read()
+
+        # No event has a name, since no file is read. One listing may take several reads.
+        def has_enough():
+            meanwhile()
+            for event in struct.iter_unpack("iIII", events.read() or b""):
+                if listed[-1:] != [by_id[event[0]]]:
+                    listed.append(by_id[event[0]])
+            return len(listed) >= count
+
+        wait_until(f"{count} listings", has_enough)
+    return listed
+
+
+def test_listings():
+    folders = [f"paced/{number}" for number in range(50)]
+    for folder in folders:
+        os.makedirs(folder)
+    with Run("paced", 0, "--polls", "40"):
+        began = time.monotonic()
+        listed = record_listings(folders, 150, lambda: write(f"{random.choice(folders[:5])}/file"))
+        assert len(listed) <= 40 * math.ceil(time.monotonic() - began)
+
+    # Between two listings of a folder, each of the others has exactly one, busy or not.
+    assert sorted(listed[:50]) == sorted(folders) and listed[50:] == listed[:-50]
+
+
 def test_large_tree():
     folders = [f"large/{a}/{b}/{c}" for a in range(5) for b in range(100) for c in range(100)]
     for folder in folders:
@@ -209,5 +246,6 @@ if __name__ == "__main__":
     test_watches_follow_the_work()
     test_churn()
     test_queue_overflow()
+    test_listings()
     test_large_tree()
     test_odd_entries()
