@@ -3,29 +3,47 @@
 import ./disk { are_distinct }
 import ./tree { FolderId }
 
+// None of the changes behind a folder's hints was made before `since`.
+type Waiting { id: FolderId, since: MonotonicTime, ready_at: MonotonicTime }
+
 pub type Hints {
   wait: Duration,
   names: Map<FolderId, Set<Text>> = Map(),
-  queue: Deque<(MonotonicTime, FolderId)> = Deque(),  // each key of `names`, and when it's ready
+  queue: Deque<Waiting> = Deque(),  // has each key of `names`
 }
 
 pub fn Hints.new(wait: Duration) -> Hints { Hints { wait } }
 
 // A later hint doesn't put the look off, so a file that's always being written is still reported.
-pub fn Hints.add(edit self, id: FolderId, name: Str, now: MonotonicTime) {
-  if not @names.has(id) { @queue.push_back((now + @wait, id)) }
+pub fn Hints.add(edit self, id: FolderId, name: Str, since: MonotonicTime, now: MonotonicTime) {
+  if not @names.has(id) {
+    @queue.push_back(Waiting { id, since, ready_at: now + @wait })
+  }
+
   @names.get_or_insert(id, Set()).add(name)
 }
 
 pub fn Hints.ready_at(self) -> MonotonicTime {
-  if @queue.first() is some((time, _)) { time } else { MonotonicTime.distant_future() }
+  @queue.first()?.ready_at else MonotonicTime.distant_future()
+}
+
+// The earliest that a change may have been made, of those that are waiting here.
+pub fn Hints.since(self) -> MonotonicTime {
+  @queue.first()?.since else MonotonicTime.distant_future()
+}
+
+// How many folders and names there are to look at.
+pub fn Hints.size(self) -> Int {
+  var total = @names.size
+  for _, names in @names { total += names.size }
+  total
 }
 
 pub fn Hints.take_ready(edit self, now: MonotonicTime) -> (FolderId, List<Text>)? {
   claim if result is some((_, names)) { are_distinct(names) }
 
   if now < @ready_at() { return none }
-  (_, id) = try @queue.pop_front()
+  id = (try @queue.pop_front()).id
   names = @names.swap_remove(id) else panic("a queued folder has names")
   (id, names.into_list())
 }
@@ -33,8 +51,9 @@ pub fn Hints.take_ready(edit self, now: MonotonicTime) -> (FolderId, List<Text>)
 test "a folder's hints are ready together, counting from the first" {
   start = Clock.monotonic()
   var hints = Hints(20ms)
-  hints.add(tree.top, "a", start)
-  for name in ["b", "a"] { hints.add(tree.top, name, start + 19ms) }
+  hints.add(tree.top, "a", start - 1s, start)
+  for name in ["b", "a"] { hints.add(tree.top, name, start, start + 19ms) }
+  expect hints.since() == start - 1s and hints.size() == 3
   expect hints.take_ready(start + 19ms) is none
   expect hints.take_ready(start + 20ms) is some((_, names)) and names == ["a", "b"]
   expect hints.take_ready(start + 1h) is none

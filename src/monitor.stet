@@ -6,6 +6,7 @@
 import tasks
 import ./areas { Areas }
 import ./disk { Findings, Look }
+import ./disk_speed { DiskSpeed }
 import ./entries { Identity }
 import ./hints { Hints }
 import ./pacer { Pacer, PerSecond }
@@ -37,6 +38,10 @@ const hint_slice = 5ms
 // Even when there's work to do, the loop waits this long, so that it hears about the outside world.
 const shortest_wait = 100us
 
+// An event has no time on it, so it's only known to be later than the end of the last wait. This
+// keeps that from being long ago.
+const longest_wait = 100ms
+
 // The kernel doesn't report a write through a memory map, through a hard link in another folder or
 // from another machine, and nor a mount. So watched folders are scanned too, this often.
 const audit_period = 1m
@@ -63,7 +68,7 @@ pub type Monitor {
   next_slice_at: MonotonicTime,
   next_audit_at: MonotonicTime,
   next_report_at: MonotonicTime,
-  heard_until: MonotonicTime,  // when the kernel's queue was last found empty
+  disk_speed: DiskSpeed = DiskSpeed(),
 }
   // Every folder is watched or else in the rotation, and nothing is spent on one that has gone.
   claim every id: FolderId {
@@ -103,7 +108,6 @@ pub fn Monitor.start(top: Path, settings: Settings) -> Monitor {
     next_slice_at: now,
     next_audit_at: now + audit_period,
     next_report_at: now,
-    heard_until: now,
   }
 
   monitor.stream.add(:ready(Inventory { folders: monitor.tree.folders.size, entries: entry_count }))
@@ -200,11 +204,12 @@ fn Monitor.listen(edit self) {
   now = Clock.monotonic()
   if @hints.ready_at() <= now {
     _ = tasks.sleep(0s)
-  } else if @watches.read(max(@wake_at() - now, shortest_wait)) is some(notices) {
-    for notice in notices { @hear(notice) }
-  } else {
-    @heard_until = now
+    return
   }
+
+  since = @watches.heard_until
+  notices = @watches.read(min(max(@wake_at() - now, shortest_wait), longest_wait)) else return
+  for notice in notices { @hear(notice, since) }
 }
 
 fn Monitor.wake_at(self) -> MonotonicTime {
@@ -221,11 +226,14 @@ fn Monitor.begin_audit(edit self) {
   @next_audit_at = Clock.monotonic() + audit_period
 }
 
-fn Monitor.hear(edit self, notice: Notice) {
+// The notice is of something that happened after `since`.
+fn Monitor.hear(edit self, notice: Notice, since: MonotonicTime) {
   match notice {
-    :entry(id, name) => if not @settings.skip.has(name) { @hints.add(id, name, Clock.monotonic()) }
+    :entry(id, name) => if not @settings.skip.has(name) {
+      @hints.add(id, name, since, Clock.monotonic())
+    }
     :itself(id) => if @tree.folders[id].parent is some(parent) {
-      @hints.add(parent, @tree.folders[id].name(), Clock.monotonic())
+      @hints.add(parent, @tree.folders[id].name(), since, Clock.monotonic())
     }
     :ended(id) => @unwatch(id)
     // The end of any watch may be among what was lost, so none of them can be trusted.
@@ -236,7 +244,10 @@ fn Monitor.hear(edit self, notice: Notice) {
 fn Monitor.follow_hints(edit self) {
   deadline = Clock.monotonic() + hint_slice
   while Clock.monotonic() < deadline and @hints.take_ready(Clock.monotonic()) is some((id, names)) {
-    if @tree.folders.has(id) { @absorb(id, disk.check(@top, @tree.folders[id], names)) }
+    if not @tree.folders.has(id) { continue }
+    began = Clock.monotonic()
+    @absorb(id, disk.check(@top, @tree.folders[id], names))
+    @disk_speed.note(Clock.monotonic() - began, names.size)
   }
 }
 
@@ -285,8 +296,10 @@ fn Monitor.scan(edit self, id: FolderId) {
   began = Clock.monotonic()
   look = disk.scan(@top, @tree.folders[id], @settings.skip)
   @absorb(id, look)
-  if look is :found(Findings { problem: none, .. }) {
-    @statuses[id] = Status { known_until: began, scan_time: Clock.monotonic() - began }
+  if look is :found(Findings { problem: none, sightings }) {
+    scan_time = Clock.monotonic() - began
+    @statuses[id] = Status { known_until: began, scan_time }
+    @disk_speed.note(scan_time, sightings.size)
     if @watches.has(id) { @schedule.stop_polling(id) }
   }
 }
@@ -385,10 +398,14 @@ fn Monitor.note_problem(edit self, id: FolderId, findings: Findings) {
   @stream.add(:unreadable(Problem { path: @tree.folders[id].shown_path(), reason: "{problem}" }))
 }
 
-// A change that a watch has heard of may still be among the hints, which wait for `settle`.
+// A change in a watched folder may still be in the kernel's queue, or among the hints.
 fn Monitor.known_until(self, id: FolderId) -> MonotonicTime {
   scanned = @statuses[id].known_until
-  if @schedule.is_polled(id) { scanned } else { max(scanned, @heard_until - @settings.settle) }
+  if @schedule.is_polled(id) {
+    scanned
+  } else {
+    max(scanned, min(@watches.heard_until, @hints.since()))
+  }
 }
 
 // An area's delay covers every change that has been made there so far, from when it was made to
@@ -401,9 +418,12 @@ fn Monitor.delays(self, now: MonotonicTime) -> Delays {
   var longest_scan = 0s
   for _, status in @statuses { longest_scan = max(longest_scan, status.scan_time) }
   margin = @settings.settle + (scan_slice + hint_slice) * 3 + longest_scan
-  backlog = max(now - @hints.ready_at(), 0s)
+
+  // All the hints may be ahead of a change, and they get one slice for each slice of scans.
+  backlog = @disk_speed.time_for(@hints.size()) * ((hint_slice + scan_slice) / hint_slice)
   for id in @watches.folders() {
-    summary.add(@tree.folders[id].path, :watched(@settings.settle + backlog + margin))
+    delay = now - @known_until(id) + @settings.settle + backlog + margin
+    summary.add(@tree.folders[id].path, :watched(delay))
   }
 
   @schedule.forecast(

@@ -277,6 +277,84 @@ test "a change comes within its area's delay, however busy the other areas are" 
   expect summary(take_lines()).words().has("+c/{target % 20}/quiet")
 }
 
+// A disk on which each name takes 2 ms to examine.
+type SlowDisk {}
+
+SlowDisk is FileInfo {
+  forward stat_of,
+    id_of,
+    open_parent,
+    read_folder,
+    read_names,
+    read_link_in,
+    disk_space,
+    get_attribute,
+    read_attributes,
+    check_access,
+    has_writer_in,
+    real_path_of,
+    take_cause,
+    forget_causes,
+    are_new_files_private
+
+  fn stat(self, at: At, follow: Bool) -> FileInfo.stat {
+    Sim.delay(2)
+    FileInfo.stat(at, follow)
+  }
+}
+
+// Makes a change in t/b, and lets the monitor stall. Then it asks for b's delay every
+// millisecond until the change is found. Returns the shortest of those, and how long the change
+// really took.
+fn Monitor.promised_and_taken(edit self, stall: Duration) -> (Duration, Duration) {
+  made_at = Clock.monotonic()
+  _ = Fs.write("t/b/quiet", "")
+  _ = tasks.sleep(stall)
+  var promised = forever
+  while not summary(take_lines()).words().has("+b/quiet") {
+    // Once the change has been found, a report would come after its line.
+    if not @tree.folders.any((_, folder) => folder.entries.stamps.has("quiet")) {
+      promised = min(promised, Duration.from_ms(@delays_now()["b"].worst_delay_ms))
+    }
+
+    @pass(1ms)
+  }
+
+  (promised, Clock.monotonic() - made_at)
+}
+
+test "a watched area's delay covers the time that the program was held up" {
+  sim.set_max_delay(0ms)
+  var monitor = start(watches: 99)
+  monitor.pass(3s)
+  (promised, taken) = monitor.promised_and_taken(stall: 5s)
+  expect taken <= promised <= taken + 100ms
+}
+
+test "a watched area's delay covers the hints that are ahead of a change"
+    with FileInfo = SlowDisk {} {
+  sim.set_max_delay(0ms)
+  for number in 0..20 { io.make_folders("t/c/{number}") }
+  var monitor = start(watches: 99)
+  monitor.pass(3s)
+  for number in 0..200 { _ = Fs.write("t/c/{number % 20}/{number}", "") }
+  monitor.pass(1ms)
+  (promised, taken) = monitor.promised_and_taken(stall: 0s)
+  expect 400ms <= taken <= promised
+}
+
+test "a watched area's delay stays short when it's idle, and when events never stop" {
+  sim.set_max_delay(0ms)
+  var monitor = start(watches: 99)
+  monitor.pass(9s)
+  for number in 0..100 {
+    _ = Fs.write("t/b/three", "{number}")
+    _ = tasks.sleep(10ms)
+    monitor.step()
+    expect monitor.delays_now()["b"].worst_delay_ms <= 250
+  }
+}
+
 test "under a flood, each quiet folder is scanned once a round, and the allowance is kept" {
   sim.set_max_delay(0ms)  // Each step then makes at most one scan, at the step's start.
   for number in 0..20 { io.make_folders("t/c/quiet{number}") }

@@ -21,6 +21,8 @@ pub type Watches {
   pub readonly holders: Map<Int, FolderId> = Map(),
   ids: Map<FolderId, Int> = Map(),
   refused: Set<FolderId> = Set(),
+  // Every event from before this time has been read.
+  pub readonly heard_until: MonotonicTime = MonotonicTime.distant_past(),
 }
   claim @holders.size <= @allowance and @ceiling <= @allowance
 
@@ -108,16 +110,26 @@ pub fn Watches.remove(edit self, folder: FolderId) {
   @ids.swap_remove(folder)
 }
 
+// A read that leaves events in the kernel's queue has filled its buffer, which takes 240 or more.
+const short_read = 100
+
 // Waits for notices. Returns none if there was nothing to read in all that time.
-pub fn Watches.read(self, patience: Duration) -> List<Notice>? {
+pub fn Watches.read(edit self, patience: Duration) -> List<Notice>? {
   watcher = @watcher else {
     _ = tasks.sleep(patience)
     return none
   }
 
+  began = Clock.monotonic()
   match tasks.limit_waits(patience, () => Watch.read(watcher)) {
-    :ok(changes) => changes.filter_map(change => @notice_of(change))
-    :timed_out => none
+    :ok(changes) => {
+      if changes.size < short_read { @heard_until = began }
+      changes.filter_map(change => @notice_of(change))
+    }
+    :timed_out => {
+      @heard_until = min(began + patience, Clock.monotonic())
+      none
+    }
     :canceled => []
     :malformed => [:overflow]
     :failed(reason) => fail failure(reason)

@@ -43,6 +43,16 @@ test "a second path to a watched folder doesn't share its watch" {
   expect not watches.add(b, "moved") and watches.was_refused(b)
 }
 
+test "the kernel's queue counts as heard unless a read may have left something in it" {
+  var watches = Watches.open(5)
+  expect watches.add(a, "a") and watches.read(1s) is none
+  quiet_until = watches.heard_until
+  _ = tasks.sleep(1s)
+  for number in 0..240 { _ = Fs.write("a/{number}", "") }
+  expect watches.read(1s) is not none and watches.heard_until == quiet_until
+  expect watches.read(1s) is none and watches.heard_until >= quiet_until + 2s
+}
+
 test "events become notices about folders" {
   var watches = Watches.open(5)
   expect watches.add(a, "a") and watches.add(b, "b")

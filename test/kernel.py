@@ -163,6 +163,19 @@ def test_queue_overflow():
         assert sum(path.startswith("loud/") for _, path in run.changes) == count
 
 
+def test_delay_after_a_stall():
+    os.makedirs("stall/a")
+    with Run("stall", 2, "--settle", "500ms") as run:
+        wait_until("the watches", lambda: run.reports and run.reports[-1]["watches"] == 2)
+        run.process.send_signal(signal.SIGSTOP)
+        os.waitpid(run.process.pid, os.WUNTRACED)
+        os.symlink("target", "stall/a/late")
+        time.sleep(3)
+        run.process.send_signal(signal.SIGCONT)
+        run.catch_up()
+        assert max(report["areas"][1]["worst_delay_ms"] for report in run.reports) >= 3000
+
+
 def record_listings(folders, count, meanwhile):
     """Has the kernel tell which of these folders are listed, and returns the next ones in order."""
     libc = ctypes.CDLL(None)
@@ -246,6 +259,7 @@ if __name__ == "__main__":
     test_watches_follow_the_work()
     test_churn()
     test_queue_overflow()
+    test_delay_after_a_stall()
     test_listings()
     test_large_tree()
     test_odd_entries()
