@@ -168,6 +168,13 @@ pub fn Monitor.run(edit self) {
   claim never uses Schedule.stop_polling except [Monitor.scan]
   claim never uses Watches.add except [Monitor.scan]
 
+  // The tree changes only where its changes become lines, and nothing else writes to the output.
+  claim never uses Tree.new
+  claim never uses Tree.observe except [Monitor.record]
+  claim never uses Stream.new
+  claim never uses Line.of except [Monitor.record]
+  claim never uses Stdout except [Stream.write_ready, Stream.finish]
+
   // No folder is listed, except by a scan that the pacer has granted.
   claim never uses Fs.list except [disk.scan]
   claim never uses disk.scan except [Monitor.scan_some]
@@ -242,6 +249,11 @@ fn Monitor.hear(edit self, notice: Notice, since: MonotonicTime) {
 }
 
 fn Monitor.follow_hints(edit self) {
+  // No look goes to waste.
+  claim after disk.check(_, _, _) returned :found(findings) {
+    Monitor.record(findings: findings) called
+  }
+
   deadline = Clock.monotonic() + hint_slice
   while Clock.monotonic() < deadline and @hints.take_ready(Clock.monotonic()) is some((id, names)) {
     if not @tree.folders.has(id) { continue }
@@ -281,6 +293,8 @@ fn Monitor.scan(edit self, id: FolderId) {
   claim before disk.scan(top, folder, _) {
     top == old @top and identical(some(folder), (old @tree).folders.get(id))
   }
+
+  claim after disk.scan(_, _, _) returned look { Monitor.absorb(_, id, look) called }
 
   // The watch comes first, so that no change can fall between the scan and the watch.
   claim before Watches.add(_, watched, _) { watched == id and disk.scan never called }
@@ -326,6 +340,8 @@ fn Monitor.unwatch(edit self, id: FolderId) {
 fn Monitor.absorb(edit self, id: FolderId, look: Look) {
   proved require look.has_no_name_twice()
 
+  claim if look is :found(findings) { Monitor.record(_, id, findings) called }
+
   match look {
     :found(findings) => @record(id, findings)
     :gone => @trace_loss(id)
@@ -355,9 +371,15 @@ fn Monitor.trace_loss(edit self, id: FolderId) {
 fn Monitor.record(edit self, id: FolderId, findings: Findings) {
   proved require tree.has_no_name_twice(findings.sightings)
 
+  // All that was seen is compared with this folder, and each change that results becomes one line.
+  claim before Tree.observe(_, folder, seen) { folder == id and seen == findings.sightings }
+  claim Tree.observe.calls.size == 1
+  claim last Tree.observe returned outcome
+    and @stream.has_gained((old @stream).waiting(), outcome.changes)
+
   known_until = @known_until(id)
   Outcome { changes, added, dropped } = @tree.observe(id, findings.sightings)
-  for change in changes { @stream.add(Line.of(change)) }
+  @stream.add_changes(changes)
   for at, folder in dropped {
     invariant every other: FolderId {
       (@watches.has(other) or @schedule.is_polled(other))
@@ -391,6 +413,7 @@ fn Monitor.record(edit self, id: FolderId, findings: Findings) {
 // A folder that can't be read is reported once, and then polled until a scan of it succeeds.
 fn Monitor.note_problem(edit self, id: FolderId, findings: Findings) {
   claim identical(@tree, old @tree)
+  claim @stream.has_gained((old @stream).waiting(), [])
 
   problem = findings.problem else return
   @unwatch(id)

@@ -20,7 +20,18 @@ pub data Delays { round: Int, watches: Int, areas: List<Area> }
 
 pub Line is Json { tag = :member("event") }
 
+pub spec fn Line.tells(self, change: Change) -> Bool {
+  match (self, change.action) {
+    (:created(entry), :created) | (:modified(entry), :modified) | (:removed(entry), :removed) => {
+      entry.path == change.path and entry.kind == change.kind.name
+    }
+    else => false
+  }
+}
+
 pub fn Line.of(change: Change) -> Line {
+  claim result.tells(change)
+
   entry = Entry { path: change.path, kind: change.kind.name }
   match change.action {
     :created => :created(entry)
@@ -49,6 +60,27 @@ pub fn Stream.add(edit self, line: Line) {
 
   until = Clock.monotonic() + @hold
   @held.push_back(Held { until, text: json.encode(line), line: proof_only(line) })
+}
+
+// Whether it has gained a line for each of these changes, in order, and no other line of a change.
+pub spec fn Stream.has_gained(self, before: [Line], changes: [Change]) -> Bool {
+  lines = @waiting()
+  end = before.size + changes.size
+  before.is_prefix_of(lines)
+    and end <= lines.size
+    and every at, change in changes { lines[before.size + at].tells(change) }
+    and every line in lines[end..] { line is :unreadable(_) }
+}
+
+pub fn Stream.add_changes(edit self, changes: [Change]) {
+  claim @has_gained((old self).waiting(), changes)
+
+  for at, change in changes {
+    invariant @waiting().size == (old self).waiting().size + at
+      and @has_gained((old self).waiting(), changes[..at])
+
+    @add(Line.of(change))
+  }
 }
 
 pub fn Stream.ready_at(self) -> MonotonicTime {
