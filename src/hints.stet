@@ -9,13 +9,27 @@ type Waiting { id: FolderId, since: MonotonicTime, ready_at: MonotonicTime }
 pub type Hints {
   wait: Duration,
   names: Map<FolderId, Set<Text>> = Map(),
-  queue: Deque<Waiting> = Deque(),  // has each key of `names`
+  queue: Deque<Waiting> = Deque(),
+}
+  // Every folder that has hints is in the queue.
+  claim every id, _ in @names { @queue.items().any(waiting => waiting.id == id) }
+
+pub spec fn Hints.has(self, id: FolderId, name: Str) -> Bool {
+  @names.get(id) is some(names) and names.has(name)
+}
+
+pub spec fn Hints.includes(self, earlier: Hints) -> Bool {
+  every id, names in earlier.names {
+    every name in names { @has(id, name) }
+  }
 }
 
 pub fn Hints.new(wait: Duration) -> Hints { Hints { wait } }
 
 // A later hint doesn't put the look off, so a file that's always being written is still reported.
 pub fn Hints.add(edit self, id: FolderId, name: Str, since: MonotonicTime, now: MonotonicTime) {
+  claim @has(id, name) and @includes(old self)
+
   if not @names.has(id) {
     @queue.push_back(Waiting { id, since, ready_at: now + @wait })
   }
@@ -41,6 +55,13 @@ pub fn Hints.size(self) -> Int {
 
 pub fn Hints.take_ready(edit self, now: MonotonicTime) -> (FolderId, List<Text>)? {
   claim if result is some((_, names)) { are_distinct(names) }
+
+  // A hint leaves only by being returned.
+  claim every id, names in (old self).names {
+    every name in names {
+      @has(id, name) or (result is some((taken, given)) and taken == id and given.has(name))
+    }
+  }
 
   if now < @ready_at() { return none }
   id = (try @queue.pop_front()).id

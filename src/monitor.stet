@@ -207,6 +207,12 @@ fn Monitor.step(edit self) {
 }
 
 fn Monitor.listen(edit self) {
+  claim every Watches.read(_, _) returned answer {
+    if answer is some(notices) {
+      every notice in notices { @has_heeded(notice) }
+    }
+  }
+
   // While hints are overdue, events are left in the kernel's queue, which has a limit.
   now = Clock.monotonic()
   if @hints.ready_at() <= now {
@@ -216,7 +222,21 @@ fn Monitor.listen(edit self) {
 
   since = @watches.heard_until
   notices = @watches.read(min(max(@wake_at() - now, shortest_wait), longest_wait)) else return
-  for notice in notices { @hear(notice, since) }
+  for at, notice in notices {
+    invariant every done in notices[..at] { @has_heeded(done) }
+
+    @hear(notice, since)
+  }
+}
+
+// A name that's mentioned waits for a look, and a watch that can't be trusted is given up.
+spec fn Monitor.has_heeded(self, notice: Notice) -> Bool {
+  match notice {
+    :entry(id, name) => @settings.skip.has(name) or @hints.has(id, name)
+    :itself(_) => true  // That's only tested.
+    :ended(id) => not @watches.has(id)
+    :overflow => every id: FolderId { not @watches.has(id) }
+  }
 }
 
 fn Monitor.wake_at(self) -> MonotonicTime {
@@ -235,6 +255,11 @@ fn Monitor.begin_audit(edit self) {
 
 // The notice is of something that happened after `since`.
 fn Monitor.hear(edit self, notice: Notice, since: MonotonicTime) {
+  claim @has_heeded(notice)
+  claim every other: Notice {
+    if (old self).has_heeded(other) { @has_heeded(other) }
+  }
+
   match notice {
     :entry(id, name) => if not @settings.skip.has(name) {
       @hints.add(id, name, since, Clock.monotonic())
@@ -244,23 +269,52 @@ fn Monitor.hear(edit self, notice: Notice, since: MonotonicTime) {
     }
     :ended(id) => @unwatch(id)
     // The end of any watch may be among what was lost, so none of them can be trusted.
-    :overflow => for id in @scores.highest_first(@watches.folders()) { @unwatch(id) }
+    :overflow => @unwatch_all()
+  }
+}
+
+fn Monitor.unwatch_all(edit self) {
+  claim every id: FolderId { not @watches.has(id) }
+
+  ranked = @scores.highest_first(@watches.folders())
+  for at, id in ranked {
+    invariant every other: FolderId { not @watches.has(other) or ranked[at..].has(other) }
+
+    @unwatch(id)
   }
 }
 
 fn Monitor.follow_hints(edit self) {
-  // No look goes to waste.
-  claim after disk.check(_, _, _) returned :found(findings) {
-    Monitor.record(findings: findings) called
+  claim after Hints.take_ready(_, _) returned some((id, names)) {
+    Monitor.follow(_, id, names) called
   }
 
   deadline = Clock.monotonic() + hint_slice
   while Clock.monotonic() < deadline and @hints.take_ready(Clock.monotonic()) is some((id, names)) {
-    if not @tree.folders.has(id) { continue }
-    began = Clock.monotonic()
-    @absorb(id, disk.check(@top, @tree.folders[id], names))
-    @disk_speed.note(Clock.monotonic() - began, names.size)
+    @follow(id, names)
   }
+}
+
+fn Monitor.follow(edit self, id: FolderId, names: [Text]) {
+  proved require disk.are_distinct(names)
+
+  // The names are looked at unless their folder has gone, and what's found is taken in.
+  claim if (old @tree).folders.has(id) {
+    any disk.check(_, folder, given) returned _ {
+      folder.path == (old @tree).folders[id].path and given == names
+    }
+  }
+
+  claim before Monitor.absorb(_, folder, look) {
+    folder == id and last disk.check returned found and identical(found, look)
+  }
+
+  claim if (old @tree).folders.has(id) { Monitor.absorb called }
+
+  if not @tree.folders.has(id) { return }
+  began = Clock.monotonic()
+  @absorb(id, disk.check(@top, @tree.folders[id], names))
+  @disk_speed.note(Clock.monotonic() - began, names.size)
 }
 
 fn Monitor.scan_some(edit self) {
@@ -330,6 +384,10 @@ fn Monitor.watch(edit self, id: FolderId) {
 
 // The folder is scanned soon, since events that are still in the kernel's queue will be dropped.
 fn Monitor.unwatch(edit self, id: FolderId) {
+  claim every other: FolderId {
+    @watches.has(other) == (other != id and (old @watches).has(other))
+  }
+
   if not @watches.has(id) { return }
   @statuses[id].known_until = @known_until(id)
   @watches.remove(id)
