@@ -48,6 +48,18 @@ fn stamp_of(metadata: Metadata) -> Stamp {
   }
 }
 
+// Nothing that NOTES.md counts as a modification can leave a stamp as it was.
+pub proof fn stamps_miss_no_change(a: Metadata, b: Metadata) {
+  require stamp_of(a) == stamp_of(b)
+
+  claim a.kind == b.kind and a.device == b.device and a.inode == b.inode
+  claim if a.kind is :folder {
+    a.mode == b.mode and a.user == b.user and a.group == b.group
+  } else {
+    a.size == b.size and a.modified == b.modified and a.changed == b.changed
+  }
+}
+
 pub fn identify(top: Path) -> Identity {
   identity_of(file_details.metadata_of(io.Folder.open_to_read(top)))
 }

@@ -409,9 +409,14 @@ fn Monitor.absorb(edit self, id: FolderId, look: Look) {
 // A folder is no longer at its path. The change to report is in the nearest folder above it that
 // is.
 fn Monitor.trace_loss(edit self, id: FolderId) {
+  // Its hints have been used up, so if it turns out to be back, only a scan can find their changes.
+  claim if succeeds { Monitor.unwatch(_, id) called }
+
   var lost = id
   while @tree.folders[lost].parent is some(parent) {
-    @unwatch(lost)  // If it comes back before the check, a scan finds what was missed.
+    invariant lost == id or Monitor.unwatch(_, id) called
+
+    @unwatch(lost)
     name: Text = @tree.folders[lost].name()
     if disk.check(@top, @tree.folders[parent], [name]) is :found(findings) {
       return @record(parent, findings)
@@ -470,6 +475,7 @@ fn Monitor.record(edit self, id: FolderId, findings: Findings) {
 
 // A folder that can't be read is reported once, and then polled until a scan of it succeeds.
 fn Monitor.note_problem(edit self, id: FolderId, findings: Findings) {
+  claim if findings.problem is not none { not @watches.has(id) }
   claim identical(@tree, old @tree)
   claim @stream.has_gained((old @stream).waiting(), [])
 

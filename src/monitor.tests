@@ -87,6 +87,49 @@ test "an unreadable folder is reported once, and its changes when it can be read
   expect monitor.told_within(5s).words().list().sorted() == ["-b/three", "~b"]
 }
 
+test "a folder that's unreadable from the start is reported, and counted apart" {
+  file_details.chmod("t/b", 0)
+  var monitor = start(watches: 99)
+  monitor.stream.finish()
+  expect summary(take_lines()) == "?b"
+  expect monitor.told_within(3s) == "" and monitor.watched() == ". a a/deep c"
+  expect monitor.delays_now()["b"] == areas.Area { area: "b", unreadable: 1 }
+  expect Watch.add.calls.size == 4
+}
+
+test "a change that a watch points to is still reported if the first look at it fails" {
+  var monitor = start(watches: 99)
+  monitor.pass(3s)
+  io.save("t/b/new", "")
+  Fs.denied = ["t/b/new"]
+  expect monitor.told_within(3s) == "?b"
+  Fs.denied = []
+  expect monitor.told_within(3s) == "+b/new"
+}
+
+test "no change is lost or repeated, whichever call to the disk fails" {
+  var monitor = start(watches: each(0, 2, 99))
+  monitor.pass(3s)
+  io.make_folders("t/b/x")
+  io.save("t/b/x/y", "")
+  io.remove_tree("t/a/deep")
+  Fs.failing_calls = [each(0..40)]
+  told = monitor.told_within(5s)
+  expect told.words().filter(word => not word.starts_with("?")).sorted().join(" ")
+    == "+b/x +b/x/y -a/deep -a/deep/two"
+}
+
+test "a change of mode alone is reported, at once if the folder itself is watched" {
+  _ = tasks.sleep(1h)
+  io.save("t/b/three", "newest")
+  var monitor = start(watches: 1)
+  monitor.pass(2500ms)
+  expect monitor.watched() == "b"
+  file_details.chmod("t/b/three", 0o600)
+  file_details.chmod("t/b", 0o700)
+  expect monitor.told_within(100ms) == "~b/three ~b"
+}
+
 test "when the top goes, all that was in it is reported as removed" {
   var monitor = start(watches: each(0, 2, 99))
   io.rename("t", "u")
@@ -204,7 +247,11 @@ test "a change that the kernel dropped is still reported" {
   var monitor = start(watches: 99)
   monitor.pass(3s)
   Fs.files["t/b/unheard"] = []
-  Watch.emit(-1, :events_lost, false, 0, [])
+  match each(0..2) {
+    0 => Watch.emit(-1, :events_lost, false, 0, [])
+    else => Watch.read.answer_next(:malformed)
+  }
+
   expect monitor.told_within(1s) == "+b/unheard" and monitor.watched() == ". a a/deep b c"
 }
 
@@ -214,6 +261,8 @@ test "a change that the kernel never mentions is found within about a minute" {
   Fs.files["t/b/unheard"] = []
   expect monitor.told_within(50s) == ""
   expect monitor.told_within(10s) == "+b/unheard"
+  Fs.files["t/b/again"] = []
+  expect monitor.told_within(1m) == "+b/again"
 }
 
 test "folders that the system won't watch are polled, and watched once it will" {
@@ -456,6 +505,7 @@ fn Monitor.perform(edit self, step: Step, number: Int) {
 // Passes on all that has been found so far, and returns whether there was any change in it.
 fn Monitor.tell(edit self, edit follower: Reader) -> Bool {
   for id, _ in @tree.folders { expect @watches.has(id) != @schedule.is_polled(id) }
+  expect Set.of(@statuses.keys()) == Set.of(@tree.folders.keys())
   @stream.finish()
   lines = take_lines()
   follower.follow(lines)
