@@ -5,7 +5,7 @@ import json
 import sim
 import system { At, Disks, FakeDisk, FakeStdout }
 import unix { FakeWatch, Watcher }
-import ./reader { Reader, whole_tree }
+import ./reader { LateReader, Reader, whole_tree }
 
 fn sample_disk() -> FakeDisk {
   var fake = FakeDisk.new()
@@ -489,7 +489,7 @@ fn Place.on_disk(self) -> Path {
 }
 
 // A step that the disk refuses, such as a write to a folder, just changes nothing.
-fn Monitor.perform(edit self, step: Step, number: Int) {
+fn perform<E>(step: Step, number: Int, wait: fn(Duration) fails E) {
   contents = number.zero_pad(9)  // A file's size doesn't give a write away.
   match step {
     :write(place) => _ = Fs.write(place.on_disk(), contents)
@@ -498,7 +498,7 @@ fn Monitor.perform(edit self, step: Step, number: Int) {
     :remove(place) => io.remove_tree(place.on_disk()) catch _ {}
     :move(from, to) => io.rename(from.on_disk(), to.on_disk()) catch _ {}
     :overflow => Watch.emit(-1, :events_lost, false, 0, [])
-    :pause(pause) => @pass(pause.length)
+    :pause(pause) => wait(pause.length)
   }
 }
 
@@ -527,7 +527,7 @@ test "whatever happens, a reader hears of each lasting change once" (
   monitor.stream.finish()
   monitor.next_audit_at = MonotonicTime.distant_future()  // An audit could cover up a loss.
   for number, step in steps {
-    monitor.perform(step, number)
+    perform(step, number, time => monitor.pass(time))
     _ = monitor.tell(edit follower)
   }
 
@@ -546,6 +546,69 @@ test "whatever happens, a reader hears of each lasting change once" (
 
   expect follower.known == whole_tree()
   expect not Watch.add.calls.any(call => call.result is :failed(:full))
+}
+
+// A disk whose listings are slow, so that other changes come before them and after them.
+type SlowListings {}
+
+SlowListings is Fs {
+  forward begin,
+    read,
+    write,
+    list_with_stat,
+    stat_path,
+    prefetch,
+    mkdir,
+    mkdir_above,
+    rename,
+    remove
+
+  fn list(self, at: At) -> Fs.list {
+    _ = tasks.sleep(20ms)
+    names = Fs.list(at)
+    _ = tasks.sleep(20ms)
+    names
+  }
+}
+
+fn perform_and_follow(steps: [Step]) -> LateReader {
+  var follower = LateReader()
+  for number, step in steps {
+    _ = tasks.sleep(15ms)
+    follower.follow(take_lines())
+    perform(step, number, time => { _ = tasks.sleep(time) })
+  }
+
+  follower
+}
+
+test "a reader ends up knowing the tree, even if it changes in the middle of scans" (
+  allowance: Allowance,
+  steps: List<Step>,
+) {
+  var monitor = start(allowance, half_life: 100ms)
+  monitor.next_audit_at = MonotonicTime.distant_future()  // An audit could cover up a loss.
+  pauses = steps.sum(step => if step is :pause(pause) { pause.length.ms() } else { 0 })
+  var follower = tasks.all(
+    () => with Fs = SlowListings {} { monitor.pass(1ms * pauses + 15ms * steps.size) },
+    () => perform_and_follow(steps),
+  ).1
+
+  monitor.pass(5s)
+  follower.follow(take_lines())
+  follower.expect_up_to_date()
+}
+
+test "a folder that's made again under the same inode has only its lasting changes reported" {
+  var monitor = start(watches: each(0, 99))
+  monitor.pass(3s)
+  before = file_details.metadata("t/b", false)?.inode
+  io.remove_tree("t/b")
+  io.make_folders("t/b")
+  expect file_details.metadata("t/b", false)?.inode == before
+  expect monitor.told_within(3s) == "-b/three"
+  io.save("t/b/new", "")
+  expect monitor.told_within(3s) == "+b/new"
 }
 
 test "a deep tree that's moved in is found in the end, even at a few scans a second" {

@@ -51,3 +51,39 @@ pub fn Reader.follow(edit self, lines: [Line]) {
     }
   }
 }
+
+// A reader for lines whose entries may have changed again since. It can't check them against the
+// disk, so it believes them, and notes when it last heard of each path.
+pub type LateReader { heard: Map<Text, (Text, Moment)> }
+
+pub fn LateReader.new() -> LateReader {
+  var heard = Map<Text, (Text, Moment)>()
+  for path, found in whole_tree() { heard[path] = (found.cut(' ').0, Clock.now()) }
+  LateReader { heard }
+}
+
+// No line may repeat a creation or a removal.
+pub fn LateReader.follow(edit self, lines: [Line]) {
+  for line in lines {
+    match line {
+      :created(entry) | :modified(entry) => {
+        expect @heard.has(entry.path) == (line is :modified(_))
+        @heard[entry.path] = (entry.kind, Clock.now())
+      }
+      :removed(entry) => expect @heard.swap_remove(entry.path) is not none
+      :unreadable(problem) => panic("{problem.path} can be read")
+      :ready(_) | :delays(_) => {}
+    }
+  }
+}
+
+// Expects it to know just the paths that there are, and to have heard of each file's last change.
+pub fn LateReader.expect_up_to_date(self) {
+  expect @heard.keys().sorted() == whole_tree().keys().sorted()
+  top = io.Folder.open_to_read("t")
+  for path, (kind, heard_at) in @heard {
+    metadata = file_details.metadata_in(top, path) else panic("it was just listed")
+    expect metadata.kind.name == kind
+    expect metadata.kind is :folder or metadata.changed.moment() <= heard_at
+  }
+}
