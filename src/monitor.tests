@@ -352,15 +352,20 @@ SlowDisk is FileInfo {
   }
 }
 
-// Makes a change in t/b, and lets the monitor stall. Then it asks for b's delay every
-// millisecond until the change is found. Returns the shortest of those, and how long the change
-// really took.
-fn Monitor.promised_and_taken(edit self, stall: Duration) -> (Duration, Duration) {
+// Makes a file in t/b or below it, and lets the monitor stall. Then it asks for b's delay every
+// millisecond until the change is found. Returns the shortest of those, and how long it really
+// took.
+fn Monitor.promised_and_taken(
+  edit self,
+  stall: Duration,
+  path: Str = "b/quiet",
+) -> (Duration, Duration) {
   made_at = Clock.monotonic()
-  _ = Fs.write("t/b/quiet", "")
+  top: Path = "t"
+  _ = Fs.write(top.inside(path) else panic("it's a relative path"), "")
   _ = tasks.sleep(stall)
   var promised = forever
-  while not summary(take_lines()).words().has("+b/quiet") {
+  while not summary(take_lines()).words().has("+{path}") {
     // Once the change has been found, a report would come after its line.
     if not @tree.folders.any((_, folder) => folder.entries.stamps.has("quiet")) {
       promised = min(promised, Duration.from_ms(@delays_now()["b"].worst_delay_ms))
@@ -370,6 +375,51 @@ fn Monitor.promised_and_taken(edit self, stall: Duration) -> (Duration, Duration
   }
 
   (promised, Clock.monotonic() - made_at)
+}
+
+test "a polled area's delay holds in every report until the change is found" {
+  sim.set_max_delay(0ms)
+  var monitor = start(watches: 0, polls: each(2, 100))
+  monitor.pass(3s + 300ms * each(0..4))
+  (promised, taken) = monitor.promised_and_taken(stall: each(0s, 5s))
+  expect taken <= promised
+}
+
+test "the time that a change has waited still counts when its folder is new, or loses its watch" {
+  sim.set_max_delay(0ms)
+  var monitor = start(watches: 99, polls: 2)
+  monitor.pass(5s)
+  is_new = each(true, false)
+  if is_new { io.make_folders("t/b/new") } else { Watch.emit(-1, :events_lost, false, 0, []) }
+  (promised, taken) = monitor.promised_and_taken(5s, if is_new { "b/new/quiet" } else { "b/quiet" })
+  expect taken <= promised
+}
+
+test "a folder that loses its watch isn't counted as unseen for the time that it had it" {
+  sim.set_max_delay(0ms)
+  var monitor = start(watches: 99)
+  monitor.pass(30s)
+  monitor.unwatch_all()
+  expect monitor.delays_now()["b"].worst_delay_ms < 500
+}
+
+test "the delays allow for large folders on a slow disk" with FileInfo = SlowDisk {} {
+  sim.set_max_delay(0ms)
+  for number in 0..300 { _ = Fs.write("t/{["a", "b", "c"][number % 3]}/{number}", "") }
+  var monitor = start(watches: 0)
+  monitor.pass(3s + 250ms * each(0..4))
+  (promised, taken) = monitor.promised_and_taken(stall: 0s)
+  expect taken <= promised
+}
+
+test "a watched area's delay allows for a long scan of another" with FileInfo = SlowDisk {} {
+  sim.set_max_delay(0ms)
+  for number in 0..200 { _ = Fs.write("t/c/{number}", "") }
+  var monitor = start(watches: 99)
+  monitor.pass(3s)
+  monitor.begin_audit()
+  (promised, taken) = monitor.promised_and_taken(stall: 0s)
+  expect 400ms <= taken <= promised
 }
 
 test "a watched area's delay covers the time that the program was held up" {
@@ -402,6 +452,32 @@ test "a watched area's delay stays short when it's idle, and when events never s
     monitor.step()
     expect monitor.delays_now()["b"].worst_delay_ms <= 250
   }
+}
+
+test "an event that ends a long wait isn't taken for an old one" {
+  sim.set_max_delay(0ms)
+  var monitor = start(watches: 99)
+  monitor.pass(3s)
+  Watch.after(5s, :created, "t/b/late")
+  while monitor.hints.size() == 0 { monitor.step() }
+  expect monitor.delays_now()["b"].worst_delay_ms <= 250
+}
+
+test "a backlog of hints holds up neither the rounds nor the output" with FileInfo = SlowDisk {} {
+  sim.set_max_delay(0ms)
+  for number in 0..200 { io.make_folders("t/c/{number}") }
+  var monitor = start(watches: 999, polls: 1000)
+  monitor.pass(3s)
+  for number in 0..2000 { _ = Fs.write("t/c/{number % 200}/{number}", "") }
+  monitor.pass(100ms)
+  monitor.unwatch(tree.top)
+  Fs.files["t/unheard"] = []
+  expect monitor.told_within(1s).words().has("+unheard") and monitor.hints.size() > 0
+
+  // New events wait in the kernel's queue, whose size is limited.
+  before = Watch.read.calls.size
+  monitor.pass(1s)
+  expect Watch.read.calls.size == before
 }
 
 test "under a flood, each quiet folder is scanned once a round, and the allowance is kept" {

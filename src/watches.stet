@@ -123,7 +123,8 @@ pub fn Watches.read(edit self, patience: Duration) -> List<Notice>? {
   began = Clock.monotonic()
   match tasks.limit_waits(patience, () => Watch.read(watcher)) {
     :ok(changes) => {
-      if changes.size < short_read { @heard_until = began }
+      has_lost_events = changes.any(change => change.kind is :events_lost)
+      if changes.size < short_read and not has_lost_events { @heard_until = began }
       changes.filter_map(change => @notice_of(change))
     }
     :timed_out => {
