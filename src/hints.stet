@@ -10,6 +10,7 @@ pub type Hints {
   wait: Duration,
   names: Map<FolderId, Set<Text>> = Map(),
   queue: Deque<Waiting> = Deque(),
+  taken_since: MonotonicTime? = none,  // of the hints that are being followed now
 }
   // Every folder that has hints is in the queue.
   claim every id, _ in @names { @queue.items().any(waiting => waiting.id == id) }
@@ -41,9 +42,9 @@ pub fn Hints.ready_at(self) -> MonotonicTime {
   @queue.first()?.ready_at else MonotonicTime.distant_future()
 }
 
-// The earliest that a change may have been made, of those that are waiting here.
+// The earliest that a change may have been made, of those that are waiting or being followed.
 pub fn Hints.since(self) -> MonotonicTime {
-  @queue.first()?.since else MonotonicTime.distant_future()
+  @taken_since else @queue.first()?.since else MonotonicTime.distant_future()
 }
 
 // How many folders and names there are to look at.
@@ -64,10 +65,14 @@ pub fn Hints.take_ready(edit self, now: MonotonicTime) -> (FolderId, List<Text>)
   }
 
   if now < @ready_at() { return none }
-  id = (try @queue.pop_front()).id
+  Waiting { id, since, .. } = try @queue.pop_front()
+  @taken_since = since
   names = @names.swap_remove(id) else panic("a queued folder has names")
   (id, names.into_list())
 }
+
+// Says that the hints that were taken have been followed.
+pub fn Hints.mark_followed(edit self) { @taken_since = none }
 
 test "a folder's hints are ready together, counting from the first" {
   start = Clock.monotonic()
@@ -77,5 +82,7 @@ test "a folder's hints are ready together, counting from the first" {
   expect hints.since() == start - 1s and hints.size() == 3
   expect hints.take_ready(start + 19ms) is none
   expect hints.take_ready(start + 20ms) is some((_, names)) and names == ["a", "b"]
-  expect hints.take_ready(start + 1h) is none
+  expect hints.take_ready(start + 1h) is none and hints.since() == start - 1s
+  hints.mark_followed()
+  expect hints.since() == MonotonicTime.distant_future()
 }

@@ -2,7 +2,9 @@
 import sim
 import tasks
 import unix { SignalKind }
-import server/scenarios { CommandResult, HostProcess, run_command, start_command, write_file }
+import server/scenarios {
+  CommandResult, HostProcess, main_host, run_command, start_command, write_file,
+}
 
 fn with_tool(scene: fn()) {
   scenarios.run(main, autostart: false, files: [("t/a/one", "1")], scene)
@@ -57,6 +59,44 @@ test "a name that's skipped is never reported, watched or not" with scenarios {
     expect process.stdout().lines().filter(line => not line.contains("delays")) == [
       `{"event":"ready","folders":1,"entries":0}`,
       `{"event":"created","path":"seen","kind":"file"}`,
+    ]
+  })
+}
+
+test "the options for areas and reports take effect" with scenarios {
+  with_tool(() => {
+    process = start_command("t --area-depth 0 --report-every 1s")
+    _ = tasks.sleep(3500ms)
+    reports = process.stdout().lines().filter(line => line.contains("delays"))
+    expect reports.size == 4 and reports.all(line => line.count(`"area":`) == 1)
+  })
+}
+
+test "a short half-life lets the watch move on sooner" with scenarios {
+  (half_life, has_moved) = each(("100ms", true), ("1h", false))
+  with_tool(() => {
+    write_file("t/b/work", "")
+    process = start_command("t --watches 1 --half-life {half_life} --report-every 1s")
+    for count in 0..15 {
+      write_file("t/{if count < 10 { "a" } else { "b" }}/work", "{count}")
+      _ = tasks.sleep(1s)
+    }
+
+    report = process.stdout().lines().last_where(line => line.contains("delays")) else ""
+    expect report.ends_with(`"watched":1,"polled":0,"unreadable":0}]}`) == has_moved
+  })
+}
+
+test "when the top goes, it reports what was in it and exits with 1" with scenarios {
+  with_tool(() => {
+    process = start_command("t")
+    _ = tasks.sleep(1s)
+    main_host()
+      .edit_disk(disk => with Fs = edit disk { expect Fs.rename(:path("t"), :path("u")) is :done })
+    expect process.wait_for_exit(2s) == 1
+    expect changes(process) == [
+      `{"event":"removed","path":"a/one","kind":"file"}`,
+      `{"event":"removed","path":"a","kind":"folder"}`,
     ]
   })
 }

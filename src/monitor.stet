@@ -292,6 +292,7 @@ fn Monitor.follow_hints(edit self) {
   deadline = Clock.monotonic() + hint_slice
   while Clock.monotonic() < deadline and @hints.take_ready(Clock.monotonic()) is some((id, names)) {
     @follow(id, names)
+    @hints.mark_followed()
   }
 }
 

@@ -3,7 +3,7 @@ import file_details
 import io
 import json
 import sim
-import system { At, Disks, FakeDisk, FakeStdout }
+import system { At, Disks, FakeDisk, FakeStdout, FileTime }
 import unix { FakeWatch, Watcher }
 import ./reader { LateReader, Reader, whole_tree }
 
@@ -162,6 +162,86 @@ test "the watch follows the work, and changes then come at once" {
     io.save("t/{folder}/work", "last")
     expect monitor.told_within(50ms) == "~{folder}/work"
   }
+}
+
+// Writes in a folder every second, for this many seconds.
+fn Monitor.work_in(edit self, folder: Str, seconds: Int) {
+  for count in 0..seconds {
+    io.save("t/{folder}/work", "{count}")
+    @pass(1s)
+  }
+}
+
+test "the watches still follow the work after a watched folder is removed" {
+  var monitor = start(watches: 1)
+  for count in 0..10 {
+    io.save("t/a/deep/work", "{count}")
+    monitor.pass(1s)
+  }
+
+  // The watch hears nothing of this.
+  expect monitor.watched() == "a/deep"
+  io.rename("t/a", "a")
+  for folder in ["c", "b"] {
+    monitor.work_in(folder, 30)
+    expect monitor.watched() == folder
+  }
+}
+
+test "a file dated far in the future doesn't keep a watch for ever" {
+  future = FileTime.of(Clock.now() + 8760h)
+  file_details.set_times("t/b/three", future, future)
+  var monitor = start(watches: 1)
+  monitor.work_in("c", 10)
+  expect monitor.watched() == "c"
+}
+
+// Returns a monitor whose rounds take 20 s, and whose one watch is on a folder that's long idle.
+fn with_long_rounds() -> Monitor {
+  for number in 0..195 { io.make_folders("t/c/{number}") }
+  _ = tasks.sleep(1h)
+  var monitor = start(watches: 1, polls: 10)
+  monitor.pass(30s)
+  monitor
+}
+
+test "a folder that's found busy gets its watch without waiting for its next turn" {
+  var monitor = with_long_rounds()
+  io.save("t/c/7/new", "")
+  while monitor.told_within(100ms) == "" {}
+  monitor.pass(1s)
+  expect monitor.watched() == "c/7"
+}
+
+test "a new folder is scanned and watched without waiting for the next round" {
+  var monitor = with_long_rounds()
+  io.make_folders("t/c/7/new/inner")
+  while monitor.told_within(100ms) == "" {}
+  expect monitor.told_within(2s) == "+c/7/new/inner"
+}
+
+test "a folder that loses its watch is scanned without waiting for the next round" {
+  var monitor = with_long_rounds()
+  folder = monitor.watched()
+  Fs.files["t/{folder}/unheard"] = []
+  Watch.emit(-1, :events_lost, false, 0, [])
+  expect monitor.told_within(1s) == "+{folder}/unheard"
+}
+
+test "a new folder takes the watch of an idle one" {
+  _ = tasks.sleep(1h)
+  var monitor = start(watches: 2)
+  monitor.pass(3s)
+  io.make_folders("t/b/new")
+  monitor.pass(3s)
+  expect monitor.watched() == "b b/new"
+}
+
+test "a folder that the system refuses isn't asked for at every scan" {
+  Watch.add.answer_next(:failed(:denied))
+  var monitor = start(watches: 99)
+  monitor.pass(30s)
+  expect Watch.add.calls.size == 5 and monitor.watches.holders.size == 4
 }
 
 // Stands for another program with the worst possible timing. It makes a new file in t/b just before
@@ -366,14 +446,17 @@ fn Monitor.promised_and_taken(
   _ = tasks.sleep(stall)
   var promised = forever
   while not summary(take_lines()).words().has("+{path}") {
-    // Once the change has been found, a report would come after its line.
-    if not @tree.folders.any((_, folder) => folder.entries.stamps.has("quiet")) {
+    // A report covers the folders that are known, and comes after the lines that have been found.
+    if @tree.folders.any(
+      (_, folder) => path == "{folder.path}/quiet" and not folder.entries.stamps.has("quiet")
+    ) {
       promised = min(promised, Duration.from_ms(@delays_now()["b"].worst_delay_ms))
     }
 
     @pass(1ms)
   }
 
+  expect promised != forever
   (promised, Clock.monotonic() - made_at)
 }
 
@@ -390,7 +473,12 @@ test "the time that a change has waited still counts when its folder is new, or 
   var monitor = start(watches: 99, polls: 2)
   monitor.pass(5s)
   is_new = each(true, false)
-  if is_new { io.make_folders("t/b/new") } else { Watch.emit(-1, :events_lost, false, 0, []) }
+  if is_new {
+    for name in ["first", "new"] { io.make_folders("t/b/{name}") }
+  } else {
+    Watch.emit(-1, :events_lost, false, 0, [])
+  }
+
   (promised, taken) = monitor.promised_and_taken(5s, if is_new { "b/new/quiet" } else { "b/quiet" })
   expect taken <= promised
 }
@@ -440,6 +528,21 @@ test "a watched area's delay covers the hints that are ahead of a change"
   monitor.pass(1ms)
   (promised, taken) = monitor.promised_and_taken(stall: 0s)
   expect 400ms <= taken <= promised
+}
+
+test "a watched area's delay grows when the disk slows down" {
+  sim.set_max_delay(0ms)
+  for number in 0..20 { io.make_folders("t/c/{number}") }
+  var monitor = start(watches: 99)
+  monitor.pass(3s)
+  for number in 0..400 { _ = Fs.write("t/c/{number % 20}/{number}", "") }
+  with FileInfo = SlowDisk {} {
+    monitor.pass(200ms)
+    promised = Duration.from_ms(monitor.delays_now()["c"].worst_delay_ms)
+    monitor.pass(promised - 200ms)
+  }
+
+  expect summary(take_lines()).words().count() == 400
 }
 
 test "a watched area's delay stays short when it's idle, and when events never stop" {

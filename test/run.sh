@@ -27,3 +27,8 @@ status=0
 wait $pid || status=$?
 trap - EXIT
 test $status = 143
+
+# Output that can't be written is a failure, and not a quiet loss.
+status=0
+timeout 10 "$PROGRAM" top > /dev/full 2> errors || status=$?
+test $status = 3
