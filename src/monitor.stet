@@ -161,18 +161,20 @@ pub fn Monitor.run(edit self) {
   // No line that was found is left unwritten, unless the output or the inotify handle has failed.
   claim if succeeds or fails TopIsGone { @stream.waiting().is_empty() }
 
-  // Turns, watches and the end of polling all go through the functions that have the claims on
-  // them.
+  // Turns, watches and hints all go through the functions that have the claims on them.
   claim never uses Schedule.new
   claim never uses Schedule.next except [Monitor.scan_some]
   claim never uses Schedule.stop_polling except [Monitor.scan]
+  claim never uses Schedule.forget except [Monitor.record]
   claim never uses Watches.add except [Monitor.scan]
+  claim never uses Hints.new
+  claim never uses Hints.take_ready except [Monitor.follow_hints]
 
   // The tree changes only where its changes become lines, and nothing else writes to the output.
   claim never uses Tree.new
   claim never uses Tree.observe except [Monitor.record]
   claim never uses Stream.new
-  claim never uses Line.of except [Monitor.record]
+  claim never uses Stream.add except [Monitor.record, Monitor.report_delays]
   claim never uses Stdout except [Stream.write_ready, Stream.finish]
 
   // No folder is listed, except by a scan that the pacer has granted.
@@ -440,6 +442,9 @@ fn Monitor.record(edit self, id: FolderId, findings: Findings) {
   claim Tree.observe.calls.size == 1
   claim last Tree.observe returned outcome
     and @stream.has_gained((old @stream).waiting(), outcome.changes)
+
+  // A folder that couldn't all be read is left to the scans.
+  claim if findings.problem is not none { not @watches.has(id) }
 
   known_until = @known_until(id)
   Outcome { changes, added, dropped } = @tree.observe(id, findings.sightings)
