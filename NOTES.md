@@ -4,7 +4,11 @@
 SPEC.md is silent on these, so this is what was decided.
 - **What is the polling allowance counted in?** Folder scans per second, whatever a folder's size.
   It pays for every scan but those of the first inventory, which runs at full speed because no
-  change can be told until it's done.
+  change can be told until it's done. If a listing leaves out a name that still answers, the scan
+  lists its folder once more, at no charge.
+- **Is a delay a promise or a forecast?** Rule 7 below reads as a promise, but the program can only
+  go by the work that it has seen. It can't tell how many events are still in the kernel's queue, so
+  those count by their age and not by the time that they'll take, and a sudden flood can outrun a report.
 - **What is an area?** Each folder directly below the top, with all that's in it. The top's own
   entries are the area `.`.
 - **What is a lasting change?** A difference in a name's metadata that's still there when the name
@@ -31,8 +35,9 @@ SPEC.md is silent on these, so this is what was decided.
   finds what the kernel doesn't report, such as a write through a memory map, another hard link or NFS.
 - If the system refuses a watch, the folder is polled, and the system is asked again within a minute.
 - If the kernel's queue overflows, all watches are dropped, and then earned again by scans.
-- A delay leaves out unreadable folders, which are counted apart, and folders inside a new one that
-  hasn't been scanned yet, since each level waits for its own scan. A watched folder's delay also
+- A delay counts from when a change was made, so it grows while the program is held up or behind.
+- A delay leaves out unreadable folders, which are counted apart, and what's in a new folder that
+  hasn't been found yet, since each level waits for its own scan. A watched folder's delay also
   leaves out what the kernel doesn't report or drops.
 - A file is modified when its size, times or inode change, which covers its mode, owner and links.
   Contents are never read. A folder is modified only when its mode or owner changes.
@@ -42,3 +47,4 @@ SPEC.md is silent on these, so this is what was decided.
 - In a path, a byte that isn't UTF-8 is written as the character U+10FE00 plus that byte.
 - If the top is removed, moved or replaced, all that was in it is reported as removed before the exit.
 - After SIGINT, SIGTERM or SIGHUP, the changes that were already found are written before the exit.
+  The reader has 5 s more than `--settle` to take them, and a second Ctrl-C ends the program at once.

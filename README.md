@@ -41,20 +41,43 @@ or a scan gets there first. A folder gets its watch just before a scan, and rejo
 soon as it loses it. src/monitor.stet has the loop that ties this together.
 
 ## What's proved
-- **Watches.** The kernel is asked for a watch only while fewer than the allowance are counted, and
+The proofs take the kernel's answers as they come, and say nothing of a run that panics.
+
+- **Watches.** The kernel is asked for a watch only while fewer than `--watches` are counted, and
   each is counted until the kernel has been told to remove it. No other module can reach the watches.
-- **Scans.** The pacer grants no more scans in any second than the allowance, and the loop pays it
-  for each scan that it starts.
+- **Scans.** After the inventory, a folder is listed only by a scan that the pacer has granted, and it
+  grants no more in any second than `--polls`. A scan lists its one folder at most twice. The time
+  that counts is that of the grant, just before the scan.
+- **Coverage.** Every folder that has been found, and not reported as removed, is watched or in the
+  rotation. No other is.
 - **Rounds.** A round begins with every polled folder in it, passes none over that's still polled,
-  and gives none a second turn. Each scan brings its end closer, and no other work puts it off.
-- **Changes.** Comparing one name with what was last reported accounts for all that differs, and the
-  same finding is no change the second time.
+  and gives none a second turn. Each scan brings its end closer, and no other work puts it off. The
+  folder whose turn it is gets scanned. Once a round is over and a second old, the next request for a
+  scan begins another, and every step of the loop has a slice for scans. That the loop wakes for them
+  on time is only tested.
+- **Switching.** A watch is taken before its folder's scan, and polling stops only if that scan saw
+  all of the folder. A watch is given up if it ends, if the queue overflows, or if the folder can't be
+  read. A name that a watch mentions stays among the hints until it's looked at. That the watch is on
+  the right folder, and that the kernel's events become the right names, is only tested.
+- **Changes.** A scan examines every name that was known or listed, or else says that it couldn't.
+  What a look finds is compared with what was last reported, and is remembered. There's a line with
+  the right path, action and kind for each difference, and for all that was below a folder that has
+  gone, and there are no more lines than those. Their order within one look is only tested.
+- **Output.** Each of those lines joins the stream once, and leaves it only by being written, in
+  order. When the loop ends for a signal or because the top has gone, none is left. That a signal ends
+  the loop, and leaves it time to write, is only tested.
+
+These are proofs of the links, one function at a time. No single claim joins them from the disk to
+the reader.
 
 ## What's only tested
-- That no change is lost or repeated from end to end. This takes in reading the disk, following
-  folders that come and go, switching between watching and polling, and keeping every unwatched
-  folder in the rotation. A model reader follows generated histories on a fake disk, and
-  test/kernel.py does the like with the real kernel, an overflowing queue and 50,000 folders.
+- That no change is lost or repeated from end to end. Model readers follow generated histories on a
+  fake disk, with changes between scans and in the middle of them. Other tests make a change at each
+  moment of a switch, and fail each call to the disk in turn. test/kernel.py tries the real kernel,
+  with churn, an overflowing queue and 50,000 folders, and has it count the watches and the listings.
+- The first inventory, `--skip`, the exit codes, and finding the change when a folder is no longer
+  at its path. Unreadable folders are tried only on the fake disk.
 - The scores, and which folders get the watches.
-- The delays. They're a forecast, which assumes that scans take as long as they last did and that
-  the output is being read. NOTES.md says what they leave out.
+- The delays, through stalls, backlogs, switches and slow disks. They're a forecast, which assumes
+  that looks take as long as they lately did, that extra scans and hints don't slow a round by over a
+  third, and that the output is being read. NOTES.md says what they leave out.
