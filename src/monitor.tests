@@ -17,14 +17,20 @@ with Fs, Disk, Disks, FileInfo, FileControl = sample_disk(),
   Watch = FakeWatch.new(),
   Stdout, Console = FakeStdout.new()
 
-fn start(watches: Size, polls: PerSecond = 100, half_life: HalfLife = 10s) -> Monitor {
-  Monitor.start("t", Settings {
+fn start(
+  watches: Size,
+  polls: PerSecond = 100,
+  half_life: HalfLife = 10s,
+  area_depth: Size = 1,
+  top: Path = "t",
+) -> Monitor {
+  Monitor.start(top, Settings {
     watches,
     polls,
     half_life,
     settle: 20ms,
     report_every: 10s,
-    area_depth: 1,
+    area_depth,
   })
 }
 
@@ -508,6 +514,18 @@ test "a watched area's delay allows for a long scan of another" with FileInfo = 
   monitor.begin_audit()
   (promised, taken) = monitor.promised_and_taken(stall: 0s)
   expect 400ms <= taken <= promised
+}
+
+test "a watched area's delay allows for a move of the polled folder above it" {
+  sim.set_max_delay(0ms)
+  _ = tasks.sleep(1h)
+  io.save("t/a/deep/two", "newest")
+  var monitor = start(watches: 1, area_depth: 2)
+  monitor.pass(3500ms)
+  expect monitor.watched() == "a/deep"
+  io.rename("t/a", "away")
+  promised = Duration.from_ms(monitor.delays_now()["a/deep"].worst_delay_ms)
+  expect monitor.told_within(promised).words().has("-a/deep/two")
 }
 
 test "a watched area's delay covers the time that the program was held up" {

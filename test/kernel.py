@@ -176,6 +176,35 @@ def test_delay_after_a_stall():
         assert max(report["areas"][1]["worst_delay_ms"] for report in run.reports) >= 3000
 
 
+def test_top_goes_unheard():
+    """The kernel tells the top's watch of none of these."""
+
+    def check(top, take_away):
+        with Run(top, 1) as run:
+            wait_until("the watch", lambda: run.reports and run.reports[-1]["watches"] == 1)
+            take_away()
+            assert run.process.wait(20) == 1
+            run.reader.join()
+            assert run.known == {}
+
+    for folder in ["above/top", "release1", "release2"]:
+        os.makedirs(folder)
+        write(f"{folder}/file")
+    check("above/top", lambda: os.rename("above", "away"))
+
+    os.symlink("release1", "current")
+    os.symlink("release2", "next")
+    check("current", lambda: os.rename("next", "current"))
+
+    # A folder's watch outlives its removal for as long as anybody is working in it.
+    home = os.getcwd()
+    for top in [f"{home}/in_use", "."]:
+        os.mkdir("in_use")
+        os.chdir("in_use")
+        check(top, lambda: os.rmdir(f"{home}/in_use"))
+        os.chdir(home)
+
+
 def record_listings(folders, count, meanwhile):
     """Has the kernel tell which of these folders are listed, and returns the next ones in order."""
     libc = ctypes.CDLL(None)
@@ -260,6 +289,7 @@ if __name__ == "__main__":
     test_churn()
     test_queue_overflow()
     test_delay_after_a_stall()
+    test_top_goes_unheard()
     test_listings()
     test_large_tree()
     test_odd_entries()
