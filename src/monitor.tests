@@ -528,6 +528,29 @@ test "a watched area's delay allows for a move of the polled folder above it" {
   expect monitor.told_within(promised).words().has("-a/deep/two")
 }
 
+// A line of folders, each in the one before. The second is the top.
+const chain: List<Text> = ["p", "p/t", "p/t/a", "p/t/a/b", "p/t/a/b/c"]
+
+fn in_chain(level: Int) -> Path {
+  base: Path = "chain"
+  base.inside(chain[level]) else panic("it's a relative path")
+}
+
+test "whichever folder on a file's path is moved, its removal comes within its area's delay" {
+  sim.set_max_delay(0ms)
+  io.make_folders(in_chain(4))
+  io.save("{in_chain(4)}/file", "")
+  _ = tasks.sleep(1h)
+  io.save("{in_chain(each(1..5))}/newest", "")
+  area_depth = each(0..4)
+  var monitor = start(watches: each(0..5), area_depth: area_depth, top: "chain/p/t")
+  monitor.pass(2500ms)
+  io.rename(in_chain(each(0..5)), "away")
+  area = monitor.delays_now()[[".", "a", "a/b", "a/b/c"][area_depth]]
+  monitor.pass(Duration.from_ms(area.worst_delay_ms)) catch TopIsGone(_) { monitor.stream.finish() }
+  expect summary(take_lines()).words().has("-a/b/c/file")
+}
+
 test "a watched area's delay covers the time that the program was held up" {
   sim.set_max_delay(0ms)
   var monitor = start(watches: 99)
