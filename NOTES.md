@@ -46,5 +46,6 @@ SPEC.md is silent on these, so this is what was decided.
 - Links below the top aren't followed. Mounts are entered.
 - In a path, a byte that isn't UTF-8 is written as the character U+10FE00 plus that byte.
 - If the top is removed, moved or replaced, all that was in it is reported as removed before the exit.
+  That goes by the path that I gave, so it covers a link that's switched, and `.` follows a move.
 - After SIGINT, SIGTERM or SIGHUP, the changes that were already found are written before the exit.
   The reader has 5 s more than `--settle` to take them, and a second Ctrl-C ends the program at once.

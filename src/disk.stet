@@ -122,12 +122,21 @@ fn look_in(top: Path, folder: Folder, find: fn(io.Folder) -> Findings fails io.E
   {
     opened_top = io.Folder.open_to_read(top)
     opened = if folder.path.is_empty() { opened_top } else { opened_top.subfolder(folder.path) }
-    if identity_of(file_details.metadata_of(opened)) != folder.identity { return :gone }
+    metadata = file_details.metadata_of(opened)
+    if identity_of(metadata) != folder.identity { return :gone }
+
+    // A removed folder can still be opened as ".". It has no links, but some disks never count any.
+    if metadata.links == 0 and has_no_path(top) { return :gone }
     :found(find(opened))
   } catch e {
     if e.reason is :missing | :not_folder | :link { return :gone }
     :found(Findings { problem: e.reason })
   }
+}
+
+fn has_no_path(top: Path) -> Bool {
+  _ = io.real_path(top) catch e { return e.reason is :missing }
+  false
 }
 
 fn examine(opened: io.Folder, names: [Text]) -> Findings {

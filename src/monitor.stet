@@ -201,11 +201,19 @@ fn Monitor.step(edit self) {
   tasks.uncanceled(forever, () => {
     @follow_hints()
     @scan_some()
+    @check_top()
   })
 
   if Clock.monotonic() >= @next_report_at { @report_delays() }
   @stream.write_ready()
   @listen()
+}
+
+// A watch stays with its folder and not with its path. It hears nothing when a folder above is
+// moved or a link is switched, and nor of a removal while the folder is in use. Below the top, the
+// parent finds those.
+fn Monitor.check_top(edit self) {
+  if disk.check(@top, @tree.folders[tree.top], []) is :gone { @trace_loss(tree.top) }
 }
 
 fn Monitor.listen(edit self) {
