@@ -36,6 +36,8 @@ SPEC.md is silent on these, so this is what was decided.
 - If the system refuses a watch, the folder is polled, and the system is asked again within a minute.
 - If the kernel's queue overflows, all watches are dropped, and then earned again by scans.
 - A delay counts from when a change was made, so it grows while the program is held up or behind.
+- An area with a watch has at least the delay of each folder between it and the top, since its
+  watches aren't told when one of those is moved.
 - A delay leaves out unreadable folders, which are counted apart, and what's in a new folder that
   hasn't been found yet, since each level waits for its own scan. A watched folder's delay also
   leaves out what the kernel doesn't report or drops.

@@ -43,7 +43,23 @@ pub fn Areas.add(edit self, path: Str, coverage: Coverage) {
   }
 }
 
-pub fn Areas.sorted(self) -> List<Area> { @by_name.values().sorted_by(area => area.area[..]) }
+pub fn Areas.sorted(self) -> List<Area> {
+  @by_name
+    .map((_, area) => Area { ..area, worst_delay_ms: @delay_with_moves(area) })
+    .sorted_by(area => area.area[..])
+}
+
+// A watch isn't told when a folder above it is moved, so that news has to come from the area above.
+// The top needs no allowance, since the monitor keeps checking it.
+fn Areas.delay_with_moves(self, area: Area) -> Int {
+  var worst = area.worst_delay_ms
+  if area.watched == 0 { return worst }
+  for at, byte in area.area.bytes {
+    if byte == '/' { worst = max(worst, @by_name[area.area[..at]].worst_delay_ms) }
+  }
+
+  worst
+}
 
 expect ["", "a", "a/b/c"].map(path => area_of(path, 0)) == [".", ".", "."]
 expect ["", "a", "a/b/c"].map(path => area_of(path, 1)) == [".", "a", "a"]
