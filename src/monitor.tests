@@ -624,6 +624,35 @@ test "a backlog of hints holds up neither the rounds nor the output" with FileIn
   expect Watch.read.calls.size == before
 }
 
+// Returns a monitor that has its one watch on t/a, which is large, and polls 100 folders in t/b.
+fn with_large_folder() -> Monitor {
+  for number in 0..100 { io.make_folders("t/b/{number / 10}/{number}") }
+  _ = tasks.sleep(1h)
+  rewrite_large_folder()
+  var monitor = start(watches: 1, polls: 50)
+  monitor.pass(3s)
+  expect monitor.watched() == "a"
+  monitor
+}
+
+fn rewrite_large_folder() {
+  for number in 0..100 { _ = Fs.write("t/a/{number}", "") }
+}
+
+test "a large folder that's always being rewritten doesn't make a polled area late"
+    with FileInfo = SlowDisk {} {
+  sim.set_max_delay(0ms)
+  var monitor = with_large_folder()
+  for number in 0..100 { _ = Fs.write("t/b/{number / 10}/{number}/quiet", "") }
+  deadline = Clock.monotonic() + Duration.from_ms(monitor.delays_now()["b"].worst_delay_ms)
+  while Clock.monotonic() < deadline {
+    rewrite_large_folder()
+    monitor.pass(50ms)
+  }
+
+  expect summary(take_lines()).count("/quiet") == 100
+}
+
 test "under a flood, each quiet folder is scanned once a round, and the allowance is kept" {
   sim.set_max_delay(0ms)  // Each step then makes at most one scan, at the step's start.
   for number in 0..20 { io.make_folders("t/c/quiet{number}") }
