@@ -653,6 +653,41 @@ test "a large folder that's always being rewritten doesn't make a polled area la
   expect summary(take_lines()).count("/quiet") == 100
 }
 
+// Each way in which a busy folder can ask for work.
+type Flood = hints | overflows | audits | new_folders | moves
+
+// Keeps t/a busy for a while.
+fn Monitor.withstand(edit self, flood: Flood, time: Duration) {
+  if flood is :moves {
+    io.make_folders("t/a/moved0")
+    for number in 0..100 { _ = Fs.write("t/a/moved0/{number}", "") }
+  }
+
+  deadline = Clock.monotonic() + time
+  var count = 0
+  while Clock.monotonic() < deadline {
+    match flood {
+      :hints => rewrite_large_folder()
+      :overflows => Watch.emit(-1, :events_lost, false, 0, [])
+      :audits => @begin_audit()
+      :new_folders => io.make_folders("t/a/new{count}")
+      :moves => io.rename("t/a/moved{count}", "t/a/moved{count + 1}")
+    }
+
+    count += 1
+    @pass(50ms)
+  }
+}
+
+test "whatever work a busy folder makes, every polled folder is scanned within its delay"
+    with FileInfo = SlowDisk {} {
+  sim.set_max_delay(0ms)
+  var monitor = with_large_folder()
+  for number in 0..100 { _ = Fs.write("t/b/{number / 10}/{number}/quiet", "") }
+  monitor.withstand(each(Flood.all), Duration.from_ms(monitor.delays_now()["b"].worst_delay_ms))
+  expect summary(take_lines()).count("/quiet") == 100
+}
+
 test "under a flood, each quiet folder is scanned once a round, and the allowance is kept" {
   sim.set_max_delay(0ms)  // Each step then makes at most one scan, at the step's start.
   for number in 0..20 { io.make_folders("t/c/quiet{number}") }
