@@ -16,6 +16,8 @@ pub fn DiskSpeed.note(edit self, time: Duration, names: Size) {
 
 pub fn DiskSpeed.time_for(self, count: Int) -> Duration { @time * count / max(@count, 1) }
 
+pub fn DiskSpeed.count_within(self, time: Duration) -> Int { time * @count / max(@time, 1us) }
+
 test "the forecast follows a disk that slows down" {
   var speed = DiskSpeed()
   expect speed.time_for(1000) == 0s

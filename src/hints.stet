@@ -54,7 +54,8 @@ pub fn Hints.size(self) -> Int {
   total
 }
 
-pub fn Hints.take_ready(edit self, now: MonotonicTime) -> (FolderId, List<Text>)? {
+// Takes up to `most` names in one folder. If it has more, it stays at the front of the queue.
+pub fn Hints.take_ready(edit self, now: MonotonicTime, most: Int) -> (FolderId, List<Text>)? {
   claim if result is some((_, names)) { are_distinct(names) }
 
   // A hint leaves only by being returned.
@@ -65,10 +66,25 @@ pub fn Hints.take_ready(edit self, now: MonotonicTime) -> (FolderId, List<Text>)
   }
 
   if now < @ready_at() { return none }
-  Waiting { id, since, .. } = try @queue.pop_front()
+  Waiting { id, since, .. } = try @queue.first()
   @taken_since = since
+  if @names[id].size > most { return (id, split_off(edit @names[id], most).into_list()) }
+  _ = @queue.pop_front()
   names = @names.swap_remove(id) else panic("a queued folder has names")
   (id, names.into_list())
+}
+
+fn split_off(edit names: Set<Text>, count: Int) -> Set<Text> {
+  claim every name in old names { names.has(name) or result.has(name) }
+
+  var taken = Set<Text>()
+  for _ in 0..count {
+    name: Text = names.key_at(names.size - 1)
+    names.swap_remove(name)
+    taken.add(name)
+  }
+
+  taken
 }
 
 // Says that the hints that were taken have been followed.
@@ -80,9 +96,18 @@ test "a folder's hints are ready together, counting from the first" {
   hints.add(tree.top, "a", start - 1s, start)
   for name in ["b", "a"] { hints.add(tree.top, name, start, start + 19ms) }
   expect hints.since() == start - 1s and hints.size() == 3
-  expect hints.take_ready(start + 19ms) is none
-  expect hints.take_ready(start + 20ms) is some((_, names)) and names == ["a", "b"]
-  expect hints.take_ready(start + 1h) is none and hints.since() == start - 1s
+  expect hints.take_ready(start + 19ms, 9) is none
+  expect hints.take_ready(start + 20ms, 9) is some((_, names)) and names == ["a", "b"]
+  expect hints.take_ready(start + 1h, 9) is none and hints.since() == start - 1s
   hints.mark_followed()
   expect hints.since() == MonotonicTime.distant_future()
+}
+
+test "a folder's hints can be taken a few at a time" {
+  now = Clock.monotonic()
+  var hints = Hints(0s)
+  for name in ["a", "b", "c"] { hints.add(tree.top, name, now, now) }
+  expect hints.take_ready(now, 2) is some((_, first)) and first == ["c", "b"]
+  expect hints.take_ready(now, 2) is some((_, rest)) and rest == ["a"]
+  expect hints.take_ready(now, 2) is none
 }

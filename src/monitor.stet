@@ -35,6 +35,9 @@ const scan_slice = 10ms
 // Hints are followed up for no longer than this at a time, so that they can't crowd out the scans.
 const hint_slice = 5ms
 
+// A look is sized to fit that slice. This limits the overrun if the disk has suddenly slowed down.
+const most_names_per_look = 200
+
 // Even when there's work to do, the loop waits this long, so that it hears about the outside world.
 const shortest_wait = 100us
 
@@ -295,12 +298,14 @@ fn Monitor.unwatch_all(edit self) {
 }
 
 fn Monitor.follow_hints(edit self) {
-  claim after Hints.take_ready(_, _) returned some((id, names)) {
+  claim after Hints.take_ready(_, _, _) returned some((id, names)) {
     Monitor.follow(_, id, names) called
   }
 
   deadline = Clock.monotonic() + hint_slice
-  while Clock.monotonic() < deadline and @hints.take_ready(Clock.monotonic()) is some((id, names)) {
+  while Clock.monotonic() < deadline {
+    most = @disk_speed.count_within(hint_slice).clamp(1, most_names_per_look)
+    (id, names) = @hints.take_ready(Clock.monotonic(), most) else return
     @follow(id, names)
     @hints.mark_followed()
   }
