@@ -355,6 +355,7 @@ fn Monitor.scan_some(edit self) {
     id = @schedule.next(now) else return
     @pacer.spend(now)
     @scan(id)
+    @schedule.note_scan(now, Clock.monotonic())
   }
 }
 

@@ -7,7 +7,8 @@ import ./tree { FolderId }
 // large.
 const shortest_round = 1s
 
-// While a round is under way, it gets this many scans for each one that's made out of turn.
+// While a round is under way, it gets this many scans for each one that's made out of turn, and
+// this many times as long as that one took.
 const turns_per_extra = 3
 
 type Streak = Int where 0 <= it <= turns_per_extra
@@ -16,6 +17,7 @@ pub type Schedule {
   pub readonly rounds: Rounds = Rounds(),
   next_round_at: MonotonicTime = MonotonicTime.distant_past(),
   streak: Streak = 0,  // turns since the last extra scan
+  next_extra_at: MonotonicTime = MonotonicTime.distant_past(),
   hurried: Deque<FolderId> = Deque(),
   in_hurried: Set<FolderId> = Set(),
   audits: Set<FolderId> = Set(),  // get the extra scans that no hurried folder needs
@@ -118,12 +120,24 @@ pub fn Schedule.next(edit self, now: MonotonicTime) -> FolderId? {
   if @rounds.due.is_empty() and now >= @next_round_at and not @rounds.upcoming.is_empty() {
     @rounds.begin()
     @next_round_at = now + shortest_round
+    @next_extra_at = now  // A stall in an extra scan isn't paid for beyond its round.
   }
 
-  if @streak == turns_per_extra and @take_extra() is some(id) { return id }
+  if @streak == turns_per_extra and now >= @next_extra_at and @take_extra() is some(id) {
+    return id
+  }
+
   id = @rounds.take_turn() else return @take_extra()
   @streak = min(@streak + 1, turns_per_extra)
   id
+}
+
+// Says how long the scan that `next` last asked for took.
+pub fn Schedule.note_scan(edit self, began: MonotonicTime, ended: MonotonicTime) {
+  claim identical(@rounds, old @rounds) and @scans_left() == (old self).scans_left()
+
+  was_extra = @streak == 0
+  if was_extra { @next_extra_at = ended + (ended - began) * turns_per_extra }
 }
 
 fn Schedule.take_extra(edit self) -> FolderId? {

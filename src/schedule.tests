@@ -27,6 +27,18 @@ test "hurried folders get one scan in four, and all that a round doesn't need" {
   expect schedule.run(start, 99) == [1, 2, 10, 3, 4, 5, 11, 6, 7, 12, 14]
 }
 
+test "after a slow extra scan the round has three times as long, or until it's over" {
+  start = Clock.monotonic()
+  var schedule = polling(12)
+  schedule.audit([FolderId(20), FolderId(21), FolderId(22)])
+  expect schedule.run(start, 4) == [0, 1, 2, 22]
+  schedule.note_scan(start, start + 1s)
+  expect schedule.run(start + 3999ms, 5) == [3, 4, 5, 6, 7]
+  expect schedule.run(start + 4s, 1) == [21]
+  schedule.note_scan(start + 4s, start + 1h)
+  expect schedule.run(start + 1h, 8) == [8, 9, 10, 11, 20, 0, 1, 2]
+}
+
 test "with nothing to poll there's nothing to wake for" {
   expect Schedule().ready_at() == MonotonicTime.distant_future()
 }
