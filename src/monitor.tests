@@ -351,6 +351,20 @@ test "a change that the kernel never mentions is found within about a minute" {
   expect monitor.told_within(1m) == "+b/again"
 }
 
+test "a stream of new folders doesn't hide a change that the kernel never mentions" {
+  var monitor = start(watches: 999, polls: 5)
+  monitor.pass(55s)
+  Fs.files["t/b/unheard"] = []
+
+  // Some 25 folders are watched when the audit begins, and it gets one scan in 16.
+  for number in 0..800 {
+    io.make_folders("t/a/new{number}")
+    monitor.pass(150ms)
+  }
+
+  expect summary(take_lines()).words().has("+b/unheard")
+}
+
 test "folders that the system won't watch are polled, and watched once it will" {
   Fs.max_watches = 1
   var monitor = start(watches: 99)
