@@ -50,3 +50,17 @@ test "audits come after hurried folders, and a forgotten folder has none" {
   schedule.forget(FolderId(21))
   expect schedule.run(Clock.monotonic(), 99) == [0, 1, 2, 10, 3, 10, 20]
 }
+
+// Each item is the folders that are hurried before one scan.
+test "no kind of scan waits for ever, whatever is hurried" (polled: u8, hurries: List<List<u8>>) {
+  var schedule = polling(polled), scanned = List<Int>(), now = Clock.monotonic()
+  schedule.hurry(FolderId(1000))
+  schedule.audit([FolderId(2000), FolderId(2001)])
+  for count in 0..32 {
+    for id in hurries.get(count % max(hurries.size, 1)) else [] { schedule.hurry(FolderId(id)) }
+    now += 100ms
+    scanned += schedule.run(now, 1)
+  }
+
+  expect [1000, 2000, 2001].all(id => scanned.has(id))
+}
