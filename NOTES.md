@@ -31,8 +31,9 @@ SPEC.md is silent on these, so this is what was decided.
 - Rounds begin at least a second apart. A folder that joins during a round has its turn in the next.
 - A new folder, or one that's about to get or has just lost a watch, has an extra scan out of turn.
   While a round is under way, extra scans get at most one in four, and about a quarter of the time.
-- Watched folders are scanned about once a minute too, with the extra scans that are left over. That
-  finds what the kernel doesn't report, such as a write through a memory map, another hard link or NFS.
+- Watched folders are scanned about once a minute too, if the allowance is enough. They get at least
+  one extra scan in four. That finds what the kernel doesn't report, such as a write through a memory
+  map, another hard link or NFS.
 - If the system refuses a watch, the folder is polled, and the system is asked again within a minute.
 - If the kernel's queue overflows, all watches are dropped, and then earned again by scans.
 - A delay counts from when a change was made, so it grows while the program is held up or behind.

@@ -11,6 +11,9 @@ const shortest_round = 1s
 // this many times as long as that one took.
 const turns_per_extra = 3
 
+// While both are waiting, hurried folders get this many extra scans for each audit.
+const hurries_per_audit = 3
+
 type Streak = Int where 0 <= it <= turns_per_extra
 
 pub type Schedule {
@@ -20,7 +23,8 @@ pub type Schedule {
   next_extra_at: MonotonicTime = MonotonicTime.distant_past(),
   hurried: Deque<FolderId> = Deque(),
   in_hurried: Set<FolderId> = Set(),
-  audits: Set<FolderId> = Set(),  // get the extra scans that no hurried folder needs
+  audits: Set<FolderId> = Set(),
+  overtakes: Int = 0,  // hurried folders that have gone ahead of the next audit
 }
   // Nothing but `next` takes a turn, begins a round or puts the next one off.
   claim every method except [next, take_extra] {
@@ -144,9 +148,11 @@ fn Schedule.take_extra(edit self) -> FolderId? {
   claim identical(@rounds, old @rounds) and @next_round_at == old @next_round_at
   claim @streak == if result is none { old @streak } else { 0 }
 
-  while @hurried.pop_front() is some(id) {
+  is_audit_due = @overtakes >= hurries_per_audit and not @audits.is_empty()
+  while not is_audit_due and @hurried.pop_front() is some(id) {
     @in_hurried.swap_remove(id)
     if @is_polled(id) {
+      if not @audits.is_empty() { @overtakes += 1 }
       @streak = 0
       return id
     }
@@ -155,6 +161,7 @@ fn Schedule.take_extra(edit self) -> FolderId? {
   if @audits.is_empty() { return none }
   id = @audits.key_at(@audits.size - 1)
   @audits.swap_remove(id)
+  @overtakes = 0
   @streak = 0
   id
 }
