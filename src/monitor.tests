@@ -143,6 +143,19 @@ test "when the top goes, all that was in it is reported as removed" {
   expect summary(take_lines()) == "-a/deep/two -a/deep -a/one -a -b/three -b -c/four -c"
 }
 
+test "when the inotify handle fails, the changes that were found are still written" {
+  var monitor = start(watches: 99)
+  io.save("t/b/new", "")
+  while not monitor.tree.folders.any((_, folder) => folder.entries.stamps.has("new")) {
+    _ = tasks.sleep(10ms)
+    monitor.scan_some()
+  }
+
+  Watch.read.answer_next(:failed(:denied))
+  expect monitor.run() fails io.Error { reason: :denied, .. }
+  expect summary(take_lines()) == "+b/new"
+}
+
 test "the watches start in the folders that were written last" {
   for folder in ["c", "a", "b"] {
     _ = tasks.sleep(1h)
