@@ -161,7 +161,8 @@ fn last_written(sightings: [Sighting]) -> MonotonicTime {
 
 // Reports changes until the task is canceled.
 pub fn Monitor.run(edit self) {
-  // No line that was found is left unwritten, unless the output or the inotify handle has failed.
+  // No line that was found is left unwritten, unless the output itself has failed.
+  claim @stream.waiting().is_empty() or Stream.write_ready failed or Stream.finish failed
   claim if succeeds or fails TopIsGone { @stream.waiting().is_empty() }
 
   // Turns, watches and hints all go through the functions that have the claims on them.
