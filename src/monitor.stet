@@ -210,7 +210,10 @@ fn Monitor.step(edit self) {
 
   if Clock.monotonic() >= @next_report_at { @report_delays() }
   @stream.write_ready()
-  @listen()
+  @listen() catch e {
+    @stream.finish()
+    fail e
+  }
 }
 
 // A watch stays with its folder and not with its path. It hears nothing when a folder above is
