@@ -136,6 +136,15 @@ test "a change of mode alone is reported, at once if the folder itself is watche
   expect monitor.told_within(100ms) == "~b/three ~b"
 }
 
+test "a rename that only changes case removes the old name in a watched folder too" {
+  Fs.ignores_case = true
+  var monitor = start(watches: 99)
+  monitor.pass(3s)
+  io.rename("t/b/three", "t/b/THREE")
+  told = monitor.told_within(1s)
+  expect told.words().has("-b/three") and told.words().has("+b/THREE")
+}
+
 test "when the top goes, all that was in it is reported as removed" {
   var monitor = start(watches: each(0, 2, 99))
   io.rename("t", "u")
