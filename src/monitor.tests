@@ -919,6 +919,35 @@ test "a reader ends up knowing the tree, even if it changes in the middle of sca
   follower.expect_up_to_date()
 }
 
+table Spelling | text: Str {
+  lower        | "née"
+  title        | "Née"
+  upper        | "NÉE"
+  other        | "other"
+}
+
+test "on a disk that ignores case, a reader ends up with each name as it's now spelled" (
+  allowance: Allowance,
+  is_folder: Bool,
+  renames: List<(Spelling, Pause)>,
+) {
+  Fs.ignores_case = true
+  var name = Spelling.lower
+  if is_folder { io.make_folders("t/b/{name.text}/in") } else { io.save("t/b/{name.text}", "") }
+  var monitor = start(allowance), follower = LateReader()
+  monitor.next_audit_at = MonotonicTime.distant_future()  // An audit could cover up a loss.
+  monitor.pass(1s)
+  for (next, pause) in renames {
+    io.rename("t/b/{name.text}", "t/b/{next.text}")
+    name = next
+    monitor.pass(pause.length)
+  }
+
+  monitor.pass(3s)
+  follower.follow(take_lines())
+  follower.expect_up_to_date()
+}
+
 test "a folder that's made again under the same inode has only its lasting changes reported" {
   var monitor = start(watches: each(0, 99))
   monitor.pass(3s)
