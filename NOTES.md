@@ -46,6 +46,8 @@ SPEC.md is silent on these, so this is what was decided.
   Contents are never read. A folder is modified only when its mode or owner changes.
 - A folder is reported as created before what's in it, and as removed after. Lines that come from
   different folders are in the order found, which may not be the order in which things happened.
+- On a disk that ignores case, a rename of case alone may show the old name as modified before it's
+  removed. In a flood, the removal may wait for the folder's next scan.
 - Links below the top aren't followed. Mounts are entered.
 - In a path, a byte that isn't UTF-8 is written as the character U+10FE00 plus that byte.
 - If the top is removed, moved or replaced, all that was in it is reported as removed before the exit.

@@ -35,7 +35,9 @@ const scan_slice = 10ms
 // Hints are followed up for no longer than this at a time, so that they can't crowd out the scans.
 const hint_slice = 5ms
 
-// A look is sized to fit that slice. This limits the overrun if the disk has suddenly slowed down.
+// A look is sized to fit that slice. The lower limit keeps the names of a rename together, and the
+// upper one limits the overrun if the disk has suddenly slowed down.
+const fewest_names_per_look = 4
 const most_names_per_look = 200
 
 // Even when there's work to do, the loop waits this long, so that it hears about the outside world.
@@ -308,7 +310,7 @@ fn Monitor.follow_hints(edit self) {
 
   deadline = Clock.monotonic() + hint_slice
   while Clock.monotonic() < deadline {
-    most = @disk_speed.count_within(hint_slice).clamp(1, most_names_per_look)
+    most = @disk_speed.count_within(hint_slice).clamp(fewest_names_per_look, most_names_per_look)
     (id, names) = @hints.take_ready(Clock.monotonic(), most) else return
     @follow(id, names)
     @hints.mark_followed()
@@ -333,7 +335,9 @@ fn Monitor.follow(edit self, id: FolderId, names: [Text]) {
 
   if not @tree.folders.has(id) { return }
   began = Clock.monotonic()
-  @absorb(id, disk.check(@top, @tree.folders[id], names))
+  look = disk.check(@top, @tree.folders[id], names)
+  @absorb(id, look)
+  if look.has_aliases() { @unwatch(id) }
   @disk_speed.note(Clock.monotonic() - began, names.size)
 }
 
