@@ -1,7 +1,10 @@
 # Notes
 
 ## Open questions
-SPEC.md is silent on these, so this is what was decided.
+SPEC.md is silent on these, so this is what was decided. REVIEWS.md has more for the owner to decide.
+- **Should a polled folder's score make up for being seen less often?** It doesn't. So when a round is
+  about as long as the half-life, a very busy folder can't take the watch of a mildly busy one, which
+  falls short of rule 6.
 - **What is the polling allowance counted in?** Folder scans per second, whatever a folder's size.
   It pays for every scan but those of the first inventory, which runs at full speed because no
   change can be told until it's done. If a listing leaves out a name that still answers, the scan

@@ -51,21 +51,22 @@ The proofs take the kernel's answers as they come, and say nothing of a run that
 - **Coverage.** Every folder that has been found, and not reported as removed, is watched or in the
   rotation. No other is.
 - **Rounds.** A round begins with every polled folder in it, passes none over that's still polled,
-  and gives none a second turn. Each scan brings its end closer, and no other work puts it off. The
+  and gives none a second turn. Other work can add at most a third to its number of scans. The
   folder whose turn it is gets scanned. Once a round is over and a second old, the next request for a
-  scan begins another, and every step of the loop has a slice for scans. That the loop wakes for them
-  on time is only tested.
+  scan begins another, and every step of the loop has a slice for scans. How long a round takes while
+  other folders are busy is only tested.
 - **Switching.** A watch is taken before its folder's scan, and polling stops only if that scan saw
   all of the folder. A watch is given up if it ends, if the queue overflows, or if the folder can't be
-  read. A name that a watch mentions stays among the hints until it's looked at. That the watch is on
-  the right folder, and that the kernel's events become the right names, is only tested.
-- **Changes.** A scan examines every name that was known or listed, or else says that it couldn't.
+  read. A name that a watch mentions is kept until it's looked at. That the look comes, that the
+  watch is on the right folder, and that the kernel's events become the right names, is only tested.
+- **Changes.** A scan examines every name that was known or listed, or else counts as failed.
   What a look finds is compared with what was last reported, and is remembered. There's a line with
   the right path, action and kind for each difference, and for all that was below a folder that has
-  gone, and there are no more lines than those. Their order within one look is only tested.
-- **Output.** Each of those lines joins the stream once, and leaves it only by being written, in
-  order. When the loop ends for a signal or because the top has gone, none is left. That a signal ends
-  the loop, and leaves it time to write, is only tested.
+  gone, and there are no more lines than those. Their order within one look is only tested, and so
+  is the `unreadable` line for a scan that failed.
+- **Output.** Unless the output itself fails, each of those lines is written once and in order, by
+  the time that the loop ends. That they come promptly, and that a signal ends the loop and leaves it
+  time to write, is only tested.
 
 These are proofs of the links, one function at a time. No single claim joins them from the disk to
 the reader.
@@ -78,6 +79,6 @@ the reader.
 - The first inventory, `--skip`, the exit codes, and finding the change when a folder is no longer
   at its path. Unreadable folders are tried only on the fake disk.
 - The scores, and which folders get the watches.
-- The delays, through stalls, backlogs, switches and slow disks. They're a forecast, which assumes
+- The delays, through stalls, floods, moves, switches and slow disks. They're a forecast, which assumes
   that looks take as long as they lately did, that extra scans and hints don't slow a round by over a
   third, and that the output is being read. NOTES.md says what they leave out.

@@ -337,7 +337,7 @@ fn Monitor.follow(edit self, id: FolderId, names: [Text]) {
   began = Clock.monotonic()
   look = disk.check(@top, @tree.folders[id], names)
   @absorb(id, look)
-  if look.has_aliases() { @unwatch(id) }
+  if look.has_aliases() { @unwatch(id) }  // That brings a scan.
   @disk_speed.note(Clock.monotonic() - began, names.size)
 }
 
