@@ -256,6 +256,79 @@ test "a folder that loses its watch is scanned without waiting for the next roun
   expect monitor.told_within(1s) == "+{folder}/unheard"
 }
 
+// The file f in a folder, which is next written `at` that time.
+data Writer { folder: Text, period: Duration, at: MonotonicTime }
+
+// A monitor of 100 folders, whose rounds take 5 s, and the programs that write in them.
+type Workload { monitor: Monitor, writers: List<Writer> = [] }
+
+// The one watch is on `log`, which has been written for 12 s. The others are `src` and 0 to 96.
+fn Workload.new(half_life: HalfLife = 6s, log_period: Duration = 3s) -> Workload {
+  sim.set_max_delay(0ms)  // The scores depend on when a change is seen.
+  for number in 0..97 { io.make_folders("w/{number}") }
+  for folder in ["src", "log"] {
+    _ = tasks.sleep(1h)
+    io.make_folders("w/{folder}")
+    io.save("w/{folder}/f", "")
+  }
+
+  var load = Workload { monitor: start(watches: 1, polls: 20, half_life: half_life, top: "w") }
+  load.add_writer("log", log_period)
+  load.pass(12s)
+  expect load.monitor.watched() == "log"
+  load
+}
+
+fn Workload.add_writer(edit self, folder: Str, period: Duration) {
+  @writers.push(Writer { folder, period, at: Clock.monotonic() })
+}
+
+fn Workload.pass(edit self, time: Duration) {
+  end = Clock.monotonic() + time
+  while Clock.monotonic() < end {
+    var next = end
+    for edit writer in @writers {
+      if writer.at <= Clock.monotonic() {
+        _ = Fs.write("w/{writer.folder}/f", "{Clock.now()}")
+        writer.at += writer.period
+      }
+
+      next = min(next, writer.at)
+    }
+
+    @monitor.pass(next - Clock.monotonic())
+  }
+}
+
+fn Workload.expect_watch_within(edit self, time: Duration, folder: Str) {
+  deadline = Clock.monotonic() + time
+  while @monitor.watched() != folder {
+    expect Clock.monotonic() < deadline
+    @pass(250ms)
+  }
+}
+
+// Expects that the watch isn't given up, even for a moment.
+fn Workload.expect_watch_for(edit self, time: Duration, folder: Str) {
+  removals = Watch.remove.calls.size
+  @pass(time)
+  expect @monitor.watched() == folder and Watch.remove.calls.size == removals
+}
+
+test "a busy folder takes the watch of a mildly busy one, when a round is about a half-life" {
+  var load = Workload()
+  load.add_writer("src", 250ms)
+  load.expect_watch_within(30s, "src")
+  load.expect_watch_for(1m, "src")
+}
+
+test "neither one edit nor a folder that's just as busy takes the watch" {
+  var load = Workload()
+  load.pass(500ms * each(0..6))
+  load.add_writer("src", each(3s, 1h))
+  load.expect_watch_for(1m, "log")
+}
+
 test "a new folder takes the watch of an idle one" {
   _ = tasks.sleep(1h)
   var monitor = start(watches: 2)
