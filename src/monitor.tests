@@ -259,11 +259,21 @@ test "a folder that loses its watch is scanned without waiting for the next roun
 // The file f in a folder, which is next written `at` that time.
 data Writer { folder: Text, period: Duration, at: MonotonicTime }
 
-// A monitor of 100 folders, whose rounds take 5 s, and the programs that write in them.
+// A monitor of 100 folders, and the programs that write in them.
 type Workload { monitor: Monitor, writers: List<Writer> = [] }
 
-// The one watch is on `log`, which has been written for 12 s. The others are `src` and 0 to 96.
-fn Workload.new(half_life: HalfLife = 6s, log_period: Duration = 3s) -> Workload {
+// In each of these a round is about a half-life or longer. The last two columns are the times
+// between writes in a folder that's mildly busy, and in one that's over twice as busy.
+table Pace    | polls: PerSecond | half_life: HalfLife | mild: Duration | busy: Duration {
+  usual       | 20               | 6s                  | 3s             | 250ms
+  each_second | 20               | 6s                  | 3s             | 1s
+  forgetful   | 20               | 2s                  | 3s             | 250ms
+  long_rounds | 5                | 6s                  | 3s             | 250ms
+  by_hand     | 5                | 20s                 | 12s            | 3500ms
+}
+
+// The one watch is on `log`, which is mildly busy. The other folders are `src` and 0 to 96.
+fn Workload.new(pace: Pace = :usual) -> Workload {
   sim.set_max_delay(0ms)  // The scores depend on when a change is seen.
   for number in 0..97 { io.make_folders("w/{number}") }
   for folder in ["src", "log"] {
@@ -272,9 +282,9 @@ fn Workload.new(half_life: HalfLife = 6s, log_period: Duration = 3s) -> Workload
     io.save("w/{folder}/f", "")
   }
 
-  var load = Workload { monitor: start(watches: 1, polls: 20, half_life: half_life, top: "w") }
-  load.add_writer("log", log_period)
-  load.pass(12s)
+  var load = Workload { monitor: start(1, pace.polls, pace.half_life, top: "w") }
+  load.add_writer("log", pace.mild)
+  load.pass(pace.half_life * 2)
   expect load.monitor.watched() == "log"
   load
 }
@@ -327,6 +337,59 @@ test "neither one edit nor a folder that's just as busy takes the watch" {
   load.pass(500ms * each(0..6))
   load.add_writer("src", each(3s, 1h))
   load.expect_watch_for(1m, "log")
+}
+
+test "at any pace, a much busier folder wins the watch, even in a crowd of mildly busy ones" {
+  pace = each(Pace.all)
+  crowd = each(0, 3, 30)
+  var load = Workload(pace)
+  for number in 0..crowd {
+    load.add_writer("{number}", pace.mild)
+    load.pass(70ms)
+  }
+
+  load.expect_watch_for(pace.half_life * each(1..5) / 3, "log")
+  load.add_writer("src", pace.busy)
+
+  // It has two rounds to be noticed, and three half-lives to earn its score. Telling each of the
+  // crowd from it may take four extra scans, which are one scan in four.
+  load.expect_watch_within(1s * (200 + crowd * 16) / pace.polls + pace.half_life * 3, "src")
+  load.expect_watch_for(pace.half_life * 3, "src")
+}
+
+data Scan { path: Text, round: Int, time: MonotonicTime }
+
+test "when 50 folders are busy, one wins the watch, and the allowances and the rounds are kept" {
+  var load = Workload()
+  Fs.max_watches = 1
+  for number in 0..50 { load.add_writer("{number}", 250ms) }
+
+  // Each pass is too short for two scans.
+  var scans = List<Scan>()
+  listings = Fs.list.calls.size
+  for _ in 0..1000 {
+    began = Clock.monotonic()
+    load.pass(40ms)
+    for id, status in load.monitor.statuses {
+      if status.known_until >= began {
+        path = load.monitor.tree.folders[id].path
+        round = load.monitor.schedule.rounds.number
+        scans.push(Scan { path, round, time: status.known_until })
+      }
+    }
+  }
+
+  expect load.monitor.watched().to_int() is some(0..50)
+  expect not Watch.add.calls.any(call => call.result is :failed(:full))
+  expect scans.size == Fs.list.calls.size - listings
+  for first in 0..scans.size - 20 { expect scans[first + 20].time - scans[first].time >= 1s }
+  for quiet in 50..97 {
+    turns = scans.filter(scan => scan.path == "{quiet}")
+    expect turns.size >= 5
+    for at in 1..turns.size {
+      expect turns[at].time - turns[at - 1].time < 8s and turns[at].round == turns[at - 1].round + 1
+    }
+  }
 }
 
 test "a new folder takes the watch of an idle one" {
