@@ -2,9 +2,6 @@
 
 ## Open questions
 SPEC.md is silent on these, so this is what was decided. REVIEWS.md has more for the owner to decide.
-- **Should a polled folder's score make up for being seen less often?** It doesn't. So when a round is
-  about as long as the half-life, a very busy folder can't take the watch of a mildly busy one, which
-  falls short of rule 6.
 - **What is the polling allowance counted in?** Folder scans per second, whatever a folder's size.
   It pays for every scan but those of the first inventory, which runs at full speed because no
   change can be told until it's done. If a listing leaves out a name that still answers, the scan
@@ -31,6 +28,11 @@ SPEC.md is silent on these, so this is what was decided. REVIEWS.md has more for
 - A folder earns a point for each second in which it's seen to change. At the start it has one point,
   dated by its newest file. A new folder has one point.
 - A polled folder takes a free watch, or the lowest-scoring folder's if its own score is over twice that.
+- A polled folder that's seen to change goes on trial for a watch. It has an extra scan a second after
+  each point, and then after 2 s, 4 s and so on. The trial ends when the folder has been quiet for too
+  long to win, which is at most a half-life, or a second if that's more. With no watches there's none.
+- The oldest trial that's due goes first. While others wait for extra scans, trials get one in four
+  of those that the watched folders leave.
 - Rounds begin at least a second apart. A folder that joins during a round has its turn in the next.
 - A new folder, or one that's about to get or has just lost a watch, has an extra scan out of turn.
   While a round is under way, extra scans get at most one in four, and about a quarter of the time.

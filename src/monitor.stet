@@ -10,7 +10,7 @@ import ./disk_speed { DiskSpeed }
 import ./entries { Identity }
 import ./hints { Hints }
 import ./pacer { Pacer, PerSecond }
-import ./schedule { Schedule }
+import ./schedule { Schedule, extra_spacing }
 import ./scores { HalfLife, Scores }
 import ./stream { Delays, Inventory, Line, Problem, Stream }
 import ./tree { FolderId, Outcome, Sighting, Tree }
@@ -397,9 +397,12 @@ fn Monitor.scan(edit self, id: FolderId) {
   }
 }
 
+fn Monitor.could_watch(self, id: FolderId) -> Bool {
+  not (@watches.has(id) or @watches.was_refused(id) or @statuses[id].is_unreadable)
+}
+
 fn Monitor.deserves_watch(self, id: FolderId) -> Bool {
-  if @watches.has(id) or @watches.was_refused(id) or @statuses[id].is_unreadable { return false }
-  @watches.has_room() or @scores.outscored_by(id) is not none
+  @could_watch(id) and (@watches.has_room() or @scores.outscored_by(id) is not none)
 }
 
 fn Monitor.watch(edit self, id: FolderId) {
@@ -499,6 +502,16 @@ fn Monitor.record(edit self, id: FolderId, findings: Findings) {
     @scores.note_change(id, Clock.monotonic())
     if @deserves_watch(id) { @schedule.hurry(id) }
   }
+
+  // One point a round may never be enough for a watch, so a change begins a trial.
+  if not changes.is_empty() or @schedule.is_on_trial(id) {
+    @schedule.set_trial(id, @next_trial_scan(id))
+  }
+}
+
+fn Monitor.next_trial_scan(self, id: FolderId) -> MonotonicTime? {
+  if not @could_watch(id) { return none }
+  @scores.next_look(id, Clock.monotonic(), extra_spacing(@statuses[id].scan_time))
 }
 
 // A folder that can't be read is reported once, and then polled until a scan of it succeeds.

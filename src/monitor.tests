@@ -348,13 +348,31 @@ test "at any pace, a much busier folder wins the watch, even in a crowd of mildl
     load.pass(70ms)
   }
 
-  load.expect_watch_for(pace.half_life * each(1..5) / 3, "log")
+  // A score that halves between two writes is at times outside the margin, even among equals.
+  lead_in = pace.half_life * each(1..5) / 3
+  if pace.mild < pace.half_life {
+    load.expect_watch_for(lead_in, "log")
+  } else {
+    load.pass(lead_in)
+  }
+
   load.add_writer("src", pace.busy)
 
   // It has two rounds to be noticed, and three half-lives to earn its score. Telling each of the
   // crowd from it may take four extra scans, which are one scan in four.
   load.expect_watch_within(1s * (200 + crowd * 16) / pace.polls + pace.half_life * 3, "src")
   load.expect_watch_for(pace.half_life * 3, "src")
+}
+
+test "a folder that's too slow to scan for a trial doesn't keep another from winning the watch"
+    with FileInfo = SlowDisk {} {
+  io.make_folders("w/0")
+  for number in 0..500 { _ = Fs.write("w/0/{number}", "") }
+  var load = Workload()
+  load.add_writer("0", 250ms)
+  load.pass(10s)
+  load.add_writer("src", 250ms)
+  load.expect_watch_within(30s, "src")
 }
 
 data Scan { path: Text, round: Int, time: MonotonicTime }
@@ -364,17 +382,17 @@ test "when 50 folders are busy, one wins the watch, and the allowances and the r
   Fs.max_watches = 1
   for number in 0..50 { load.add_writer("{number}", 250ms) }
 
-  // Each pass is too short for two scans.
   var scans = List<Scan>()
   listings = Fs.list.calls.size
   for _ in 0..1000 {
-    began = Clock.monotonic()
-    load.pass(40ms)
-    for id, status in load.monitor.statuses {
-      if status.known_until >= began {
+    polled = load.monitor.statuses.filter((id, _) => load.monitor.schedule.is_polled(id))
+    load.pass(40ms)  // That's too short for two scans.
+    for id, was in polled {
+      time = load.monitor.statuses[id].known_until
+      if time != was.known_until {
         path = load.monitor.tree.folders[id].path
         round = load.monitor.schedule.rounds.number
-        scans.push(Scan { path, round, time: status.known_until })
+        scans.push(Scan { path, round, time })
       }
     }
   }
@@ -858,6 +876,25 @@ test "whatever work a busy folder makes, every polled folder is scanned within i
   for number in 0..100 { _ = Fs.write("t/b/{number / 10}/{number}/quiet", "") }
   monitor.withstand(each(Flood.all), Duration.from_ms(monitor.delays_now()["b"].worst_delay_ms))
   expect summary(take_lines()).count("/quiet") == 100
+}
+
+test "the trials of large folders don't make a polled area late" with FileInfo = SlowDisk {} {
+  var load = Workload()
+  for folder in 0..5 {
+    for number in 0..100 { _ = Fs.write("w/{folder}/{number}", "") }
+    load.add_writer("{folder}", 250ms)
+  }
+
+  load.pass(7s)
+  expect load.monitor.tree.folders.any((id, _) => load.monitor.schedule.is_on_trial(id))
+  for folder in 5..97 { _ = Fs.write("w/{folder}/quiet", "") }
+  made_at = Clock.monotonic()
+  var told = ""
+  for area in load.monitor.delays_now().values().sorted_by(area => area.worst_delay_ms) {
+    load.pass(made_at + Duration.from_ms(area.worst_delay_ms) - Clock.monotonic())
+    told += summary(take_lines())
+    if area.area.to_int() is some(5..97) { expect told.contains("+{area.area}/quiet") }
+  }
 }
 
 test "under a flood, each quiet folder is scanned once a round, and the allowance is kept" {

@@ -2,6 +2,7 @@
 // shouldn't wait, such as a folder that has just appeared.
 import ./rounds { Rounds }
 import ./tree { FolderId }
+import ./trials { Trials }
 
 // A few polled folders aren't scanned hundreds of times a second just because the allowance is
 // large.
@@ -11,8 +12,11 @@ const shortest_round = 1s
 // this many times as long as that one took.
 const turns_per_extra = 3
 
-// While both are waiting, hurried folders get this many extra scans for each audit.
-const hurries_per_audit = 3
+// While audits are waiting, other folders get this many extra scans for each of them.
+const extras_per_audit = 3
+
+// While both are waiting, hurried folders get this many scans for each one of a folder on trial.
+const hurries_per_trial = 3
 
 type Streak = Int where 0 <= it <= turns_per_extra
 
@@ -24,7 +28,9 @@ pub type Schedule {
   hurried: Deque<FolderId> = Deque(),
   in_hurried: Set<FolderId> = Set(),
   audits: Set<FolderId> = Set(),
-  overtakes: Int = 0,  // hurried folders that have gone ahead of the next audit
+  overtakes: Int = 0,  // extra scans that have gone ahead of the next audit
+  trials: Trials = Trials(),
+  hurries: Int = 0,  // scans of hurried folders since the last one for a trial
 }
   // Nothing but `next` takes a turn, begins a round or puts the next one off.
   claim every method except [next, take_extra] {
@@ -54,6 +60,7 @@ pub fn Schedule.stop_polling(edit self, id: FolderId) {
   claim @scans_left() == (old self).scans_left()
 
   @rounds.leave(id)
+  @trials.remove(id)
 }
 
 // Polls a folder, and asks for an extra scan of it soon.
@@ -72,12 +79,23 @@ pub fn Schedule.audit(edit self, ids: [FolderId]) {
   if @audits.is_empty() { @audits.extend(ids) }
 }
 
+pub fn Schedule.is_on_trial(self, id: FolderId) -> Bool { @trials.has(id) }
+
+// Asks for an extra scan of a folder that may win a watch. With no time, it ends the folder's
+// trial.
+pub fn Schedule.set_trial(edit self, id: FolderId, scan_at: MonotonicTime?) {
+  claim identical(@rounds, old @rounds) and @scans_left() == (old self).scans_left()
+
+  if scan_at is some(time) { @trials.plan(id, time) } else { @trials.remove(id) }
+}
+
 // Makes sure that `next` doesn't return a folder that no longer exists.
 pub fn Schedule.forget(edit self, id: FolderId) {
   claim @only_sets(old self, id, false)
   claim @scans_left() == (old self).scans_left()
 
   @rounds.leave(id)
+  @trials.remove(id)
   @audits.swap_remove(id)
 }
 
@@ -95,7 +113,8 @@ pub fn Schedule.ready_at(self) -> MonotonicTime {
 
   is_idle = @rounds.due.is_empty() and @hurried.is_empty() and @audits.is_empty()
   if not is_idle { return MonotonicTime.distant_past() }
-  if @rounds.upcoming.is_empty() { MonotonicTime.distant_future() } else { @next_round_at }
+  if @rounds.upcoming.is_empty() { return @trials.ready_at() }
+  min(@next_round_at, @trials.ready_at())
 }
 
 // Returns the folder to scan now, which the caller then has to scan.
@@ -127,11 +146,11 @@ pub fn Schedule.next(edit self, now: MonotonicTime) -> FolderId? {
     @next_extra_at = now  // A stall in an extra scan isn't paid for beyond its round.
   }
 
-  if @streak == turns_per_extra and now >= @next_extra_at and @take_extra() is some(id) {
+  if @streak == turns_per_extra and now >= @next_extra_at and @take_extra(now) is some(id) {
     return id
   }
 
-  id = @rounds.take_turn() else return @take_extra()
+  id = @rounds.take_turn() else return @take_extra(now)
   @streak = min(@streak + 1, turns_per_extra)
   id
 }
@@ -141,21 +160,21 @@ pub fn Schedule.note_scan(edit self, began: MonotonicTime, ended: MonotonicTime)
   claim identical(@rounds, old @rounds) and @scans_left() == (old self).scans_left()
 
   was_extra = @streak == 0
-  if was_extra { @next_extra_at = ended + (ended - began) * turns_per_extra }
+  if was_extra { @next_extra_at = began + extra_spacing(ended - began) }
 }
 
-fn Schedule.take_extra(edit self) -> FolderId? {
+// How far apart a round keeps extra scans that each take this long.
+pub fn extra_spacing(scan_time: Duration) -> Duration { scan_time * (1 + turns_per_extra) }
+
+fn Schedule.take_extra(edit self, now: MonotonicTime) -> FolderId? {
   claim identical(@rounds, old @rounds) and @next_round_at == old @next_round_at
   claim @streak == if result is none { old @streak } else { 0 }
 
-  is_audit_due = @overtakes >= hurries_per_audit and not @audits.is_empty()
-  while not is_audit_due and @hurried.pop_front() is some(id) {
-    @in_hurried.swap_remove(id)
-    if @is_polled(id) {
-      if not @audits.is_empty() { @overtakes += 1 }
-      @streak = 0
-      return id
-    }
+  is_audit_due = @overtakes >= extras_per_audit and not @audits.is_empty()
+  if not is_audit_due and @take_hurried_or_trial(now) is some(id) {
+    if not @audits.is_empty() { @overtakes += 1 }
+    @streak = 0
+    return id
   }
 
   if @audits.is_empty() { return none }
@@ -163,6 +182,21 @@ fn Schedule.take_extra(edit self) -> FolderId? {
   @audits.swap_remove(id)
   @overtakes = 0
   @streak = 0
+  id
+}
+
+fn Schedule.take_hurried_or_trial(edit self, now: MonotonicTime) -> FolderId? {
+  is_trial_due = @hurries >= hurries_per_trial and @trials.ready_at() <= now
+  while not is_trial_due and @hurried.pop_front() is some(id) {
+    @in_hurried.swap_remove(id)
+    if @is_polled(id) {
+      @hurries += 1
+      return id
+    }
+  }
+
+  id = try @trials.take_due(now)
+  @hurries = 0
   id
 }
 

@@ -65,6 +65,34 @@ pub fn Scores.outscored_by(self, id: FolderId) -> FolderId? {
   if lead > @half_life { weakest } else { none }
 }
 
+// When to look at a polled folder again, to see whether it's busy enough to win a watch. That's a
+// second after its last point, and the wait doubles while it's quiet. Returns none if it has been
+// quiet for too long to win, or if it couldn't win with looks that are `spacing` apart.
+pub fn Scores.next_look(
+  self,
+  id: FolderId,
+  now: MonotonicTime,
+  spacing: Duration,
+) -> MonotonicTime? {
+  earned_at = @by_folder[id].earned_at
+  quiet = now - earned_at
+  longest = max(try @winning_gap(now), 1s)
+  if max(quiet, spacing) >= longest { return none }
+  earned_at + min(max(quiet * 2, 1s), longest)
+}
+
+// How far apart a folder's points can be, and still add up to twice the lowest watched score. It's
+// at most a half-life, since a score that's under one point will soon give way to a single change.
+fn Scores.winning_gap(self, now: MonotonicTime) -> Duration? {
+  weakest = (try @watched.first()).value
+  target = 2.0 * max(@by_folder[weakest].points(now, @half_life), 1.0)
+
+  // That's the time in which the target decays by one point.
+  half_lives = (target / (target - 1.0)).log2()
+  Duration.from_float_seconds(half_lives * @half_life.float_seconds())
+    else panic("it's at most a half-life")
+}
+
 pub fn Scores.highest_first(self, ids: [FolderId]) -> List<FolderId> {
   claim every id: FolderId { result.has(id) == ids.has(id) }
 

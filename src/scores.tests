@@ -47,3 +47,28 @@ test "the weakest watched folder gives way, and only to one with over twice its 
   scores.note_change(c, start + 4m)
   expect scores.outscored_by(c) == a
 }
+
+// The times of the looks at c after it has changed once, in milliseconds since then.
+fn Scores.looks_after_one_change(edit self, start: MonotonicTime) -> List<Int> {
+  @note_change(c, start)
+  var looks = List<Int>(), now = start
+  while @next_look(c, now, spacing: 0s) is some(time) {
+    now = time
+    looks.push((now - start).ms())
+  }
+
+  looks
+}
+
+test "one change brings a few more looks, and the fewer the harder a watch is to win" {
+  start = Clock.monotonic()
+  var scores = never_changed()
+  expect scores.looks_after_one_change(start) == []
+
+  scores.mark_watched(a)
+  scores.note_change(a, start)
+  expect scores.looks_after_one_change(start) == [1000, 2000, 4000, 8000, 16_000, 32_000, 60_000]
+
+  for second in 0..120 { scores.note_change(a, start + 1s * second) }
+  expect scores.looks_after_one_change(start + 2m) == [1000]
+}
