@@ -284,6 +284,51 @@ def test_odd_entries():
         assert run.known == {}
 
 
+@contextlib.contextmanager
+def stopped_with_paused_reader():
+    """Yields the program just after a SIGTERM, with the removal of paused/a still to be read."""
+    pipe = subprocess.PIPE
+    with subprocess.Popen([os.environ["PROGRAM"], "paused"], stdout=pipe, stderr=pipe) as process:
+        try:
+            assert json.loads(process.stdout.readline())["event"] == "ready"
+            assert json.loads(process.stdout.readline())["event"] == "delays"
+            os.rename("paused/a", "moved")
+            assert process.stdout.peek().startswith(b'{"event":"removed"')
+            process.terminate()
+            yield process
+        finally:
+            process.kill()
+    os.rename("moved", "paused/a")
+
+
+def test_stop_with_paused_reader():
+    # If this script was started with SIGINT ignored, the program would inherit that.
+    signal.signal(signal.SIGINT, signal.default_int_handler)
+    os.makedirs("paused/a")
+    files = [f"a/{number}" for number in range(50_000)]
+    for path in files:
+        write(f"paused/{path}", "")
+
+    with stopped_with_paused_reader() as process:
+        time.sleep(8)
+        output = process.stdout.read()
+        assert output.count(b'"removed"') == 50_001 and output.endswith(b"\n")
+        removed = [line["path"] for line in map(json.loads, output.splitlines()) if "path" in line]
+        assert sorted(removed[:-1]) == sorted(files) and removed[-1] == "a"
+        assert process.stderr.read() == b"" and process.wait(20) == -signal.SIGTERM
+
+    with stopped_with_paused_reader() as process:
+        time.sleep(2)
+        process.send_signal(signal.SIGINT)
+        assert process.wait(1) == -signal.SIGINT
+
+    with stopped_with_paused_reader() as process:
+        time.sleep(2)
+        assert process.poll() is None
+        process.stdout.close()
+        assert process.wait(1) == -signal.SIGTERM
+
+
 if __name__ == "__main__":
     test_watches_follow_the_work()
     test_churn()
@@ -293,3 +338,4 @@ if __name__ == "__main__":
     test_listings()
     test_large_tree()
     test_odd_entries()
+    test_stop_with_paused_reader()
