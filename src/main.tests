@@ -1,7 +1,9 @@
 // These tests run the real main on a simulated machine.
 import sim
+import sockets { FakeSignals }
+import system { Disks, FakeDisk, FakeEnv, FakeStdout }
 import tasks
-import unix { SignalKind }
+import unix { FakeWatch, SignalKind }
 import server/scenarios {
   CommandResult, HostProcess, main_host, run_command, start_command, write_file,
 }
@@ -119,4 +121,34 @@ test "a reader that goes away ends it with 141" with scenarios {
     process.close_output()
     expect process.wait_for_exit(1m) == 141
   })
+}
+
+// A reader that makes a file when it's told `ready`, and pauses before it takes a change.
+type SlowReader { pause: Duration }
+
+SlowReader is Stdout {
+  forward write, flush
+
+  fn write_unbuffered(self, data: [u8], more_ms: Int) -> Stdout.write_unbuffered {
+    if data.contains(`"ready"`) { _ = Fs.write("t/new", "") }
+    if data.contains(`"path"`) and tasks.sleep(@pause) is not :woke { return :torn(1) }
+    Stdout.write_unbuffered(data, more_ms)
+  }
+}
+
+test "after any signal, what was found is written, however long the reader takes"
+    with Fs, Disk, Disks, FileInfo, FileControl = FakeDisk.new(),
+      Watch = FakeWatch.new(),
+      Env = FakeEnv { arguments: ["t", "--settle", "2s"], trusts_arguments: true },
+      Signals = FakeSignals.new(),
+      Stdout, Console = FakeStdout.new() {
+  io.make_folders("t")
+
+  // The file is made after 2 s and found after 4 s, and its line is held for 2 s more.
+  signal = each(SignalKind.int, SignalKind.term, SignalKind.hup)
+  Signals.after(each(5s, 7s), signal)
+  pause = each(1ms, 8s, 1h, 8760h)
+  with Stdout = SlowReader { pause } { _ = main() }
+  expect Stdout.out.ends_with(`{"event":"created","path":"new","kind":"file"}` + "\n")
+  expect Signals.exit_signal == signal
 }
