@@ -23,6 +23,7 @@ SPEC.md is silent on these, so this is what was decided. REVIEWS.md has more for
 5. Every unwatched folder gets one turn in each round, however busy the others are.
 6. The watches follow my work: a busy folder gets one, and an idle folder gives its own up.
 7. A change that I made before a report reaches me within the delay that it gives for that area.
+8. A signal loses no change that was already found, unless my reader leaves or I press Ctrl-C again.
 
 ## Other rules
 - A folder earns a point for each second in which it's seen to change. At the start it has one point,
@@ -57,5 +58,7 @@ SPEC.md is silent on these, so this is what was decided. REVIEWS.md has more for
 - In a path, a byte that isn't UTF-8 is written as the character U+10FE00 plus that byte.
 - If the top is removed, moved or replaced, all that was in it is reported as removed before the exit.
   That goes by the path that I gave, so it covers a link that's switched, and `.` follows a move.
-- After SIGINT, SIGTERM or SIGHUP, the changes that were already found are written before the exit.
-  The reader has 5 s more than `--settle` to take them, and a second Ctrl-C ends the program at once.
+- After SIGINT, SIGTERM or SIGHUP, the changes that were already found are written in whole lines,
+  however long the reader takes. Then the program ends by that signal, as it does if the reader leaves.
+  A further Ctrl-C ends it at once, if that's 200 ms or more after the signal. A further SIGTERM or
+  SIGHUP doesn't.

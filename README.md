@@ -31,8 +31,12 @@ It prints lines of JSON like these until you press Ctrl-C:
 | `--skip NAME` | | Leaves out everything with this name, such as `.git` or a log of this output. It can be repeated |
 
 It exits with 1 if the top folder goes away, 2 if it can't start, 3 if its output or its inotify
-handle fails, and 141 if its reader leaves. On one machine, 300,000 folders with 1.2 million files
-took 7 s to list and 380 MB to hold, and polling them at the default rate took 5% of a core.
+handle fails, and 141 if its reader leaves. After SIGINT, SIGTERM or SIGHUP it writes the changes
+that it has found, however long the reader takes, and ends by that signal. Press Ctrl-C again to stop
+waiting.
+
+On one machine, 300,000 folders with 1.2 million files took 7 s to list and 380 MB to hold, and
+polling them at the default rate took 5% of a core.
 
 ## How it works
 A change is only ever a difference between a fresh look at a name and what was last reported about

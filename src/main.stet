@@ -70,10 +70,9 @@ fn main() -> u8 {
 
   var running = Monitor.start(top, settings) catch e { return io.report(2, "watchbudget: {e}") }
 
-  // A signal leaves time to write the lines that are being held.
-  grace = options.settle + 5s
+  // After a signal, the reader has as long as it needs. A further Ctrl-C still ends the program.
   (exit_code, received) =
-    sockets.until_signal([:int, :term, :hup], grace, () => run(edit running, top))
+    sockets.until_signal([:int, :term, :hup], forever, () => run(edit running, top))
   if received is some(signal) { Signals.exit_with_signal(signal) }
   exit_code
 }

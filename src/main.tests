@@ -39,7 +39,6 @@ test "each signal leaves time to write what was found, and no line is written ea
     with scenarios {
   (signal, exit_code) = each((SignalKind.int, 130), (SignalKind.term, 143), (SignalKind.hup, 129))
   with_tool(() => {
-    // This is longer than the 5 s that any stop is given.
     process = start_command("t --watches 0 --settle 10s")
     _ = tasks.sleep(15s)
     write_file("t/a/two", "2")
