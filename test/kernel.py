@@ -329,6 +329,43 @@ def test_stop_with_paused_reader():
         assert process.wait(1) == -signal.SIGTERM
 
 
+def check_log_in_the_tree(top, *options):
+    os.makedirs(f"{top}/sub")
+    write(f"{top}/sub/changes.log")
+    with open(f"{top}/changes.log", "w") as output, open(output.name) as log:
+        process = subprocess.Popen([os.environ["PROGRAM"], ".", *options], cwd=top, stdout=output)
+        expected = []
+
+        def told():
+            log.seek(0)
+            return [line for line in log.read().split("\n")[:-1] if '"delays"' not in line]
+
+        def expect_only(*lines, seconds=1.5):
+            expected.extend(lines)
+            wait_until(lines, lambda: len(told()) >= len(expected))
+            time.sleep(seconds)
+            assert told() == expected, told()[:10]
+
+        try:
+            expect_only('{"event":"ready","folders":2,"entries":2}', seconds=3)
+            write(f"{top}/sub/changes.log")
+            expect_only('{"event":"modified","path":"sub/changes.log","kind":"file"}')
+            os.rename(f"{top}/changes.log", f"{top}/old.log")
+            expect_only()
+            write(f"{top}/changes.log", "")
+            expect_only('{"event":"created","path":"changes.log","kind":"file"}')
+            os.rename(f"{top}/old.log", f"{top}/sub/changes.log")
+            expect_only('{"event":"removed","path":"sub/changes.log","kind":"file"}')
+        finally:
+            process.kill()
+            process.wait()
+
+
+def test_log_in_the_tree():
+    check_log_in_the_tree("log_watched")
+    check_log_in_the_tree("log_polled", "--watches", "0")
+
+
 if __name__ == "__main__":
     test_watches_follow_the_work()
     test_churn()
@@ -339,3 +376,4 @@ if __name__ == "__main__":
     test_large_tree()
     test_odd_entries()
     test_stop_with_paused_reader()
+    test_log_in_the_tree()
