@@ -1007,11 +1007,7 @@ fn Monitor.tell(edit self, edit follower: Reader) -> Bool {
 
 type Allowance = Int where 0 <= it <= 6
 
-test "whatever happens, a reader hears of each lasting change once" (
-  allowance: Allowance,
-  is_slow: Bool,
-  steps: List<Step>,
-) {
+fn expect_each_change_once(allowance: Allowance, is_slow: Bool, steps: [Step]) {
   // The short half-life makes the watches change hands all the time.
   polls = if is_slow { 5 } else { 200 }
   var monitor = start(allowance, polls, half_life: 100ms)
@@ -1039,6 +1035,46 @@ test "whatever happens, a reader hears of each lasting change once" (
 
   expect follower.known == whole_tree()
   expect not Watch.add.calls.any(call => call.result is :failed(:full))
+}
+
+test "whatever happens, a reader hears of each lasting change once" (
+  allowance: Allowance,
+  is_slow: Bool,
+  steps: List<Step>,
+) {
+  expect_each_change_once(allowance, is_slow, steps)
+}
+
+// Makes a file standard output. Its second name, outside the tree, stands for the open handle.
+fn redirect_output(file: Path) {
+  file_details.make_hard_link(file, "output")
+  io.make_folders("/dev")
+  file_details.make_symlink("/here/output", "/dev/stdout")
+}
+
+test "wherever the log's names go, a reader hears of every change but the log's" (
+  allowance: Allowance,
+  is_slow: Bool,
+  steps: List<Step>,
+) {
+  redirect_output("t/a/one")
+  file_details.make_hard_link("t/a/one", "t/b/deep")
+  expect_each_change_once(allowance, is_slow, steps)
+}
+
+test "the log isn't counted, and earns its folder no points, at the start or later" {
+  _ = tasks.sleep(1h)
+  io.save("t/c/four", "newest but for the log")
+  _ = tasks.sleep(1h)
+  redirect_output("t/b/three")
+  _ = Fs.write("output", "")
+  var monitor = start(watches: 1)
+  monitor.stream.finish()
+  expect take_lines() == [:ready(Inventory { folders: 5, entries: 7 })]
+  for count in 0..10 {
+    _ = Fs.write("output", "{count}")
+    expect monitor.told_within(1s) == "" and monitor.watched() == "c"
+  }
 }
 
 // A disk whose listings are slow, so that other changes come before them and after them.

@@ -8,14 +8,16 @@ pub type Reader { pub readonly known: Map<Text, Text> }
 
 pub fn Reader.new() -> Reader { Reader { known: whole_tree() } }
 
-// Describes all that's below the folder t, by path.
+// Describes all that's below the folder t, by path, apart from the file that the output goes to.
 pub fn whole_tree() -> Map<Text, Text> {
   var found = Map<Text, Text>(), folders: List<Text> = [""]
   top = io.Folder.open_to_read("t")
+  output = file_details.metadata("output", false)
   while folders.pop() is some(folder) {
     for name in top.list_names(folder) {
       path: Text = if folder.is_empty() { name } else { "{folder}/{name}" }
       metadata = file_details.metadata_in(top, path) else panic("it was just listed")
+      if output is some(log) and log.is_same_file(metadata) { continue }
       if metadata.kind is :folder {
         found[path] = "folder"
         folders.push(path)
