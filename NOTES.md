@@ -54,6 +54,8 @@ SPEC.md is silent on these, so this is what was decided. REVIEWS.md has more for
   different folders are in the order found, which may not be the order in which things happened.
 - On a disk that ignores case, a rename of case alone may show the old name as modified before it's
   removed. In a flood, the removal may wait for the folder's next scan.
+- The log is told apart by its device and inode, so its hard links are left out too, but not a
+  symbolic link to it. If /dev/stdout can't be examined, as with no /proc, nothing is left out.
 - Links below the top aren't followed. Mounts are entered.
 - In a path, a byte that isn't UTF-8 is written as the character U+10FE00 plus that byte.
 - If the top is removed, moved or replaced, all that was in it is reported as removed before the exit.

@@ -28,7 +28,12 @@ It prints lines of JSON like these until you press Ctrl-C:
 | `--report-every DURATION` | 10s | How often `delays` is printed |
 | `--area-depth N` | 1 | How many levels below the top an area begins |
 | `--settle DURATION` | 20ms | How long events are gathered, and then lines held. Use 2s on a disk with coarse times, such as FAT |
-| `--skip NAME` | | Leaves out everything with this name, such as `.git` or a log of this output. It can be repeated |
+| `--skip NAME` | | Leaves out everything with this name, such as `.git`. It can be repeated |
+
+When standard output is a regular file, as with `> changes.log`, that file is left out, under whatever
+name it has in the tree. It isn't counted in `entries` and earns its folder no points, and a file that
+it's renamed over is reported as removed. For a pipe, as with `| tee changes.log`, use
+`--skip changes.log`.
 
 It exits with 1 if the top folder goes away, 2 if it can't start, 3 if its output or its inotify
 handle fails, and 141 if its reader leaves. After SIGINT, SIGTERM or SIGHUP it writes the changes

@@ -1,4 +1,7 @@
 // Looks at the real tree. No link below the top is followed, and no file is opened.
+//
+// The `log` is the file that standard output goes to. Any name that it has is seen as missing, so
+// it's never reported, and a file that it has replaced is reported as removed.
 import file_details
 import io
 import system { FsError }
@@ -33,6 +36,16 @@ spec fn Look.covers(self, name: Str) -> Bool {
 
 spec fn Findings.covers(self, name: Str) -> Bool {
   @problem is not none or @sightings.any(seen => seen.name == name)
+}
+
+spec fn Look.leaves_out(self, log: Identity?) -> Bool {
+  if self is :found(findings) { findings.leaves_out(log) }
+}
+
+spec fn Findings.leaves_out(self, log: Identity?) -> Bool {
+  every seen in @sightings {
+    if seen.stamp is some(stamp) { stamp.identity != log }
+  }
 }
 
 pub spec fn are_distinct(names: [Text]) -> Bool {
@@ -73,14 +86,22 @@ pub fn identify(top: Path) -> Identity {
   identity_of(file_details.metadata_of(io.Folder.open_to_read(top)))
 }
 
+// Returns none unless standard output is known to be a regular file. A system that won't say, such
+// as a sandbox with no /proc, is no reason not to run.
+pub fn identify_log() -> Identity? {
+  output = file_details.metadata("/dev/stdout", follow: true) catch _ { none }
+  if output is some(metadata) and metadata.kind is :file { identity_of(metadata) } else { none }
+}
+
 pub fn path_of(top: Path, folder: Folder) -> Path {
   if folder.path.is_empty() { return top }
   top.inside(folder.path) else panic("a folder's path is made of names from listings")
 }
 
 // Looks at every name in a folder, apart from those to skip.
-pub fn scan(top: Path, folder: Folder, skip: Set<Text>) -> Look {
+pub fn scan(top: Path, folder: Folder, skip: Set<Text>, log: Identity?) -> Look {
   claim result.has_no_name_twice()
+  claim result.leaves_out(log)
 
   // It lists one folder, and at most twice.
   claim never uses Fs.list except [io.Folder.list_names]
@@ -101,7 +122,7 @@ pub fn scan(top: Path, folder: Folder, skip: Set<Text>) -> Look {
     unlisted = folder.entries.stamps.keys().filter(name => not names.has(name))
 
     // A listing may leave out a name that's being replaced, so such names are examined too.
-    var findings = examine(opened, unlisted + names.keys())
+    var findings = examine(opened, unlisted + names.keys(), log)
 
     // But on a disk that ignores case, a file still answers to the name that it was renamed from.
     if findings.sightings.any(seen => seen.stamp is not none and not names.has(seen.name)) {
@@ -116,13 +137,14 @@ pub fn scan(top: Path, folder: Folder, skip: Set<Text>) -> Look {
 }
 
 // Looks at just these names.
-pub fn check(top: Path, folder: Folder, names: [Text]) -> Look {
+pub fn check(top: Path, folder: Folder, names: [Text], log: Identity?) -> Look {
   proved require are_distinct(names)
 
   claim result.has_no_name_twice()
+  claim result.leaves_out(log)
   claim every name in names { result.covers(name) }
 
-  look_in(top, folder, opened => examine(opened, names))
+  look_in(top, folder, opened => examine(opened, names, log))
 }
 
 // The top is opened again each time. A handle that was kept would follow it if it moved, and would
@@ -148,10 +170,11 @@ fn has_no_path(top: Path) -> Bool {
   false
 }
 
-fn examine(opened: io.Folder, names: [Text]) -> Findings {
+fn examine(opened: io.Folder, names: [Text], log: Identity?) -> Findings {
   proved require are_distinct(names)
 
   claim has_no_name_twice(result.sightings)
+  claim result.leaves_out(log)
   claim every name in names { result.covers(name) }
 
   var findings = Findings {}
@@ -163,7 +186,13 @@ fn examine(opened: io.Folder, names: [Text]) -> Findings {
       continue
     }
 
-    findings.sightings.push(Sighting { name, stamp: metadata.map(found => stamp_of(found)) })
+    stamp = if metadata is some(found) and identity_of(found) != log {
+      stamp_of(found)
+    } else {
+      none
+    }
+
+    findings.sightings.push(Sighting { name, stamp })
   }
 
   findings

@@ -61,6 +61,7 @@ type Status {
 
 pub type Monitor {
   top: Path,
+  log: Identity?,  // the file that the output goes to, which is left out
   settings: Settings,
   tree: Tree,
   statuses: Map<FolderId, Status>,  // has the same keys as the tree
@@ -86,9 +87,10 @@ pub type Monitor {
 pub fn Monitor.start(top: Path, settings: Settings) -> Monitor {
   now = Clock.monotonic()
   identity = disk.identify(top)
+  log = disk.identify_log()
   watches = Watches.open(settings.watches)
   Survey { known, statuses, scores, entry_count, problems } =
-    take_inventory(top, identity, settings)
+    take_inventory(top, identity, log, settings)
 
   // The first folders to be scanned get the watches.
   var schedule = Schedule()
@@ -101,6 +103,7 @@ pub fn Monitor.start(top: Path, settings: Settings) -> Monitor {
 
   var monitor = Monitor {
     top,
+    log,
     settings,
     tree: known,
     statuses,
@@ -129,12 +132,12 @@ type Survey {
   problems: List<(FolderId, Findings)> = [],
 }
 
-fn take_inventory(top: Path, identity: Identity, settings: Settings) -> Survey {
+fn take_inventory(top: Path, identity: Identity, log: Identity?, settings: Settings) -> Survey {
   var survey = Survey { known: Tree(identity), scores: Scores(settings.half_life) }
   var waiting: List<FolderId> = [tree.top]
   while waiting.pop() is some(id) {
     began = Clock.monotonic()
-    findings = match disk.scan(top, survey.known.folders[id], settings.skip) {
+    findings = match disk.scan(top, survey.known.folders[id], settings.skip, log) {
       :found(found) => found
       :gone => Findings {}  // It's dealt with at its turn.
     }
@@ -222,7 +225,7 @@ fn Monitor.step(edit self) {
 // moved or a link is switched, and nor of a removal while the folder is in use. Below the top, the
 // parent finds those.
 fn Monitor.check_top(edit self) {
-  if disk.check(@top, @tree.folders[tree.top], []) is :gone { @trace_loss(tree.top) }
+  if disk.check(@top, @tree.folders[tree.top], [], @log) is :gone { @trace_loss(tree.top) }
 }
 
 fn Monitor.listen(edit self) {
@@ -322,7 +325,7 @@ fn Monitor.follow(edit self, id: FolderId, names: [Text]) {
 
   // The names are looked at unless their folder has gone, and what's found is taken in.
   claim if (old @tree).folders.has(id) {
-    any disk.check(_, folder, given) returned _ {
+    any disk.check(_, folder, given, _) returned _ {
       folder.path == (old @tree).folders[id].path and given == names
     }
   }
@@ -335,7 +338,7 @@ fn Monitor.follow(edit self, id: FolderId, names: [Text]) {
 
   if not @tree.folders.has(id) { return }
   began = Clock.monotonic()
-  look = disk.check(@top, @tree.folders[id], names)
+  look = disk.check(@top, @tree.folders[id], names, @log)
   @absorb(id, look)
   if look.has_aliases() { @unwatch(id) }  // That brings a scan.
   @disk_speed.note(Clock.monotonic() - began, names.size)
@@ -344,7 +347,7 @@ fn Monitor.follow(edit self, id: FolderId, names: [Text]) {
 fn Monitor.scan_some(edit self) {
   // Each scan has been paid for, at the time when it was begun.
   claim before Monitor.scan(_, _) { Pacer.spend.calls.size == Monitor.scan.calls.size + 1 }
-  claim before disk.scan(_, _, _) { Pacer.spend.calls.size == disk.scan.calls.size + 1 }
+  claim before disk.scan(_, _, _, _) { Pacer.spend.calls.size == disk.scan.calls.size + 1 }
   claim before Pacer.spend(_, time) { last Clock.monotonic returned now and time == now }
 
   // The folder whose turn it is gets scanned.
@@ -369,11 +372,11 @@ fn Monitor.scan_some(edit self) {
 
 fn Monitor.scan(edit self, id: FolderId) {
   claim disk.scan.calls.size == 1
-  claim before disk.scan(top, folder, _) {
+  claim before disk.scan(top, folder, _, _) {
     top == old @top and identical(some(folder), (old @tree).folders.get(id))
   }
 
-  claim after disk.scan(_, _, _) returned look { Monitor.absorb(_, id, look) called }
+  claim after disk.scan(_, _, _, _) returned look { Monitor.absorb(_, id, look) called }
 
   // The watch comes first, so that no change can fall between the scan and the watch.
   claim before Watches.add(_, watched, _) { watched == id and disk.scan never called }
@@ -387,7 +390,7 @@ fn Monitor.scan(edit self, id: FolderId) {
 
   if @deserves_watch(id) { @watch(id) }
   began = Clock.monotonic()
-  look = disk.scan(@top, @tree.folders[id], @settings.skip)
+  look = disk.scan(@top, @tree.folders[id], @settings.skip, @log)
   @absorb(id, look)
   if look is :found(Findings { problem: none, sightings }) {
     scan_time = Clock.monotonic() - began
@@ -446,7 +449,7 @@ fn Monitor.trace_loss(edit self, id: FolderId) {
 
     @unwatch(lost)
     name: Text = @tree.folders[lost].name()
-    if disk.check(@top, @tree.folders[parent], [name]) is :found(findings) {
+    if disk.check(@top, @tree.folders[parent], [name], @log) is :found(findings) {
       return @record(parent, findings)
     }
 
