@@ -1,39 +1,40 @@
 # Notes
 
 ## Open questions
-SPEC.md is silent on these, so this is what was decided. REVIEWS.md has more for the owner to decide.
-- **What is the polling allowance counted in?** Folder scans per second, whatever a folder's size.
-  It pays for every scan but those of the first inventory, which runs at full speed because no
-  change can be told until it's done. If a listing leaves out a name that still answers, the scan
-  lists its folder once more, at no charge.
-- **Is a delay a promise or a forecast?** Rule 7 below reads as a promise, but the program can only
-  go by the work that it has seen. It can't tell how many events are still in the kernel's queue, so
-  those count by their age and not by the time that they'll take, and a sudden flood can outrun a report.
-- **What is an area?** Each folder directly below the top, with all that's in it. The top's own
-  entries are the area `.`.
-- **What is a lasting change?** A difference in a name's metadata that's still there when the name
-  is next looked at. Several changes between two looks are reported as one.
-- **Does anything last from one run to the next?** No. Changes are reported from the `ready` line on.
+- **Which gives way when a folder can't be scanned often enough to win a watch?** Rule 6 does, and the
+  rounds keep their share. A folder only earns points when it's seen, and extra scans get a quarter of
+  the scans and of the time. With `--half-life 6s` and a watched log that's written every 3 s, that's
+  too little at `--polls 2`, or for a folder that takes half a second to scan.
 
 ## Rules that must always hold
 1. It never holds more kernel watches than I allowed, not even for a moment.
 2. It never scans more folders in a second than I allowed.
 3. No lasting change is lost, even while its folder switches between watching and polling.
 4. No change is reported twice.
-5. Every unwatched folder gets one turn in each round, however busy the others are.
-6. The watches follow my work: a busy folder gets one, and an idle folder gives its own up.
-7. A change that I made before a report reaches me within the delay that it gives for that area.
+5. Every unwatched folder gets one turn in each round, however many others are busy, and however busy.
+6. The watches follow my work: a busy folder gets one, and an idle folder gives its own up. A folder
+   that I keep working in takes the watch of a much quieter one, even if a round outlasts the half-life.
+7. A report forecasts how long a change that I made before it will take to reach me, for each area, from
+   the work seen so far. The change comes within that delay, unless a sudden flood outruns it, or it's
+   in a new folder that hasn't been found yet.
 8. A signal loses no change that was already found, unless my reader leaves or I press Ctrl-C again.
 
 ## Other rules
+- The polling allowance is counted in folder scans a second, whatever a folder's size. It pays for
+  every scan but those of the first inventory. A scan that has to list its folder twice is one scan.
+- An area is a folder directly below the top, or at `--area-depth`, with all that's in it. The top's
+  own entries are the area `.`.
+- A lasting change is a difference in a name's metadata that's still there when the name is next looked
+  at. Several changes between two looks are reported as one.
+- Nothing lasts from one run to the next. Changes are reported from the `ready` line on.
 - A folder earns a point for each second in which it's seen to change. At the start it has one point,
   dated by its newest file. A new folder has one point.
 - A polled folder takes a free watch, or the lowest-scoring folder's if its own score is over twice that.
 - A polled folder that's seen to change goes on trial for a watch. It has an extra scan a second after
   each point, and then after 2 s, 4 s and so on. The trial ends when the folder has been quiet for too
   long to win, which is at most a half-life, or a second if that's more. With no watches there's none.
-- The oldest trial that's due goes first. While others wait for extra scans, trials get one in four
-  of those that the watched folders leave.
+- The oldest trial that's due goes first. Trials get at least one in four of the extra scans that
+  watched folders leave, and no more while a new folder is waiting.
 - Rounds begin at least a second apart. A folder that joins during a round has its turn in the next.
 - A new folder, or one that's about to get or has just lost a watch, has an extra scan out of turn.
   While a round is under way, extra scans get at most one in four, and about a quarter of the time.

@@ -18,7 +18,7 @@ It prints lines of JSON like these until you press Ctrl-C:
 | `ready` | The inventory is done, and changes are reported from here on |
 | `created`, `modified`, `removed` | A change to `path`. A rename is a removal and a creation, of all that's inside too |
 | `unreadable` | Some or all of the folder at `path` can't be read, for `reason`. Its changes follow when it can |
-| `delays` | For each area, the longest that a change made there so far may take to be reported |
+| `delays` | For each area, a forecast of the longest that a change made there so far may take to be reported. A sudden flood may outrun it |
 
 | Option | Default | Meaning |
 |-|-|-|
@@ -41,13 +41,17 @@ that it has found, however long the reader takes, and ends by that signal. Press
 waiting.
 
 On one machine, 300,000 folders with 1.2 million files took 7 s to list and 380 MB to hold, and
-polling them at the default rate took 5% of a core.
+polling them at the default rate took 5% of a core. It has two limits:
+
+- A write through another hard link may take about a minute to be told in a watched folder.
+- A tree thousands of levels deep is slow. A chain of 3,000 folders took 83 s to list.
 
 ## How it works
 A change is only ever a difference between a fresh look at a name and what was last reported about
 it (src/entries.stet). A kernel event just says where to look, so it doesn't matter whether a watch
 or a scan gets there first. A folder gets its watch just before a scan, and rejoins the rotation as
-soon as it loses it. src/monitor.stet has the loop that ties this together.
+soon as it loses it. A polled folder that changes has extra scans while it keeps changing, so that it
+can earn a watch (src/trials.stet). src/monitor.stet has the loop that ties this together.
 
 ## What's proved
 The proofs take the kernel's answers as they come, and say nothing of a run that panics.
@@ -85,9 +89,12 @@ the reader.
   fake disk, with changes between scans and in the middle of them. Other tests make a change at each
   moment of a switch, and fail each call to the disk in turn. test/kernel.py tries the real kernel,
   with churn, an overflowing queue and 50,000 folders, and has it count the watches and the listings.
+- Leaving the log out. That a look sees nothing of the file that it's told is the log is proved, but
+  not that this is the right file.
+- That a signal waits for a slow reader, and stops waiting if it leaves or at a further Ctrl-C.
 - The first inventory, `--skip`, the exit codes, and finding the change when a folder is no longer
   at its path. Unreadable folders are tried only on the fake disk.
-- The scores, and which folders get the watches.
+- The scores, the trials, which folders get the watches, and how the extra scans are shared.
 - The delays, through stalls, floods, moves, switches and slow disks. They're a forecast, which assumes
   that looks take as long as they lately did, that extra scans and hints don't slow a round by over a
   third, and that the output is being read. NOTES.md says what they leave out.

@@ -20,6 +20,8 @@ Each has been mended, and the commits say how.
 | The inotify handle fails while lines are held | Those lines, and exit 3 | Dropped them |
 
 ### For the owner to decide
+The owner has since had 1, 4 and 7 mended, and let the rest stand. NOTES.md has today's rules.
+
 1. **A busy folder can stay polled.** It earns at most a point for each scan, while a watched one earns
    one a second. With one watch, rounds of 5 s and `--half-life 6s`, a log written every 3 s kept the
    watch for all of 90 s from a folder written four times a second. The defaults have that ratio at
