@@ -92,6 +92,7 @@ the reader.
 - Leaving the log out. That a look sees nothing of the file that it's told is the log is proved, but
   not that this is the right file.
 - That a signal waits for a slow reader, and stops waiting if it leaves or at a further Ctrl-C.
+  test/output.py tries that on a real pipe, and the log on a real file.
 - The first inventory, `--skip`, the exit codes, and finding the change when a folder is no longer
   at its path. Unreadable folders are tried only on the fake disk.
 - The scores, the trials, which folders get the watches, and how the extra scans are shared.

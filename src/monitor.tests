@@ -340,6 +340,7 @@ test "neither one edit nor a folder that's just as busy takes the watch" {
 }
 
 test "at any pace, a much busier folder wins the watch, even in a crowd of mildly busy ones" {
+  set_time_limit(120s)
   pace = each(Pace.all)
   crowd = each(0, 3, 30)
   var load = Workload(pace)

@@ -1,0 +1,97 @@
+#!/usr/bin/env python3
+"""Tries the built program, $PROGRAM, with a real pipe and a real log. It runs in an empty folder."""
+import contextlib
+import json
+import os
+import signal
+import subprocess
+import time
+
+from kernel import wait_until, write
+
+
+@contextlib.contextmanager
+def stopped_with_paused_reader():
+    """Yields the program just after a SIGTERM, with the removal of paused/a still to be read."""
+    pipe = subprocess.PIPE
+    with subprocess.Popen([os.environ["PROGRAM"], "paused"], stdout=pipe, stderr=pipe) as process:
+        try:
+            assert json.loads(process.stdout.readline())["event"] == "ready"
+            assert json.loads(process.stdout.readline())["event"] == "delays"
+            os.rename("paused/a", "moved")
+            assert process.stdout.peek().startswith(b'{"event":"removed"')
+            process.terminate()
+            yield process
+        finally:
+            process.kill()
+    os.rename("moved", "paused/a")
+
+
+def test_stop_with_paused_reader():
+    # If this script was started with SIGINT ignored, the program would inherit that.
+    signal.signal(signal.SIGINT, signal.default_int_handler)
+    os.makedirs("paused/a")
+    files = [f"a/{number}" for number in range(50_000)]
+    for path in files:
+        write(f"paused/{path}", "")
+
+    with stopped_with_paused_reader() as process:
+        time.sleep(8)
+        output = process.stdout.read()
+        assert output.count(b'"removed"') == 50_001 and output.endswith(b"\n")
+        removed = [line["path"] for line in map(json.loads, output.splitlines()) if "path" in line]
+        assert sorted(removed[:-1]) == sorted(files) and removed[-1] == "a"
+        assert process.stderr.read() == b"" and process.wait(20) == -signal.SIGTERM
+
+    with stopped_with_paused_reader() as process:
+        time.sleep(2)
+        process.send_signal(signal.SIGINT)
+        assert process.wait(1) == -signal.SIGINT
+
+    with stopped_with_paused_reader() as process:
+        time.sleep(2)
+        assert process.poll() is None
+        process.stdout.close()
+        assert process.wait(1) == -signal.SIGTERM
+
+
+def check_log_in_the_tree(top, *options):
+    os.makedirs(f"{top}/sub")
+    write(f"{top}/sub/changes.log")
+    with open(f"{top}/changes.log", "w") as output, open(output.name) as log:
+        process = subprocess.Popen([os.environ["PROGRAM"], ".", *options], cwd=top, stdout=output)
+        expected = []
+
+        def told():
+            log.seek(0)
+            return [line for line in log.read().split("\n")[:-1] if '"delays"' not in line]
+
+        def expect_only(*lines, seconds=1.5):
+            expected.extend(lines)
+            wait_until(lines, lambda: len(told()) >= len(expected))
+            time.sleep(seconds)
+            assert told() == expected, told()[:10]
+
+        try:
+            expect_only('{"event":"ready","folders":2,"entries":2}', seconds=3)
+            write(f"{top}/sub/changes.log")
+            expect_only('{"event":"modified","path":"sub/changes.log","kind":"file"}')
+            os.rename(f"{top}/changes.log", f"{top}/old.log")
+            expect_only()
+            write(f"{top}/changes.log", "")
+            expect_only('{"event":"created","path":"changes.log","kind":"file"}')
+            os.rename(f"{top}/old.log", f"{top}/sub/changes.log")
+            expect_only('{"event":"removed","path":"sub/changes.log","kind":"file"}')
+        finally:
+            process.kill()
+            process.wait()
+
+
+def test_log_in_the_tree():
+    check_log_in_the_tree("log_watched")
+    check_log_in_the_tree("log_polled", "--watches", "0")
+
+
+if __name__ == "__main__":
+    test_stop_with_paused_reader()
+    test_log_in_the_tree()
