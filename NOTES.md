@@ -1,23 +1,31 @@
 # Notes
 
 ## Open questions
-- **Which gives way when a folder can't be scanned often enough to win a watch?** Rule 6 does, and the
-  rounds keep their share. A folder only earns points when it's seen, and extra scans get a quarter of
-  the scans and of the time. With `--half-life 6s` and a watched log that's written every 3 s, that's
-  too little at `--polls 2`, or for a folder that takes half a second to scan.
+- **Is a top that's named by a link known by the link, or by where it leads?** By where it leads, since
+  `.` from inside it has to be the same top. So once the link is switched, DIR is refused.
+- **What if DIR is inside a top that's removed?** DIR can't be written then, so it exits with 3 and
+  not 1, and the removals that it couldn't save aren't told. A top that's moved takes DIR along.
 
 ## Rules that must always hold
 1. It never holds more kernel watches than I allowed, not even for a moment.
 2. It never scans more folders in a second than I allowed.
 3. No lasting change is lost, even while its folder switches between watching and polling.
-4. No change is reported twice.
+4. No change is reported twice, apart from the lines that rule 10 lets a run repeat.
 5. Every unwatched folder gets one turn in each round, however many others are busy, and however busy.
 6. The watches follow my work: a busy folder gets one, and an idle folder gives its own up. A folder
    that I keep working in takes the watch of a much quieter one, even if a round outlasts the half-life.
+   But when a folder can't be scanned often enough to win a watch, the rounds keep their share.
 7. A report forecasts how long a change that I made before it will take to reach me, for each area, from
    the work seen so far. The change comes within that delay, unless a sudden flood outruns it, or it's
-   in a new folder that hasn't been found yet.
+   in a new folder that hasn't been found yet. The delays cover any time spent on saving.
 8. A signal loses no change that was already found, unless my reader leaves or I press Ctrl-C again.
+9. With `--state DIR`, however my runs end, if I drop lines whose numbers I've already had, I hear of
+   each lasting change exactly once, even one made while it was stopped.
+10. The numbers begin at 1 and rise by one, and a number always stands for the same line. After a clean
+    stop by a signal, or exit 1, the next run repeats nothing. After any other end it may begin by
+    repeating lines in order, and only those of the last 5 s if my reader was keeping up.
+11. It never silently starts afresh over a state that it can't use. It leaves such a DIR as it was.
+12. DIR grows with the tree, and not with the number of changes ever told.
 
 ## Other rules
 - The polling allowance is counted in folder scans a second, whatever a folder's size. It pays for
@@ -26,7 +34,16 @@
   own entries are the area `.`.
 - A lasting change is a difference in a name's metadata that's still there when the name is next looked
   at. Several changes between two looks are reported as one.
-- Nothing lasts from one run to the next. Changes are reported from the `ready` line on.
+- Without `--state`, nothing lasts from one run to the next. Changes are reported from `ready` on.
+- A resumed run prints `ready`, any lines that it repeats, the differences, any `unreadable` lines and
+  then `caught_up`. `unreadable` has no number, and each run says it afresh.
+- Between runs, a name that's newly skipped is removed, and one that's no longer skipped is created.
+  The same goes for a file that has become the log, or is no longer the log. Scores start afresh.
+- What was in a folder that can't be read isn't counted in `ready`, and isn't told as removed, even
+  if it's newly skipped. Its changes follow when it can be read.
+- Between runs, device numbers aren't compared. Nor is the top's own inode, so a top that was replaced
+  while it was stopped is compared by what's in it.
+- DIR is told apart by its device and inode, as the log is. Missing folders above it are made too.
 - A folder earns a point for each second in which it's seen to change. At the start it has one point,
   dated by its newest file. A new folder has one point.
 - A polled folder takes a free watch, or the lowest-scoring folder's if its own score is over twice that.
