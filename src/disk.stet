@@ -1,7 +1,4 @@
 // Looks at the real tree. No link below the top is followed, and no file is opened.
-//
-// The `log` is the file that standard output goes to. Any name that it has is seen as missing, so
-// it's never reported, and a file that it has replaced is reported as removed.
 import file_details
 import io
 import system { FsError }
@@ -9,6 +6,13 @@ import unicode
 import unix { Metadata }
 import ./entries { Identity, Stamp }
 import ./tree { Folder, Sighting, has_no_name_twice }
+
+// What's seen as missing wherever it is. So it's never reported, and anything that was known under
+// its name is reported as removed.
+pub data LeftOut {
+  names: Set<Text> = Set(),
+  identities: List<Identity> = [],  // such as the log, the file that standard output goes to
+}
 
 // What was found in a folder. If `problem` is set, some or all of its names couldn't be examined.
 // They have no sighting, since a name that can't be examined may well still be there.
@@ -38,13 +42,15 @@ spec fn Findings.covers(self, name: Str) -> Bool {
   @problem is not none or @sightings.any(seen => seen.name == name)
 }
 
-spec fn Look.leaves_out(self, log: Identity?) -> Bool {
-  if self is :found(findings) { findings.leaves_out(log) }
+spec fn Look.leaves_out(self, left_out: LeftOut) -> Bool {
+  if self is :found(findings) { findings.leaves_out(left_out) }
 }
 
-spec fn Findings.leaves_out(self, log: Identity?) -> Bool {
+spec fn Findings.leaves_out(self, left_out: LeftOut) -> Bool {
   every seen in @sightings {
-    if seen.stamp is some(stamp) { stamp.identity != log }
+    if seen.stamp is some(stamp) {
+      not left_out.names.has(seen.name) and not left_out.identities.has(stamp.identity)
+    }
   }
 }
 
@@ -98,10 +104,10 @@ pub fn path_of(top: Path, folder: Folder) -> Path {
   top.inside(folder.path) else panic("a folder's path is made of names from listings")
 }
 
-// Looks at every name in a folder, apart from those to skip.
-pub fn scan(top: Path, folder: Folder, skip: Set<Text>, log: Identity?) -> Look {
+// Looks at every name in a folder, apart from those that are left out.
+pub fn scan(top: Path, folder: Folder, left_out: LeftOut) -> Look {
   claim result.has_no_name_twice()
-  claim result.leaves_out(log)
+  claim result.leaves_out(left_out)
 
   // It lists one folder, and at most twice.
   claim never uses Fs.list except [io.Folder.list_names]
@@ -114,15 +120,15 @@ pub fn scan(top: Path, folder: Folder, skip: Set<Text>, log: Identity?) -> Look 
   claim every name, _ in folder.entries.stamps { result.covers(name) }
   claim result is :gone | :found(Findings { problem: some(_), .. })
     or any io.Folder.list_names(_, _) returned listed {
-      every name in listed { skip.has(name) or result.covers(name) }
+      every name in listed { left_out.names.has(name) or result.covers(name) }
     }
 
   look_in(top, folder, opened => {
-    var names = Set.of(opened.list_names().filter(name => not skip.has(name)))
+    var names = Set.of(opened.list_names().filter(name => not left_out.names.has(name)))
     unlisted = folder.entries.stamps.keys().filter(name => not names.has(name))
 
     // A listing may leave out a name that's being replaced, so such names are examined too.
-    var findings = examine(opened, unlisted + names.keys(), log)
+    var findings = examine(opened, unlisted + names.keys(), left_out)
 
     // But on a disk that ignores case, a file still answers to the name that it was renamed from.
     if findings.sightings.any(seen => seen.stamp is not none and not names.has(seen.name)) {
@@ -137,14 +143,14 @@ pub fn scan(top: Path, folder: Folder, skip: Set<Text>, log: Identity?) -> Look 
 }
 
 // Looks at just these names.
-pub fn check(top: Path, folder: Folder, names: [Text], log: Identity?) -> Look {
+pub fn check(top: Path, folder: Folder, names: [Text], left_out: LeftOut) -> Look {
   proved require are_distinct(names)
 
   claim result.has_no_name_twice()
-  claim result.leaves_out(log)
+  claim result.leaves_out(left_out)
   claim every name in names { result.covers(name) }
 
-  look_in(top, folder, opened => examine(opened, names, log))
+  look_in(top, folder, opened => examine(opened, names, left_out))
 }
 
 // The top is opened again each time. A handle that was kept would follow it if it moved, and would
@@ -170,23 +176,28 @@ fn has_no_path(top: Path) -> Bool {
   false
 }
 
-fn examine(opened: io.Folder, names: [Text], log: Identity?) -> Findings {
+fn examine(opened: io.Folder, names: [Text], left_out: LeftOut) -> Findings {
   proved require are_distinct(names)
 
   claim has_no_name_twice(result.sightings)
-  claim result.leaves_out(log)
+  claim result.leaves_out(left_out)
   claim every name in names { result.covers(name) }
 
   var findings = Findings {}
   for at, name in names {
     invariant every seen in findings.sightings { names[..at].has(seen.name) }
 
+    if left_out.names.has(name) {
+      findings.sightings.push(Sighting { name, stamp: none })
+      continue
+    }
+
     metadata = file_details.metadata_in(opened, name) catch e {
       findings.problem = e.reason
       continue
     }
 
-    stamp = if metadata is some(found) and identity_of(found) != log {
+    stamp = if metadata is some(found) and not left_out.identities.has(identity_of(found)) {
       stamp_of(found)
     } else {
       none

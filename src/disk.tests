@@ -12,9 +12,9 @@ with Fs, Disk, FileInfo, FileControl = sample_disk()
 // Returns the folder t/a, as it's known after a scan.
 fn known_folder() -> Folder {
   var known = Tree(identify("t"))
-  :found(in_top) = scan("t", known.folders[tree.top], Set(), none) else panic("the top is there")
+  :found(in_top) = scan("t", known.folders[tree.top], LeftOut {}) else panic("the top is there")
   id = known.observe(tree.top, in_top.sightings).added[0]
-  :found(in_a) = scan("t", known.folders[id], Set(), none) else panic("a is there")
+  :found(in_a) = scan("t", known.folders[id], LeftOut {}) else panic("a is there")
   _ = known.observe(id, in_a.sightings)
   known.folders[id]
 }
@@ -33,8 +33,8 @@ test "a scan sees old, missing and new names, and a check only those that it's g
   folder = known_folder()
   io.remove("t/a/one")
   file_details.make_symlink("../../elsewhere", "t/a/way")
-  expect scan("t", folder, Set(), none).summary() == "no one, file two, link way"
-  expect check("t", folder, ["two", "three"], none).summary() == "file two, no three"
+  expect scan("t", folder, LeftOut {}).summary() == "no one, file two, link way"
+  expect check("t", folder, ["two", "three"], LeftOut {}).summary() == "file two, no three"
 }
 
 test "a folder is gone if anything else has its name, even a link to it" {
@@ -47,26 +47,34 @@ test "a folder is gone if anything else has its name, even a link to it" {
     else => file_details.make_symlink("b", "t/a")
   }
 
-  expect scan("t", folder, Set(), none).summary() == "gone"
+  expect scan("t", folder, LeftOut {}).summary() == "gone"
 }
 
 test "a name that one listing leaves out isn't taken for missing" {
   folder = known_folder()
   Fs.list.answer_next(:ok([]))
-  expect scan("t", folder, Set(), none).summary() == "file one, file two"
+  expect scan("t", folder, LeftOut {}).summary() == "file one, file two"
 }
 
 test "a rename that only changes case removes the old name, on a disk that ignores case" {
   Fs.ignores_case = true
   folder = known_folder()
   io.rename("t/a/one", "t/a/ONE")
-  expect scan("t", folder, Set(), none).summary() == "no one, file ONE, file two"
+  expect scan("t", folder, LeftOut {}).summary() == "no one, file ONE, file two"
 }
 
 test "what can't be examined isn't taken for missing" {
   folder = known_folder()
   Fs.denied = ["t/a/one"]
-  expect scan("t", folder, Set(), none).summary() == "file two, denied"
+  expect scan("t", folder, LeftOut {}).summary() == "file two, denied"
   file_details.chmod("t/a", 0)
-  expect scan("t", folder, Set(), none).summary() == "denied"
+  expect scan("t", folder, LeftOut {}).summary() == "denied"
+}
+
+test "a known name that's left out is seen as missing, even if it can't be examined" {
+  folder = known_folder()
+  Fs.denied = ["t/a/one"]
+  left_out = LeftOut { names: Set.of(["one"]), identities: [folder.entries.stamps["two"].identity] }
+  expect scan("t", folder, left_out).summary() == "no one, no two"
+  expect check("t", folder, ["one", "two"], left_out).summary() == "no one, no two"
 }

@@ -5,7 +5,7 @@
 // A folder that loses its watch is polled again at once.
 import tasks
 import ./areas { Areas }
-import ./disk { Findings, Look }
+import ./disk { Findings, LeftOut, Look }
 import ./disk_speed { DiskSpeed }
 import ./entries { Identity }
 import ./hints { Hints }
@@ -61,7 +61,7 @@ type Status {
 
 pub type Monitor {
   top: Path,
-  log: Identity?,  // the file that the output goes to, which is left out
+  left_out: LeftOut,
   settings: Settings,
   tree: Tree,
   statuses: Map<FolderId, Status>,  // has the same keys as the tree
@@ -87,10 +87,11 @@ pub type Monitor {
 pub fn Monitor.start(top: Path, settings: Settings) -> Monitor {
   now = Clock.monotonic()
   identity = disk.identify(top)
-  log = disk.identify_log()
+  var left_out = LeftOut { names: settings.skip }
+  if disk.identify_log() is some(log) { left_out.identities.push(log) }
   watches = Watches.open(settings.watches)
   Survey { known, statuses, scores, entry_count, problems } =
-    take_inventory(top, identity, log, settings)
+    take_inventory(top, identity, left_out, settings)
 
   // The first folders to be scanned get the watches.
   var schedule = Schedule()
@@ -103,7 +104,7 @@ pub fn Monitor.start(top: Path, settings: Settings) -> Monitor {
 
   var monitor = Monitor {
     top,
-    log,
+    left_out,
     settings,
     tree: known,
     statuses,
@@ -132,12 +133,12 @@ type Survey {
   problems: List<(FolderId, Findings)> = [],
 }
 
-fn take_inventory(top: Path, identity: Identity, log: Identity?, settings: Settings) -> Survey {
+fn take_inventory(top: Path, identity: Identity, left_out: LeftOut, settings: Settings) -> Survey {
   var survey = Survey { known: Tree(identity), scores: Scores(settings.half_life) }
   var waiting: List<FolderId> = [tree.top]
   while waiting.pop() is some(id) {
     began = Clock.monotonic()
-    findings = match disk.scan(top, survey.known.folders[id], settings.skip, log) {
+    findings = match disk.scan(top, survey.known.folders[id], left_out) {
       :found(found) => found
       :gone => Findings {}  // It's dealt with at its turn.
     }
@@ -225,7 +226,7 @@ fn Monitor.step(edit self) {
 // moved or a link is switched, and nor of a removal while the folder is in use. Below the top, the
 // parent finds those.
 fn Monitor.check_top(edit self) {
-  if disk.check(@top, @tree.folders[tree.top], [], @log) is :gone { @trace_loss(tree.top) }
+  if disk.check(@top, @tree.folders[tree.top], [], @left_out) is :gone { @trace_loss(tree.top) }
 }
 
 fn Monitor.listen(edit self) {
@@ -338,7 +339,7 @@ fn Monitor.follow(edit self, id: FolderId, names: [Text]) {
 
   if not @tree.folders.has(id) { return }
   began = Clock.monotonic()
-  look = disk.check(@top, @tree.folders[id], names, @log)
+  look = disk.check(@top, @tree.folders[id], names, @left_out)
   @absorb(id, look)
   if look.has_aliases() { @unwatch(id) }  // That brings a scan.
   @disk_speed.note(Clock.monotonic() - began, names.size)
@@ -347,7 +348,7 @@ fn Monitor.follow(edit self, id: FolderId, names: [Text]) {
 fn Monitor.scan_some(edit self) {
   // Each scan has been paid for, at the time when it was begun.
   claim before Monitor.scan(_, _) { Pacer.spend.calls.size == Monitor.scan.calls.size + 1 }
-  claim before disk.scan(_, _, _, _) { Pacer.spend.calls.size == disk.scan.calls.size + 1 }
+  claim before disk.scan(_, _, _) { Pacer.spend.calls.size == disk.scan.calls.size + 1 }
   claim before Pacer.spend(_, time) { last Clock.monotonic returned now and time == now }
 
   // The folder whose turn it is gets scanned.
@@ -372,11 +373,11 @@ fn Monitor.scan_some(edit self) {
 
 fn Monitor.scan(edit self, id: FolderId) {
   claim disk.scan.calls.size == 1
-  claim before disk.scan(top, folder, _, _) {
+  claim before disk.scan(top, folder, _) {
     top == old @top and identical(some(folder), (old @tree).folders.get(id))
   }
 
-  claim after disk.scan(_, _, _, _) returned look { Monitor.absorb(_, id, look) called }
+  claim after disk.scan(_, _, _) returned look { Monitor.absorb(_, id, look) called }
 
   // The watch comes first, so that no change can fall between the scan and the watch.
   claim before Watches.add(_, watched, _) { watched == id and disk.scan never called }
@@ -390,7 +391,7 @@ fn Monitor.scan(edit self, id: FolderId) {
 
   if @deserves_watch(id) { @watch(id) }
   began = Clock.monotonic()
-  look = disk.scan(@top, @tree.folders[id], @settings.skip, @log)
+  look = disk.scan(@top, @tree.folders[id], @left_out)
   @absorb(id, look)
   if look is :found(Findings { problem: none, sightings }) {
     scan_time = Clock.monotonic() - began
@@ -449,7 +450,7 @@ fn Monitor.trace_loss(edit self, id: FolderId) {
 
     @unwatch(lost)
     name: Text = @tree.folders[lost].name()
-    if disk.check(@top, @tree.folders[parent], [name], @log) is :found(findings) {
+    if disk.check(@top, @tree.folders[parent], [name], @left_out) is :found(findings) {
       return @record(parent, findings)
     }
 
