@@ -160,7 +160,7 @@ fn look_in(top: Path, folder: Folder, find: fn(io.Folder) -> Findings fails io.E
     opened_top = io.Folder.open_to_read(top)
     opened = if folder.path.is_empty() { opened_top } else { opened_top.subfolder(folder.path) }
     metadata = file_details.metadata_of(opened)
-    if identity_of(metadata) != folder.identity { return :gone }
+    if not folder.identity.could_be(identity_of(metadata)) { return :gone }
 
     // A removed folder can still be opened as ".". It has no links, but some disks never count any.
     if metadata.links == 0 and has_no_path(top) { return :gone }

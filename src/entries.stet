@@ -5,8 +5,13 @@
 // the first look reports the change, and the second finds no difference.
 import system { FileKind, FileTime }
 
-// Tells a file or a folder from another that has taken its name.
-pub data Identity { device: Int, inode: Int }
+// Tells a file or a folder from another that has taken its name. A reboot may renumber the disks,
+// so what comes from an earlier run has no device until it's seen again.
+pub data Identity { device: Int?, inode: Int }
+
+pub fn Identity.could_be(self, found: Identity) -> Bool {
+  @inode == found.inode and (@device is none or @device == found.device)
+}
 
 // The metadata whose change is worth reporting. A folder's size and times are left out, since they
 // only repeat what's reported about its entries. A file's `changed` covers its mode and owner.
@@ -54,6 +59,28 @@ spec fn leads(told: Difference, before: Stamp?, after: Stamp?) -> Bool {
     :removed(gone) => before == gone and after is none
     :replaced(gone, new) => before == gone and after == new
   }
+}
+
+// Whether a stamp is as it was, apart from a device that wasn't known.
+pub spec fn only_gains_device(before: Stamp?, after: Stamp?) -> Bool {
+  match (before, after) {
+    (some(was), some(now)) => {
+      was.kind == now.kind and was.version == now.version and was.identity.could_be(now.identity)
+    }
+    else => before == after
+  }
+}
+
+// Returns whether the name is known and had no device.
+pub fn Entries.learn_device(edit self, name: Str, device: Int?) -> Bool {
+  claim every other: Text {
+    only_gains_device((old @stamps).get(other), @stamps.get(other))
+  }
+
+  edit known = @stamps.get(name) else return false
+  if known.identity.device is not none { return false }
+  known.identity.device = device
+  true
 }
 
 // Records what a look at `name` found, which is none if nothing has that name.

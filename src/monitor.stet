@@ -476,6 +476,7 @@ fn Monitor.record(edit self, id: FolderId, findings: Findings) {
   claim if findings.problem is not none { not @watches.has(id) }
 
   known_until = @known_until(id)
+  @tree.learn_devices(id, findings.sightings)
   Outcome { changes, added, dropped } = @tree.observe(id, findings.sightings)
   @stream.add_changes(changes)
   for at, folder in dropped {

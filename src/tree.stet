@@ -3,7 +3,7 @@
 part tree_terms
 
 import system { FileKind }
-import ./entries { Entries, Identity, Stamp }
+import ./entries { Entries, Identity, Stamp, only_gains_device }
 
 // An id is never used again, so one that's left in a queue can't name a newer folder.
 pub type FolderId = distinct Int
@@ -62,6 +62,23 @@ pub fn Tree.new(identity: Identity) -> Tree {
   claim every id: FolderId { result.folders.has(id) == (id == top) }
 
   Tree { folders: Map.of_pairs([(top, Folder { path: "", identity, parent: none })]) }
+}
+
+// Takes the names from an earlier run to have been on the devices where they're now seen.
+pub fn Tree.learn_devices(edit self, id: FolderId, sightings: [Sighting]) {
+  require @folders.has(id)
+
+  // This hides no other change.
+  claim only_gain_devices(old @folders, @folders)
+
+  for seen in sightings {
+    invariant only_gain_devices(old @folders, @folders)
+
+    stamp = seen.stamp else continue
+    if not @folders[id].entries.learn_device(seen.name, stamp.identity.device) { continue }
+    child = @folders[id].children.get(seen.name) else continue
+    @folders[child].identity.device = stamp.identity.device
+  }
 }
 
 // Records what was seen in a folder.

@@ -1,6 +1,7 @@
-import ./samples { file, folder }
+import ./samples { file, folder, without_device }
 
 fn Tree.see(edit self, id: FolderId, name: Str, stamp: Stamp?) -> Outcome {
+  @learn_devices(id, [Sighting { name, stamp }])
   @observe(id, [Sighting { name, stamp }])
 }
 
@@ -43,4 +44,18 @@ test "a folder whose mode changes keeps what's in it" {
   var tree = nested().0
   expect tree.see(top, "a", folder(2, mode: 0o700)).told() == "modified folder a"
   expect tree.folders.size == 3
+}
+
+test "a device that wasn't known is no change, and hides no other" {
+  var tree = Tree(folder(1).identity)
+  a = tree.see(top, "a", without_device(folder(2))).added[0]
+  for name in ["same", "edited"] { _ = tree.see(a, name, without_device(file(3))) }
+  expect tree.see(top, "a", folder(2)).told() == ""
+  expect tree.folders[a].identity == folder(2).identity
+  expect tree.see(a, "same", file(3)).told() == ""
+  expect tree.see(a, "edited", file(3, size: 1)).told() == "modified file a/edited"
+
+  // Once it's known, it counts as before.
+  elsewhere = Stamp { ..file(3), identity: Identity { device: 2, inode: 3 } }
+  expect tree.see(a, "same", elsewhere).told() == "modified file a/same"
 }

@@ -115,6 +115,13 @@ spec fn keeps_the_rest(
   }
 }
 
+spec fn only_gain_devices(before: Folders, after: Folders) -> Bool {
+  (every id: FolderId { after.has(id) == before.has(id) }) and every id, was in before {
+    after[id].path == was.path
+      and every name: Text { only_gains_device(was.stamp(name), after[id].stamp(name)) }
+  }
+}
+
 pub spec fn accounts_for(outcome: Outcome, before: Folders, after: Folders) -> Bool {
   every id: FolderId {
     outcome.added.has(id) == (after.has(id) and not before.has(id))
