@@ -60,7 +60,7 @@ pub spec fn are_distinct(names: [Text]) -> Bool {
   }
 }
 
-fn identity_of(metadata: Metadata) -> Identity {
+pub fn identity_of(metadata: Metadata) -> Identity {
   Identity { device: metadata.device, inode: metadata.inode }
 }
 
