@@ -3,11 +3,14 @@
 // Every reported change is a difference between this record and a fresh look at the disk. A kernel
 // event only says where to look. So it doesn't matter whether a scan or a watch gets there first:
 // the first look reports the change, and the second finds no difference.
+import bytes { Bytes }
 import system { FileKind, FileTime }
 
 // Tells a file or a folder from another that has taken its name. A reboot may renumber the disks,
 // so what comes from an earlier run has no device until it's seen again.
 pub data Identity { device: Int?, inode: Int }
+
+pub Identity is Bytes { skip device }
 
 pub fn Identity.could_be(self, found: Identity) -> Bool {
   @inode == found.inode and (@device is none or @device == found.device)

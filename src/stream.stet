@@ -23,7 +23,7 @@ pub Line is Json { tag = :member("event") }
 pub spec fn Line.tells(self, change: Change) -> Bool {
   match (self, change.action) {
     (:created(entry), :created) | (:modified(entry), :modified) | (:removed(entry), :removed) => {
-      entry.path == change.path and entry.kind == change.kind.name
+      entry.path == change.path and entry.kind == change.stamp.kind.name
     }
     else => false
   }
@@ -32,7 +32,7 @@ pub spec fn Line.tells(self, change: Change) -> Bool {
 pub fn Line.of(change: Change) -> Line {
   claim result.tells(change)
 
-  entry = Entry { path: change.path, kind: change.kind.name }
+  entry = Entry { path: change.path, kind: change.stamp.kind.name }
   match change.action {
     :created => :created(entry)
     :modified => :modified(entry)

@@ -1,8 +1,9 @@
 import system { FakeStdout }
+import ./samples { file }
 
 with Stdout, Console = FakeStdout.new()
 
-fn created(path: Str) -> Line { Line.of(Change { action: :created, path, kind: :file }) }
+fn created(path: Str) -> Line { Line.of(Change { action: :created, path, stamp: file(1) }) }
 
 test "a line is held for a moment, and then written once" {
   var stream = Stream(20ms)

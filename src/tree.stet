@@ -2,7 +2,6 @@
 // nothing of when or why anybody looks.
 part tree_terms
 
-import system { FileKind }
 import ./entries { Entries, Identity, Stamp, only_gains_device }
 
 // An id is never used again, so one that's left in a queue can't name a newer folder.
@@ -38,7 +37,9 @@ fn Folder.path_of(self, name: Str) -> Text {
 pub data Sighting { name: Text, stamp: Stamp? }
 
 pub type Action = created | modified | removed
-pub data Change { action: Action, path: Text, kind: FileKind }
+
+// The stamp of a removal is that of what has gone.
+pub data Change { action: Action, path: Text, stamp: Stamp }
 
 // What some sightings led to. An added folder counts as empty until it has been looked at.
 pub data Outcome {
@@ -191,7 +192,7 @@ fn Tree.observe_name(edit self, id: FolderId, name: Str, stamp: Stamp?, edit out
 }
 
 fn Folder.change(self, action: Action, name: Str, stamp: Stamp) -> Change {
-  Change { action, path: @path_of(name), kind: stamp.kind }
+  Change { action, path: @path_of(name), stamp }
 }
 
 fn add_child(edit folders: Folders, parent: FolderId, name: Str, id: FolderId, identity: Identity) {

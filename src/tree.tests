@@ -6,7 +6,7 @@ fn Tree.see(edit self, id: FolderId, name: Str, stamp: Stamp?) -> Outcome {
 }
 
 fn Outcome.told(self) -> Text {
-  @changes.map(change => "{change.action} {change.kind} {change.path}").join(", ")
+  @changes.map(change => "{change.action} {change.stamp.kind} {change.path}").join(", ")
 }
 
 // Returns a tree that holds the file a/b/c, and the ids of a and b.

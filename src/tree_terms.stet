@@ -50,9 +50,7 @@ spec fn has_line(
   stamp: Stamp,
 ) -> Bool {
   any change in changes {
-    change.action == action
-      and change.kind == stamp.kind
-      and change.path.bytes == joined(folder, name)
+    change.action == action and change.stamp == stamp and change.path.bytes == joined(folder, name)
   }
 }
 

@@ -1,0 +1,133 @@
+// What lasts from one run to the next: the tree as it has been reported, and the numbered changes.
+//
+// A change is saved before its line is written, and marked as told afterward. So however a run
+// ends, the next one knows what each number stands for, and which lines may still be owed.
+//
+// The records are a Base, the folders as they were at the last rewrite, and then the changes in
+// order. The folders already include the changes that were untold at that time. Applying those
+// again does no harm, since each path ends up as its last change left it.
+import bytes { Bytes }
+import io
+import ./entries { Identity, Stamp }
+import ./state_folder { Refusal, StateFolder }
+import ./tree { Change, FolderId, Sighting, Tree }
+
+// `top` is an absolute path, and `seq` is the number before that of the first change.
+data Base { top: Text, seq: Size }
+
+type Record = folder(Text, List<(Text, Stamp)>) | change(Change)
+
+Base is Bytes { is_saved = true }
+Record is Bytes { is_saved = true }
+
+// What the earlier runs left. The tree includes the changes whose lines may not have been written.
+pub data Past { known: Tree, untold: List<Change> }
+
+pub type Journal {
+  folder: StateFolder,
+  top: Text,
+  untold: Deque<Change> = Deque(),
+  saved_seq: Int = 0,  // the number of the last change that's saved
+}
+
+pub fn Journal.open(path: Path, top: Path) -> Journal {
+  absolute = io.real_path(top)
+  Journal { folder: StateFolder.open(path, top), top: absolute }
+}
+
+pub fn Journal.identity(self) -> Identity { @folder.identity() }
+
+// The last number that has been given.
+pub fn Journal.last_seq(self) -> Int { @folder.told() + @untold.size }
+
+// Each folder's stamps, by its path and then by name.
+type Stamps = Map<Text, Map<Text, Stamp>>
+
+// Returns none for a first run. Adding the untold changes again gives them their old numbers.
+pub fn Journal.load(edit self, top_identity: Identity) -> Past? {
+  records = try @folder.load()
+  var at = 0
+  base = bytes.try_decode_at<Base>(records, edit at) else fail Refusal.damaged
+  if base.top != @top { fail Refusal.other_top }
+
+  var stamps = Stamps(), untold = List<Change>(), seq: Int = base.seq
+  while at < records.size {
+    record = bytes.try_decode_at<Record>(records, edit at) else fail Refusal.damaged
+    match take record {
+      :folder(path, named) => stamps[path] = Map.of_pairs(named)
+      :change(change) => {
+        apply(edit stamps, change)
+        seq += 1
+        if seq > @folder.told() { untold.push(change) }
+      }
+    }
+  }
+
+  if not base.seq <= @folder.told() <= seq { fail Refusal.damaged }
+  Past { known: tree_of(stamps, top_identity), untold }
+}
+
+fn apply(edit stamps: Stamps, change: Change) {
+  (folder, name) = match change.path.cut_last('/') {
+    (above, some(last)) => (above, last)
+    (only, none) => ("", only)
+  }
+
+  edit named = stamps.get_or_insert(folder, Map())
+  if change.action is :removed { named.swap_remove(name) } else { named[name] = change.stamp }
+}
+
+fn tree_of(take stamps: Stamps, top_identity: Identity) -> Tree {
+  var known = Tree(top_identity), waiting: List<FolderId> = [tree.top]
+  while waiting.pop() is some(id) {
+    named = stamps.swap_remove(known.folders[id].path) else continue
+    sightings = named.keys().map(name => Sighting { name, stamp: named[name] })
+    waiting.extend(known.observe(id, sightings).added)
+  }
+
+  known
+}
+
+// Gives the change the next number, and returns that.
+pub fn Journal.add(edit self, change: Change) -> Int {
+  @untold.push_back(change)
+  @last_seq()
+}
+
+// Saves the tree in place of all that has been told. It has to include just the changes so far.
+pub fn Journal.rewrite(edit self, known: Tree) {
+  var records = bytes.encode(Base { top: @top, seq: @folder.told() })
+  for _, folder in known.folders {
+    named = folder.entries.stamps.map((name, stamp) => (copy name, stamp))
+    bytes.encode_to(Record.folder(folder.path, named), edit records)
+  }
+
+  @encode_changes(@folder.told(), edit records)
+  @folder.replace(records)
+  @saved_seq = @last_seq()
+}
+
+// Makes sure that this change is saved. If it isn't, all are saved together, so that what's saved
+// is always a tree that the program has had.
+pub fn Journal.save_through(edit self, seq: Int) {
+  if seq <= @saved_seq { return }
+  var records = List<u8>()
+  @encode_changes(@saved_seq, edit records)
+  @folder.append(records)
+  @saved_seq = @last_seq()
+}
+
+fn Journal.encode_changes(self, after_seq: Int, edit records: List<u8>) {
+  for at in after_seq - @folder.told()..@untold.size {
+    bytes.encode_to(Record.change(@untold[at]), edit records)
+  }
+}
+
+// Notes that the lines up to this one have been wholly written.
+pub fn Journal.mark_told(edit self, seq: Int) {
+  require @folder.told() <= seq <= @saved_seq
+
+  count = seq - @folder.told()
+  @folder.mark_told(seq)
+  for _ in 0..count { _ = @untold.pop_front() }
+}
