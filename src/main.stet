@@ -7,6 +7,7 @@ import sockets
 import ./monitor { Monitor, Settings, TopIsGone }
 import ./pacer { Pacer, PerSecond }
 import ./scores { HalfLife }
+import ./state_folder { Refusal }
 import ./watches { Watches }
 
 // Reports each change below FOLDER as a line of JSON.
@@ -19,6 +20,7 @@ data Options {
   report_every: Period = 10s,  // how often to report the delays
   area_depth: Size = 1,  // how many levels down an area begins
   skip: List<Name>,  // leave out everything with this name, at any depth
+  state: cli.File?,  // remember in DIR what has been told, and go on from there
 }
 
 Options is cli.Cli {
@@ -27,6 +29,7 @@ Options is cli.Cli {
   settle as "--settle DURATION"
   report_every as "--report-every DURATION"
   skip as "--skip NAME"
+  state as "--state DIR"
 }
 
 type Name = Text where not it.is_empty() and not it.contains("/"), "has to be one name, not a path"
@@ -66,13 +69,25 @@ fn main() -> u8 {
     report_every: options.report_every,
     area_depth: options.area_depth,
     skip: Set.of(options.skip),
+    state: options.state?.path(),
   }
 
-  var running = Monitor.start(top, settings) catch e { return io.report(2, "watchbudget: {e}") }
+  var running = Monitor.start(top, settings) catch e {
+    return match e {
+      Refusal(refusal) => {
+        state = settings.state else panic("only a state folder is refused")
+        io.report(2, "watchbudget: {state.display()}: {refusal.message}")
+      }
+      io.Error(cause) => io.report(2, "watchbudget: {cause}")
+    }
+  }
 
   // After a signal, the reader has as long as it needs. A further Ctrl-C still ends the program.
   (exit_code, received) =
     sockets.until_signal([:int, :term, :hup], forever, () => run(edit running, top))
+
+  // An end by the signal would say that the next run has nothing to repeat.
+  if settings.state is not none and exit_code == 3 { return exit_code }
   if received is some(signal) { Signals.exit_with_signal(signal) }
   exit_code
 }

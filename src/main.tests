@@ -151,3 +151,95 @@ test "after any signal, what was found is written, however long the reader takes
   expect Stdout.out.ends_with(`{"event":"created","path":"new","kind":"file"}` + "\n")
   expect Signals.exit_signal == signal
 }
+
+// The rest are the tests of `--state`.
+
+fn with_state(scene: fn()) {
+  scenarios.run(main, autostart: false, files: [("t/a/f", ""), ("t/b/g", "")], scene)
+}
+
+fn lines_of(process: HostProcess) -> List<Text> {
+  process.stdout().lines().filter(line => not line.contains(`"delays"`)).map(line => copy line)
+}
+
+// Lets a run catch up, acts, and stops it 3 s later. Returns its lines, apart from the delays.
+fn stopped_run(arguments: Str = "t --state s", act: fn() = do_nothing) -> List<Text> {
+  process = start_command(arguments)
+  _ = tasks.sleep(1s)
+  act()
+  _ = tasks.sleep(3s)
+  process.signal(:term)
+  expect process.wait_for_exit(1s) == 143
+  expect process.stdout().cut_text(`"delays"`) is (before, some(_)) and before.contains("caught_up")
+  lines_of(process)
+}
+
+fn do_nothing() {}
+
+fn move_away(path: Path) {
+  main_host().edit_disk(disk => with Fs = edit disk {
+    expect Fs.rename(:path(path), :path("away")) is :done
+  })
+}
+
+fn ready(folders: Int, entries: Int, resumed: Bool) -> Text {
+  `{"event":"ready",` + "\"folders\":{folders},\"entries\":{entries},\"resumed\":{resumed}}"
+}
+
+fn told(seq: Int, event: Str, kind: Str, path: Str) -> Text {
+  "\{\"event\":\"{event}\",\"path\":\"{path}\",\"kind\":\"{kind}\",\"seq\":{seq}}"
+}
+
+fn caught_up(seq: Int) -> Text { "\{\"event\":\"caught_up\",\"seq\":{seq}}" }
+
+test "the numbers go on from run to run, and what changed meanwhile is told" with scenarios {
+  with_state(() => {
+    expect stopped_run("t --state s", () => write_file("t/a/f", "1")) == [
+      `{"event":"ready","folders":3,"entries":4,"resumed":false}`,
+      `{"event":"caught_up","seq":0}`,
+      `{"event":"modified","path":"a/f","kind":"file","seq":1}`,
+    ]
+
+    expect stopped_run() == [ready(3, 4, true), caught_up(1)]
+    for path in ["t/c/d/h", "t/a/tmp"] { write_file(path, "") }
+    move_away("t/b")
+    scenarios.remove_file("t/a/tmp")
+    expect stopped_run() == [
+      ready(4, 5, true),
+      told(2, "removed", "file", "b/g"),
+      told(3, "removed", "folder", "b"),
+      told(4, "created", "folder", "c"),
+      told(5, "created", "folder", "c/d"),
+      told(6, "created", "file", "c/d/h"),
+      caught_up(6),
+    ]
+  })
+}
+
+test "a name that's newly skipped is removed, and created once it isn't" with scenarios {
+  with_state(() => {
+    _ = stopped_run()
+    expect stopped_run("t --state s --skip b") == [
+      ready(2, 2, true),
+      told(1, "removed", "file", "b/g"),
+      told(2, "removed", "folder", "b"),
+      caught_up(2),
+    ]
+
+    expect stopped_run() == [
+      ready(3, 4, true),
+      told(3, "created", "folder", "b"),
+      told(4, "created", "file", "b/g"),
+      caught_up(4),
+    ]
+  })
+}
+
+test "a state folder in the tree is left out" with scenarios {
+  arguments = "t --state t/.state --watches {each(0, 9)}"
+  with_state(() => {
+    expect stopped_run(arguments, () => write_file("t/a/f", "1"))
+      == [ready(3, 4, false), caught_up(0), told(1, "modified", "file", "a/f")]
+    expect stopped_run(arguments) == [ready(3, 4, true), caught_up(1)]
+  })
+}

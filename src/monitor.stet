@@ -9,11 +9,12 @@ import ./disk { Findings, LeftOut, Look }
 import ./disk_speed { DiskSpeed }
 import ./entries { Identity }
 import ./hints { Hints }
+import ./journal { Journal, Past }
 import ./pacer { Pacer, PerSecond }
 import ./schedule { Schedule, extra_spacing }
 import ./scores { HalfLife, Scores }
 import ./stream { Delays, Inventory, Line, Problem, Stream }
-import ./tree { FolderId, Outcome, Sighting, Tree }
+import ./tree { Change, FolderId, Outcome, Sighting, Tree }
 import ./watches { Notice, Watches }
 
 pub data Settings {
@@ -24,6 +25,7 @@ pub data Settings {
   report_every: Duration,
   area_depth: Size,
   skip: Set<Text> = Set(),  // names that are left out, at any depth
+  state: Path? = none,      // where to remember what has been told
 }
 
 // The top folder was removed, moved or replaced.
@@ -83,15 +85,25 @@ pub type Monitor {
 
   claim @watches.allowance == @settings.watches and @pacer.allowance == @settings.polls
 
-// Takes the inventory that later changes are measured against.
+// Takes the inventory that later changes are measured against. A run that resumes also has a line
+// for each difference from what the earlier runs told.
 pub fn Monitor.start(top: Path, settings: Settings) -> Monitor {
   now = Clock.monotonic()
   identity = disk.identify(top)
   var left_out = LeftOut { names: settings.skip }
   if disk.identify_log() is some(log) { left_out.identities.push(log) }
   watches = Watches.open(settings.watches)
-  Survey { known, statuses, scores, entry_count, problems } =
-    take_inventory(top, identity, left_out, settings)
+  var journal: Journal? = none, past: Past? = none, resumed: Bool? = none
+  if settings.state is some(path) {
+    var opened = Journal.open(path, top)
+    left_out.identities.push(opened.identity())
+    past = opened.load(identity)
+    resumed = past is not none
+    journal = opened
+  }
+
+  Survey { known, statuses, scores, folder_count, entry_count, changes, problems } =
+    take_inventory(top, identity, past, left_out, settings)
 
   // The first folders to be scanned get the watches.
   var schedule = Schedule()
@@ -113,28 +125,41 @@ pub fn Monitor.start(top: Path, settings: Settings) -> Monitor {
     scores,
     watches,
     hints: Hints(settings.settle),
-    stream: Stream(settings.settle),
+    stream: Stream(settings.settle, journal),
     next_slice_at: now,
     next_audit_at: now + audit_period,
     next_report_at: now,
   }
 
-  monitor.stream.add(:ready(Inventory { folders: monitor.tree.folders.size, entries: entry_count }))
+  monitor.stream.add(:ready(Inventory { folders: folder_count, entries: entry_count, resumed }))
+  monitor.stream.add_changes(changes)
   for (id, findings) in problems { monitor.note_problem(id, findings) }
+  monitor.stream.catch_up(monitor.tree)
   monitor
 }
 
-// What the inventory has found.
+// What the inventory has found. The counts are of what it saw, so they leave out what's only
+// remembered of an unreadable folder.
 type Survey {
   known: Tree,
   scores: Scores,
   statuses: Map<FolderId, Status> = Map(),
+  folder_count: Int = 1,
   entry_count: Int = 0,
+  changes: List<Change> = [],  // all that's still to be told, in order
   problems: List<(FolderId, Findings)> = [],
 }
 
-fn take_inventory(top: Path, identity: Identity, left_out: LeftOut, settings: Settings) -> Survey {
-  var survey = Survey { known: Tree(identity), scores: Scores(settings.half_life) }
+fn take_inventory(
+  top: Path,
+  identity: Identity,
+  take past: Past?,
+  left_out: LeftOut,
+  settings: Settings,
+) -> Survey {
+  is_resumed = past is not none
+  Past { known, untold } = (past else Past { known: Tree(identity), untold: [] })
+  var survey = Survey { known, changes: untold, scores: Scores(settings.half_life) }
   var waiting: List<FolderId> = [tree.top]
   while waiting.pop() is some(id) {
     began = Clock.monotonic()
@@ -145,9 +170,12 @@ fn take_inventory(top: Path, identity: Identity, left_out: LeftOut, settings: Se
 
     survey.statuses[id] = Status { known_until: began, scan_time: Clock.monotonic() - began }
     survey.scores.add(id, last_written(findings.sightings))
+    survey.folder_count += findings.sightings.count(seen => seen.stamp?.kind == :folder)
+    survey.entry_count += findings.sightings.count(seen => seen.stamp is not none)
+    survey.known.learn_devices(id, findings.sightings)
     outcome = survey.known.observe(id, findings.sightings)
-    survey.entry_count += outcome.changes.size
-    waiting.extend(outcome.added)
+    if is_resumed { survey.changes.extend(outcome.changes) }
+    waiting.extend(survey.known.folders[id].subfolders())
     if findings.problem is not none { survey.problems.push((id, findings)) }
   }
 
@@ -167,7 +195,7 @@ fn last_written(sightings: [Sighting]) -> MonotonicTime {
 
 // Reports changes until the task is canceled.
 pub fn Monitor.run(edit self) {
-  // No line that was found is left unwritten, unless the output itself has failed.
+  // No line that was found is left unwritten, unless the output or a save has failed.
   claim @stream.waiting().is_empty() or Stream.write_ready failed or Stream.finish failed
   claim if succeeds or fails TopIsGone { @stream.waiting().is_empty() }
 

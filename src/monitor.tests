@@ -48,7 +48,7 @@ fn take_lines() -> List<Line> {
 fn summary(lines: [Line]) -> Text {
   lines
     .filter_map(line => match line {
-      :ready(_) | :delays(_) => none
+      :ready(_) | :caught_up(_) | :delays(_) => none
       :created(entry) => "+{entry.path}"
       :modified(entry) => "~{entry.path}"
       :removed(entry) => "-{entry.path}"

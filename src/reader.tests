@@ -49,7 +49,7 @@ pub fn Reader.follow(edit self, lines: [Line]) {
         expect not @known.any((path, _) => path.starts_with("{entry.path}/"))
       }
       :unreadable(problem) => panic("{problem.path} can be read")
-      :ready(_) | :delays(_) => {}
+      :ready(_) | :caught_up(_) | :delays(_) => {}
     }
   }
 }
@@ -74,7 +74,7 @@ pub fn LateReader.follow(edit self, lines: [Line]) {
       }
       :removed(entry) => expect @heard.swap_remove(entry.path) is not none
       :unreadable(problem) => panic("{problem.path} can be read")
-      :ready(_) | :delays(_) => {}
+      :ready(_) | :caught_up(_) | :delays(_) => {}
     }
   }
 }

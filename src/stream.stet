@@ -3,7 +3,8 @@ import io
 import json { Json }
 import tasks
 import ./areas { Area }
-import ./tree { Change }
+import ./journal { Journal }
+import ./tree { Change, Tree }
 
 pub type Line =
   | ready(Inventory)
@@ -11,10 +12,13 @@ pub type Line =
   | modified(Entry)
   | removed(Entry)
   | unreadable(Problem)
+  | caught_up(Progress)
   | delays(Delays)
 
-pub data Inventory { folders: Int, entries: Int }
-pub data Entry { path: Text, kind: Text }
+// The optional fields are there only with `--state`.
+pub data Inventory { folders: Int, entries: Int, resumed: Bool? = none }
+pub data Entry { path: Text, kind: Text, seq: Int? = none }
+pub data Progress { seq: Int }
 pub data Problem { path: Text, reason: Text }
 pub data Delays { round: Int, watches: Int, areas: List<Area> }
 
@@ -29,10 +33,14 @@ pub spec fn Line.tells(self, change: Change) -> Bool {
   }
 }
 
-pub fn Line.of(change: Change) -> Line {
-  claim result.tells(change)
+pub fn Line.seq(self) -> Int? {
+  if self is :created(entry) | :modified(entry) | :removed(entry) { entry.seq } else { none }
+}
 
-  entry = Entry { path: change.path, kind: change.stamp.kind.name }
+pub fn Line.of(change: Change, seq: Int? = none) -> Line {
+  claim result.tells(change) and result.seq() == seq
+
+  entry = Entry { path: change.path, kind: change.stamp.kind.name, seq }
   match change.action {
     :created => :created(entry)
     :modified => :modified(entry)
@@ -43,12 +51,17 @@ pub fn Line.of(change: Change) -> Line {
 // Lines are held for a moment before they're written. A file's times only advance in ticks, so a
 // second write just after a look can leave its metadata the same, and would never be noticed. Once
 // the tick is over, the line that's written stands for that write too.
-pub type Stream { hold: Duration, held: Deque<Held> = Deque() }
+pub type Stream { hold: Duration, journal: Journal?, held: Deque<Held> = Deque() }
 
-type Held { until: MonotonicTime, text: Text, line: ProofOnly<Line> }
-  claim json.spells(@text, @line)
+type Held { until: MonotonicTime, text: Text, seq: Int?, line: ProofOnly<Line> }
+  claim json.spells(@text, @line) and @seq == @line.seq()
 
-pub fn Stream.new(hold: Duration) -> Stream { Stream { hold } }
+// Lines are written about this many bytes at a time, which is all that a kill can leave in doubt.
+const batch_size = 65_536
+
+pub fn Stream.new(hold: Duration, take journal: Journal? = none) -> Stream {
+  Stream { hold, journal }
+}
 
 // The lines that have been added and not yet written.
 pub spec fn Stream.waiting(self) -> [Line] { @held.items().map(held => held.line) }
@@ -59,7 +72,7 @@ pub fn Stream.add(edit self, line: Line) {
   claim @waiting() == (old self).waiting() + [line]
 
   until = Clock.monotonic() + @hold
-  @held.push_back(Held { until, text: json.encode(line), line: proof_only(line) })
+  @held.push_back(Held { until, text: json.encode(line), seq: line.seq(), line: proof_only(line) })
 }
 
 // Whether it has gained a line for each of these changes, in order, and no other line of a change.
@@ -79,8 +92,17 @@ pub fn Stream.add_changes(edit self, changes: [Change]) {
     invariant @waiting().size == (old self).waiting().size + at
       and @has_gained((old self).waiting(), changes[..at])
 
-    @add(Line.of(change))
+    seq: Int? = if edit @journal is some(journal) { journal.add(change) } else { none }
+    @add(Line.of(change, seq))
   }
+}
+
+// Ends the lines of the first inventory, and saves the tree that they lead to.
+pub fn Stream.catch_up(edit self, known: Tree) {
+  edit journal = @journal else return
+  journal.rewrite(known)
+  seq = journal.last_seq()
+  @add(:caught_up(Progress { seq }))
 }
 
 pub fn Stream.ready_at(self) -> MonotonicTime {
@@ -112,17 +134,44 @@ fn Stream.write_until(edit self, time: MonotonicTime) {
   claim every held in @gone_from(lines) { held.until <= time }
   claim @held.is_empty() or @ready_at() > time
 
-  var output = ""
-  while @ready_at() <= time and @held.pop_front() is some(held) {
+  while not @held.is_empty() and @ready_at() <= time {
+    invariant lines == @gone_from(lines) + @held.items()
+    invariant io.printed() == as_output(@gone_from(lines))
+    invariant every done in @gone_from(lines) { done.until <= time }
+
+    (output, last_seq) = @take_batch(time)
+    tasks.uncanceled(forever, () => @write_batch(output, last_seq))
+  }
+}
+
+// Returns the text of some lines that are due, and the last number among them.
+fn Stream.take_batch(edit self, time: MonotonicTime) -> (Text, Int?) {
+  spec lines = (old @held).items()
+
+  claim lines == @gone_from(lines) + @held.items()
+  claim result.0.bytes == as_output(@gone_from(lines))
+  claim every held in @gone_from(lines) { held.until <= time }
+
+  var output = "", last_seq: Int? = none
+  while output.size < batch_size and @ready_at() <= time and @held.pop_front() is some(held) {
     invariant lines == @gone_from(lines) + @held.items()
     invariant output.bytes == as_output(@gone_from(lines))
     invariant every done in @gone_from(lines) { done.until <= time }
 
     output.add(held.text)
     output.push('\n')
+    last_seq = held.seq else last_seq
   }
 
-  if not output.is_empty() { tasks.uncanceled(forever, () => io.write_stdout(output)) }
+  (output, last_seq)
+}
+
+fn Stream.write_batch(edit self, output: Str, last_seq: Int?) {
+  seq = last_seq else return io.write_stdout(output)
+  edit journal = @journal else panic("only a journal gives numbers")
+  journal.save_through(seq)
+  io.write_stdout(output)
+  journal.mark_told(seq)
 }
 
 spec fn Stream.gone_from(self, earlier: [Held]) -> [Held] {

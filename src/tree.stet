@@ -27,6 +27,8 @@ pub fn Folder.shown_path(self) -> Str {
   if @path.is_empty() { "." } else { @path }
 }
 
+pub fn Folder.subfolders(self) -> List<FolderId> { @children.values() }
+
 fn Folder.path_of(self, name: Str) -> Text {
   claim result.bytes == joined(@path.bytes, name.bytes)
 
