@@ -5,7 +5,7 @@ import system { Disks, FakeDisk, FakeEnv, FakeStdout }
 import tasks
 import unix { FakeWatch, SignalKind }
 import server/scenarios {
-  CommandResult, HostProcess, main_host, run_command, start_command, write_file,
+  CommandResult, DiskFault, HostProcess, main_host, run_command, start_command, write_file,
 }
 
 fn with_tool(scene: fn()) {
@@ -165,7 +165,7 @@ fn lines_of(process: HostProcess) -> List<Text> {
 // Lets a run catch up, acts, and stops it 3 s later. Returns its lines, apart from the delays.
 fn stopped_run(arguments: Str = "t --state s", act: fn() = do_nothing) -> List<Text> {
   process = start_command(arguments)
-  _ = tasks.sleep(1s)
+  expect scenarios.becomes_true(10s, () => process.stdout().contains("caught_up"))
   act()
   _ = tasks.sleep(3s)
   process.signal(:term)
@@ -176,10 +176,9 @@ fn stopped_run(arguments: Str = "t --state s", act: fn() = do_nothing) -> List<T
 
 fn do_nothing() {}
 
-fn move_away(path: Path) {
-  main_host().edit_disk(disk => with Fs = edit disk {
-    expect Fs.rename(:path(path), :path("away")) is :done
-  })
+fn rename(from: Path, to: Path) {
+  main_host()
+    .edit_disk(disk => with Fs = edit disk { expect Fs.rename(:path(from), :path(to)) is :done })
 }
 
 fn ready(folders: Int, entries: Int, resumed: Bool) -> Text {
@@ -202,7 +201,7 @@ test "the numbers go on from run to run, and what changed meanwhile is told" wit
 
     expect stopped_run() == [ready(3, 4, true), caught_up(1)]
     for path in ["t/c/d/h", "t/a/tmp"] { write_file(path, "") }
-    move_away("t/b")
+    rename("t/b", "away")
     scenarios.remove_file("t/a/tmp")
     expect stopped_run() == [
       ready(4, 5, true),
@@ -241,5 +240,124 @@ test "a state folder in the tree is left out" with scenarios {
     expect stopped_run(arguments, () => write_file("t/a/f", "1"))
       == [ready(3, 4, false), caught_up(0), told(1, "modified", "file", "a/f")]
     expect stopped_run(arguments) == [ready(3, 4, true), caught_up(1)]
+  })
+}
+
+test "changes that a stopped run hadn't reached are told by the next, whatever --polls is"
+    with scenarios {
+  set_time_limit(120s)
+  sim.set_max_delay(0ms)  // Or else the inventory takes 2 ms for each call to the disk.
+  arguments = "t --state s --watches 0 --polls 1"
+  paths = List.filled_by(1000, number => "{number}/f")
+  scenarios.run(main, autostart: false, () => {
+    for path in paths { write_file("t/{path}", "") }
+    first = stopped_run(arguments, () => for path in paths { write_file("t/{path}", "1") })
+    second = stopped_run(arguments)
+    expect second.last() == caught_up(1000)
+    lines = first[2..] + second[1..second.size - 1]
+    told_paths = lines.map(line => copy (line.split('"').get(7) else ""))
+    expect told_paths.sorted() == paths.sorted()
+    for at, path in told_paths { expect lines[at] == told(at + 1, "modified", "file", path) }
+  })
+}
+
+test "a file that was told just before a kill, and removed after it, is told as removed"
+    with scenarios {
+  with_state(() => {
+    process = start_command("t --state s")
+    _ = tasks.sleep(1s)
+    write_file("t/a/new", "")
+    while changes(process).is_empty() { _ = tasks.sleep(1ms) }
+    process.signal(:kill)
+    expect changes(process) == [told(1, "created", "file", "a/new")]
+    scenarios.remove_file("t/a/new")
+    var lines = stopped_run()
+    if lines[1] == changes(process)[0] { _ = lines.remove(1) }  // It may be repeated.
+    expect lines == [ready(3, 4, true), told(2, "removed", "file", "a/new"), caught_up(2)]
+  })
+}
+
+test "a line that the reader left before is told by the next run, even if it was undone"
+    with scenarios {
+  with_state(() => {
+    process = start_command("t --state s")
+    _ = tasks.sleep(1s)
+    process.close_output()
+    write_file("t/a/new", "")
+    expect process.wait_for_exit(3s) == 141
+    scenarios.remove_file("t/a/new")
+    expect stopped_run() == [
+      ready(3, 4, true),
+      told(1, "created", "file", "a/new"),
+      told(2, "removed", "file", "a/new"),
+      caught_up(2),
+    ]
+  })
+}
+
+test "after exit 1 nothing is repeated, even if the state folder was moved with the top"
+    with scenarios {
+  arguments = "t --state {each("s", "t/.state")}"
+  with_state(() => {
+    process = start_command(arguments)
+    _ = tasks.sleep(1s)
+    rename("t", "away")
+    expect process.wait_for_exit(2s) == 1 and changes(process).size == 4
+    rename("away", "t")
+    lines = stopped_run(arguments)
+    expect lines.size == 6 and lines[5] == caught_up(8)
+    expect lines[1..5].all(line => line.contains("created"))
+  })
+}
+
+test "if a save fails it exits with 3, even after a signal, and the next run loses nothing"
+    with scenarios {
+  is_signaled = each(false, true)
+  with_state(() => {
+    process = start_command("t --state s --watches 0 --settle 3s")
+    _ = tasks.sleep(4s)
+    write_file("t/a/f", "1")
+    scenarios.set_disk_fault(each(DiskFault.full, DiskFault.error))
+    _ = tasks.sleep(2s)
+    if is_signaled { process.signal(:term) }
+    expect process.wait_for_exit(5s) == 3 and changes(process).is_empty()
+    expect process.stderr().starts_with(`watchbudget: "s/`)
+    scenarios.set_disk_fault(:ok)
+    expect stopped_run() == [ready(3, 4, true), told(1, "modified", "file", "a/f"), caught_up(1)]
+  })
+}
+
+const state_file = "s/watchbudget.state"
+
+fn expect_refusal(arguments: Str, message: Str) {
+  before = scenarios.read_file_bytes(state_file)
+  expect run_command(arguments)
+    == CommandResult { exit_code: 2, stderr: "watchbudget: {message}\n" }
+  expect scenarios.read_file_bytes(state_file) == before
+}
+
+test "a second run is refused, and the first goes on unharmed" with scenarios {
+  with_state(() => {
+    lines = stopped_run("t --state s", () => {
+      expect_refusal("t --state s", "s: it's in use by another run")
+      write_file("t/a/f", "1")
+    })
+
+    expect lines == [ready(3, 4, false), caught_up(0), told(1, "modified", "file", "a/f")]
+  })
+}
+
+test "a state that can't be used is refused, and left as it was" with scenarios {
+  with_state(() => {
+    _ = stopped_run()
+    expect_refusal("t/a --state s", "s: it belongs to another top folder")
+    expect_refusal("s --state s", "s: it's the top folder itself")
+    expect_refusal("t --state t/a", "t/a: it holds other files")
+    expect_refusal("t --state t/a/f", `"t/a/f": it isn't a folder`)
+    scenarios.set_disk_fault(:full)
+    expect_refusal("t --state s", `"s/watchbudget.state.new": the disk is full`)
+    scenarios.set_disk_fault(:ok)
+    write_file(state_file, "junk")
+    expect_refusal("t --state s", "s: the state is damaged")
   })
 }
