@@ -89,3 +89,22 @@ pub fn LateReader.expect_up_to_date(self) {
     expect metadata.kind is :folder or metadata.changed.moment() <= heard_at
   }
 }
+
+// What a reader does with the numbers. It keeps each line, to compare it with any repeat.
+pub type Numbers { pub readonly heard: List<Line> = [] }
+
+pub fn Numbers.new() -> Numbers { Numbers {} }
+
+// Returns the changes whose numbers it hasn't had.
+pub fn Numbers.drop_repeats(edit self, lines: [Line]) -> List<Line> {
+  before = @heard.size
+  for line in lines {
+    if line is :caught_up(progress) { expect progress.seq == @heard.size }
+    if line is not :created(_) | :modified(_) | :removed(_) { continue }
+    seq = line.seq() else panic("every change has a number")
+    if seq > @heard.size { @heard.push(line) }
+    expect @heard.get(seq - 1) == line
+  }
+
+  copy @heard[before..]
+}
