@@ -27,7 +27,9 @@ pub type Journal {
   folder: StateFolder,
   top: Text,
   untold: Deque<Change> = Deque(),
-  saved_seq: Int = 0,  // the number of the last change that's saved
+  saved_seq: Int = 0,    // the number of the last change that's saved
+  base_seq: Int = 0,     // the number of the last change that's no longer among the records
+  entry_count: Int = 0,  // of the tree
 }
 
 pub fn Journal.open(path: Path, top: Path) -> Journal {
@@ -91,20 +93,36 @@ fn tree_of(take stamps: Stamps, top_identity: Identity) -> Tree {
 // Gives the change the next number, and returns that.
 pub fn Journal.add(edit self, change: Change) -> Int {
   @untold.push_back(change)
+  @entry_count += match change.action {
+    :created => 1
+    :modified => 0
+    :removed => -1
+  }
+
   @last_seq()
+}
+
+// A small tree isn't rewritten for every few changes.
+const spare_changes = 200
+
+// The records are kept in proportion to the tree, whether that grows, shrinks or only changes.
+pub fn Journal.needs_rewrite(self) -> Bool {
+  @folder.told() - @base_seq > @entry_count / 2 + spare_changes
 }
 
 // Saves the tree in place of all that has been told. It has to include just the changes so far.
 pub fn Journal.rewrite(edit self, known: Tree) {
   var records = bytes.encode(Base { top: @top, seq: @folder.told() })
+  var entry_count = 0
   for _, folder in known.folders {
+    entry_count += folder.entries.stamps.size
     named = folder.entries.stamps.map((name, stamp) => (copy name, stamp))
     bytes.encode_to(Record.folder(folder.path, named), edit records)
   }
 
   @encode_changes(@folder.told(), edit records)
   @folder.replace(records)
-  @saved_seq = @last_seq()
+  (@base_seq, @saved_seq, @entry_count) = (@folder.told(), @last_seq(), entry_count)
 }
 
 // Makes sure that this change is saved. If it isn't, all are saved together, so that what's saved

@@ -196,7 +196,10 @@ fn last_written(sightings: [Sighting]) -> MonotonicTime {
 // Reports changes until the task is canceled.
 pub fn Monitor.run(edit self) {
   // No line that was found is left unwritten, unless the output or a save has failed.
-  claim @stream.waiting().is_empty() or Stream.write_ready failed or Stream.finish failed
+  claim @stream.waiting().is_empty()
+    or Stream.write_ready failed
+    or Stream.finish failed
+    or Stream.trim_journal failed
   claim if succeeds or fails TopIsGone { @stream.waiting().is_empty() }
 
   // Turns, watches and hints all go through the functions that have the claims on them.
@@ -244,6 +247,7 @@ fn Monitor.step(edit self) {
 
   if Clock.monotonic() >= @next_report_at { @report_delays() }
   @stream.write_ready()
+  @stream.trim_journal(@tree)
   @listen() catch e {
     @stream.finish()
     fail e

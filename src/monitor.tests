@@ -1390,3 +1390,33 @@ test "a top that was replaced while it was stopped is compared by what's in it" 
   for name in ["a", "b"] { io.rename("old/{name}", "t/{name}") }
   expect summary(catch_up()) == "-c/four -c"
 }
+
+fn state_size() -> Int { io.list("s").sum(entry => entry.stat.size) }
+
+test "the state doesn't grow with the number of changes, and a rewrite loses and repeats none" {
+  var monitor = start_with_state(), numbers = Numbers(), follower = LateReader()
+  for count in 0..150 {
+    for number in 0..20 { _ = Fs.write("t/b/{number}", "{count}") }
+    monitor.pass(30ms)  // Some lines are always being held.
+    follower.follow(numbers.drop_repeats(take_lines()))
+    expect state_size() < 40_000
+  }
+
+  expect numbers.heard.size > 1000
+  _ = take monitor
+  lines = catch_up()
+  expect numbers.drop_repeats(lines).size == summary(lines).words().count()
+  follower.follow(lines)
+  follower.expect_up_to_date()
+}
+
+test "the state shrinks with the tree, in a run or between two" {
+  for number in 0..1000 { _ = Fs.write("t/b/{number}", "") }
+  is_running = each(true, false)
+  if not is_running { _ = catch_up() }
+  if not is_running { io.rename("t/b", "away") }
+  var monitor = start_with_state()
+  expect state_size() > 40_000
+  if is_running { io.rename("t/b", "away") }
+  expect monitor.told_within(3s).words().count() == 1002 and state_size() < 1000
+}

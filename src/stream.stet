@@ -105,6 +105,12 @@ pub fn Stream.catch_up(edit self, known: Tree) {
   @add(:caught_up(Progress { seq }))
 }
 
+// Drops told changes from the journal, once there are enough of them.
+pub fn Stream.trim_journal(edit self, known: Tree) {
+  edit journal = @journal else return
+  if journal.needs_rewrite() { tasks.uncanceled(forever, () => journal.rewrite(known)) }
+}
+
 pub fn Stream.ready_at(self) -> MonotonicTime {
   @held.first()?.until else MonotonicTime.distant_future()
 }
