@@ -9,6 +9,7 @@
 import bytes { Bytes }
 import io
 import ./entries { Identity, Stamp }
+import ./save_speed { SaveSpeed }
 import ./state_folder { Refusal, StateFolder }
 import ./tree { Change, FolderId, Sighting, Tree }
 
@@ -30,6 +31,7 @@ pub type Journal {
   saved_seq: Int = 0,    // the number of the last change that's saved
   base_seq: Int = 0,     // the number of the last change that's no longer among the records
   entry_count: Int = 0,  // of the tree
+  pub readonly speed: SaveSpeed = SaveSpeed(),
 }
 
 pub fn Journal.open(path: Path, top: Path) -> Journal {
@@ -112,6 +114,7 @@ pub fn Journal.needs_rewrite(self) -> Bool {
 
 // Saves the tree in place of all that has been told. It has to include just the changes so far.
 pub fn Journal.rewrite(edit self, known: Tree) {
+  began = Clock.monotonic()
   var records = bytes.encode(Base { top: @top, seq: @folder.told() })
   var entry_count = 0
   for _, folder in known.folders {
@@ -121,18 +124,22 @@ pub fn Journal.rewrite(edit self, known: Tree) {
   }
 
   @encode_changes(@folder.told(), edit records)
-  @folder.replace(records)
+  save_time = @folder.replace(records)
   (@base_seq, @saved_seq, @entry_count) = (@folder.told(), @last_seq(), entry_count)
+  @speed.note_save(save_time, Clock.monotonic())
+  @speed.note_rewrite(Clock.monotonic() - began)
 }
 
 // Makes sure that this change is saved. If it isn't, all are saved together, so that what's saved
 // is always a tree that the program has had.
 pub fn Journal.save_through(edit self, seq: Int) {
   if seq <= @saved_seq { return }
+  began = Clock.monotonic()
   var records = List<u8>()
   @encode_changes(@saved_seq, edit records)
   @folder.append(records)
   @saved_seq = @last_seq()
+  @speed.note_save(Clock.monotonic() - began, Clock.monotonic())
 }
 
 fn Journal.encode_changes(self, after_seq: Int, edit records: List<u8>) {
@@ -146,6 +153,8 @@ pub fn Journal.mark_told(edit self, seq: Int) {
   require @folder.told() <= seq <= @saved_seq
 
   count = seq - @folder.told()
+  began = Clock.monotonic()
   @folder.mark_told(seq)
+  @speed.note_mark(Clock.monotonic() - began)
   for _ in 0..count { _ = @untold.pop_front() }
 }

@@ -1,9 +1,11 @@
 // These tests run the real main on a simulated machine.
+import json
 import sim
 import sockets { FakeSignals }
 import system { Disks, FakeDisk, FakeEnv, FakeStdout }
 import tasks
 import unix { FakeWatch, SignalKind }
+import ./stream { Line }
 import server/scenarios {
   CommandResult, DiskFault, HostProcess, main_host, run_command, start_command, write_file,
 }
@@ -359,5 +361,45 @@ test "a state that can't be used is refused, and left as it was" with scenarios 
     scenarios.set_disk_fault(:ok)
     write_file(state_file, "junk")
     expect_refusal("t --state s", "s: the state is damaged")
+  })
+}
+
+// The delay that the latest report gives for an area.
+fn promised(process: HostProcess, name: Str) -> Duration {
+  output = process.stdout()
+  report = output.lines().last_where(line => line.contains(`"delays"`)) else panic("it has begun")
+  :delays(delays) = json.decode<Line>(report) else panic("it's a report")
+  area = delays.areas.first_where(area => area.area == name) else panic("it's an area")
+  Duration.from_ms(area.worst_delay_ms)
+}
+
+// Keeps t/a busy, and with it the saves, until the condition holds.
+fn keep_busy(is_done: fn() -> Bool) {
+  while not is_done() {
+    write_file("t/a/f", "{Clock.now()}")
+    _ = tasks.sleep(10ms)
+  }
+}
+
+test "on a disk that's slow to save, a change comes within its delay, and the rounds go on"
+    with scenarios {
+  set_time_limit(120s)
+  sim.set_max_delay(0ms)
+  (watches, lead_in) = (each(1, 999), each(0s, 700ms))
+  with_state(() => {
+    for number in 0..100 { write_file("t/b/{number}/f", "") }
+    _ = tasks.sleep(1h)
+    write_file("t/a/f", "newest")
+    scenarios.set_disk_fault(:slow(100ms))
+    process = start_command("t --state s --watches {watches} --polls 100 --report-every 500ms")
+    _ = tasks.sleep(4s)
+    began = Clock.monotonic()
+    keep_busy(() => Clock.monotonic() >= began + lead_in)
+
+    delay = promised(process, "b")
+    deadline = Clock.monotonic() + delay
+    for number in 0..100 { write_file("t/b/{number}/f", "1") }
+    keep_busy(() => Clock.monotonic() >= deadline)
+    expect process.stdout().count(`"path":"b/`) == 100 and delay < 5s
   })
 }

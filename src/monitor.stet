@@ -587,7 +587,7 @@ fn Monitor.delays(self, now: MonotonicTime) -> Delays {
   // All the hints may be ahead of a change, and they get one slice for each slice of scans.
   backlog = @disk_speed.time_for(@hints.size()) * ((hint_slice + scan_slice) / hint_slice)
   for id in @watches.folders() {
-    delay = now - @known_until(id) + @settings.settle + backlog + margin
+    delay = now - @known_until(id) + @stream.with_saving(@settings.settle + backlog + margin)
     summary.add(@tree.folders[id].path, :watched(delay))
   }
 
@@ -597,7 +597,7 @@ fn Monitor.delays(self, now: MonotonicTime) -> Delays {
     id => @statuses[id].scan_time,
     (id, wait) => {
       status = @statuses[id]
-      delay = now - status.known_until + wait + margin
+      delay = now - status.known_until + @stream.with_saving(wait + margin)
       summary.add(
         @tree.folders[id].path,
         if status.is_unreadable { :unreadable } else { :polled(delay) },

@@ -97,8 +97,9 @@ pub fn StateFolder.load(edit self) -> List<u8>? {
   copy contents[header_size..header_size + @header.size]
 }
 
-// Puts these records in place of all that were there.
-pub fn StateFolder.replace(edit self, records: [u8]) {
+// Puts these records in place of all that were there. Returns how long its last step took, which
+// waits for the disk about as a short `append` does.
+pub fn StateFolder.replace(edit self, records: [u8]) -> Duration {
   header = Header { told: @header.told }.with_records(records)
   {
     @folder.remove(draft_name, durable: false)
@@ -106,7 +107,10 @@ pub fn StateFolder.replace(edit self, records: [u8]) {
     draft.add(header.encoded())
     draft.add(records)
     draft.sync()
+    began = Clock.monotonic()
     @folder.rename(draft_name, file_name)
+    @header = header
+    Clock.monotonic() - began
   } catch e {
     @folder.remove(draft_name, durable: false) catch _ {}
     if @made is some(path) {
@@ -115,8 +119,6 @@ pub fn StateFolder.replace(edit self, records: [u8]) {
 
     fail e
   }
-
-  @header = header
 }
 
 // Once this has returned, the records survive a kill or a power cut.

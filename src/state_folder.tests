@@ -27,10 +27,10 @@ fn use_folder(edit steps: Int) {
   expect records is none
   for step in 0..5 {
     match step {
-      0 => state.replace("a")
+      0 => _ = state.replace("a")
       1 => state.append("bc")
       2 => state.mark_told(2)
-      3 => state.replace("d")
+      3 => _ = state.replace("d")
       else => state.append("e")
     }
 
@@ -107,7 +107,7 @@ test "the top is refused, and so is a folder that's in use" {
 
 test "a save fails once the folder has been removed" {
   var state = StateFolder.open("s", "t")
-  state.replace("a")
+  _ = state.replace("a")
   io.remove_tree("s")
   expect state.append("b") fails io.Error { reason: :missing, .. }
 }

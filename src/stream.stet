@@ -71,7 +71,8 @@ spec fn as_output(lines: [Held]) -> [u8] { lines.flat_map(held => held.text.byte
 pub fn Stream.add(edit self, line: Line) {
   claim @waiting() == (old self).waiting() + [line]
 
-  until = Clock.monotonic() + @hold
+  var until = Clock.monotonic() + @hold
+  if @journal is some(journal) { until = max(until, journal.speed.next_save_at) }
   @held.push_back(Held { until, text: json.encode(line), seq: line.seq(), line: proof_only(line) })
 }
 
@@ -109,6 +110,11 @@ pub fn Stream.catch_up(edit self, known: Tree) {
 pub fn Stream.trim_journal(edit self, known: Tree) {
   edit journal = @journal else return
   if journal.needs_rewrite() { tasks.uncanceled(forever, () => journal.rewrite(known)) }
+}
+
+// How long a wait may become, with the time spent on saving.
+pub fn Stream.with_saving(self, wait: Duration) -> Duration {
+  if @journal is some(journal) { wait + journal.speed.time_added(wait, @hold) } else { wait }
 }
 
 pub fn Stream.ready_at(self) -> MonotonicTime {
