@@ -1,0 +1,227 @@
+#!/usr/bin/env python3
+"""Tries --state in the built program, $PROGRAM, with real kills. It runs in an empty folder."""
+import contextlib
+import json
+import os
+import random
+import resource
+import shutil
+import signal
+import subprocess
+import threading
+import time
+
+from kernel import listing, write
+
+
+class Run:
+    """A run whose whole lines are noted in `heard` by number, which may be shared with others."""
+
+    def __init__(self, heard, *options, top="t", state="s", **settings):
+        command = [os.environ["PROGRAM"], top, "--state", state, *options]
+        pipe = subprocess.PIPE
+        self.process = subprocess.Popen(command, stdout=pipe, stderr=pipe, **settings)
+        self.heard, self.lines = heard, []
+
+    def __enter__(self):
+        return self
+
+    def __exit__(self, *_):
+        self.process.kill()
+        self.process.communicate()
+
+    def read(self):
+        """Returns the next line, or None at the end. A line that's cut off is dropped."""
+        text = self.process.stdout.readline()
+        if not text.endswith(b"\n"):
+            return None
+        line = json.loads(text)
+        if line["event"] in ["created", "modified", "removed"]:
+            if line["seq"] > len(self.heard):
+                self.heard.append(line)
+            assert self.heard[line["seq"] - 1] == line
+        if line["event"] != "delays":
+            self.lines.append(line)
+        return line
+
+    def read_until(self, event):
+        while (line := self.read())["event"] != event:
+            pass
+        return line
+
+    def end(self, by=None):
+        if by:
+            self.process.send_signal(by)
+        while self.read():
+            pass
+        return self.process.wait(20)
+
+
+def catch_up(heard, **settings):
+    """Returns the lines of a run that's stopped as soon as it has caught up."""
+    with Run(heard, **settings) as run:
+        assert run.read_until("caught_up")["seq"] == len(heard)
+        assert run.end(signal.SIGTERM) == -signal.SIGTERM
+    return run.lines
+
+
+def make_files(paths):
+    for path in paths:
+        os.makedirs(os.path.dirname(path), exist_ok=True)
+        write(path, "")
+
+
+def contents(folder):
+    return {name: open(f"{folder}/{name}", "rb").read() for name in os.listdir(folder)}
+
+
+def test_spellings_and_refusals():
+    def expect_refusal(reason, **settings):
+        before = contents("s")
+        with Run([], **settings) as run:
+            assert run.process.wait(20) == 2 and run.process.stdout.read() == b""
+            assert run.process.stderr.read().decode() == f"watchbudget: {reason}\n"
+        assert contents("s") == before
+
+    make_files(["t/a/f", "t/b/g"])
+    with Run([]) as first:
+        first.read_until("caught_up")
+        expect_refusal("s: it's in use by another run")
+        os.utime("t/a/f")
+        assert first.read_until("modified")["seq"] == 1
+        first.end(signal.SIGTERM)
+
+    for settings in [dict(top="./t/"), dict(top=".", state="../s", cwd="t")]:
+        assert catch_up(first.heard, **settings) == [
+            {"event": "ready", "folders": 3, "entries": 4, "resumed": True},
+            {"event": "caught_up", "seq": 1},
+        ]
+
+    expect_refusal("s: it belongs to another top folder", top="t/a")
+    for name in os.listdir("s"):
+        with open(f"s/{name}", "w") as file:
+            file.write("junk")
+    expect_refusal("s: the state is damaged")
+
+
+def test_state_in_the_tree():
+    make_files(["t/a/f", "t/b/g"])
+    with Run([], state="t/a/new/.state") as run:
+        assert run.read()["entries"] == 5
+        os.rename("t", "moved")
+        assert run.end() == 1 and len(run.heard) == 5
+
+
+def test_state_that_cannot_be_written():
+    make_files(["t/a/f"])
+    no_writes = (resource.RLIMIT_FSIZE, (0, 0))
+    with Run([], preexec_fn=lambda: resource.setrlimit(*no_writes)) as run:
+        assert run.end() == 2 and run.lines == [] and not os.path.exists("s")
+
+    with Run([]) as run:
+        run.read_until("caught_up")
+        resource.prlimit(run.process.pid, *no_writes)
+        os.utime("t/a/f")
+        assert run.end() == 3 and run.heard == []
+    assert catch_up([])[1] == {"event": "modified", "path": "a/f", "kind": "file", "seq": 1}
+
+
+def test_kills_with_a_paused_reader():
+    files = [f"a/{number}" for number in range(50_000)]
+    make_files(f"t/{path}" for path in files)
+    for is_killed_twice in [False, True]:
+        heard = []
+        with Run(heard) as run:
+            run.read_until("caught_up")
+            time.sleep(2)
+            os.rename("t/a", "a")
+            time.sleep(2)
+            run.end(signal.SIGKILL)
+        assert 0 < len(heard) < 50_000
+        if is_killed_twice:
+            with Run(heard) as run:
+                for _ in range(1000):
+                    run.read()
+                run.end(signal.SIGKILL)
+        catch_up(heard)
+        assert all(line["event"] == "removed" for line in heard) and heard[-1]["path"] == "a"
+        assert sorted(line["path"] for line in heard[:-1]) == sorted(files)
+        os.rename("a", "t/a")
+        shutil.rmtree("s")
+
+
+def test_kills_in_churn():
+    os.mkdir("t")
+    heard, rng, done = [], random.Random(1), threading.Event()
+    catch_up(heard)
+
+    def place():
+        return os.path.join("t", *rng.choices("abcd", k=rng.randint(1, 4)))
+
+    def churn():
+        steps = [
+            lambda: os.makedirs(place()),
+            lambda: write(place() + ".txt"),
+            lambda: os.remove(place() + ".txt"),
+            lambda: os.rename(place(), place()),
+            lambda: rng.random() < 0.2 and shutil.rmtree(place()),
+        ]
+        while not done.wait(0.0005):
+            with contextlib.suppress(OSError):
+                rng.choice(steps)()
+
+    churner = threading.Thread(target=churn, daemon=True)
+    churner.start()
+    for number in range(100):
+        with Run(heard, "--settle", "5ms") as run:
+            time.sleep(0.002 * number)
+            assert run.end(signal.SIGKILL) == -signal.SIGKILL
+    done.set()
+    churner.join()
+    catch_up(heard)
+
+    known = set()
+    for line in heard:
+        path = line["path"]
+        assert (path in known) == (line["event"] != "created"), line
+        assert "/" not in path or os.path.dirname(path) in known, line
+        (known.remove if line["event"] == "removed" else known.add)(path)
+    assert known == listing("t").keys()
+    assert len(contents("s")) == 1 and len(catch_up(heard)) == 2
+
+
+def test_large_tree():
+    folders = [f"{a}/{b}" for a in range(100) for b in range(1000)]
+    for folder in folders:
+        os.makedirs(f"t/{folder}")
+        for name in "xyz":
+            os.mknod(f"t/{folder}/{name}")
+    edited = [f"{folder}/x" for folder in random.Random(2).sample(folders, 300)]
+    heard = []
+    with Run(heard) as run:
+        run.read_until("caught_up")
+        for path in edited:
+            os.utime(f"t/{path}")
+        time.sleep(1)
+        run.end(signal.SIGTERM)
+
+    began = time.monotonic()
+    ready = catch_up(heard)[0]
+    assert time.monotonic() - began < 30
+    assert ready == {"event": "ready", "folders": 100_101, "entries": 400_100, "resumed": True}
+    assert sorted(line["path"] for line in heard) == sorted(edited)
+
+
+if __name__ == "__main__":
+    for test in [
+        test_spellings_and_refusals,
+        test_state_in_the_tree,
+        test_state_that_cannot_be_written,
+        test_kills_with_a_paused_reader,
+        test_kills_in_churn,
+        test_large_tree,
+    ]:
+        os.mkdir(test.__name__)
+        os.chdir(test.__name__)
+        test()
+        os.chdir("..")
