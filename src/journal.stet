@@ -44,11 +44,15 @@ pub fn Journal.identity(self) -> Identity { @folder.identity() }
 // The last number that has been given.
 pub fn Journal.last_seq(self) -> Int { @folder.told() + @untold.size }
 
+pub spec fn Journal.numbers_given(self) -> Int { @folder.told() + @untold.size }
+
 // Each folder's stamps, by its path and then by name.
 type Stamps = Map<Text, Map<Text, Stamp>>
 
 // Returns none for a first run. Adding the untold changes again gives them their old numbers.
 pub fn Journal.load(edit self, top_identity: Identity) -> Past? {
+  claim if succeeds and result is none { StateFolder.load returned none }
+
   records = try @folder.load()
   var at = 0
   base = bytes.try_decode_at<Base>(records, edit at) else fail Refusal.damaged
@@ -94,6 +98,8 @@ fn tree_of(take stamps: Stamps, top_identity: Identity) -> Tree {
 
 // Gives the change the next number, and returns that.
 pub fn Journal.add(edit self, change: Change) -> Int {
+  claim result == @numbers_given() and result == (old self).numbers_given() + 1
+
   @untold.push_back(change)
   @entry_count += match change.action {
     :created => 1
@@ -133,6 +139,9 @@ pub fn Journal.rewrite(edit self, known: Tree) {
 // Makes sure that this change is saved. If it isn't, all are saved together, so that what's saved
 // is always a tree that the program has had.
 pub fn Journal.save_through(edit self, seq: Int) {
+  claim if succeeds { seq <= old @saved_seq or StateFolder.append returned _ }
+  claim @saved_seq == old @saved_seq or StateFolder.append returned _
+
   if seq <= @saved_seq { return }
   began = Clock.monotonic()
   var records = List<u8>()

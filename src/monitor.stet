@@ -88,6 +88,9 @@ pub type Monitor {
 // Takes the inventory that later changes are measured against. A run that resumes also has a line
 // for each difference from what the earlier runs told.
 pub fn Monitor.start(top: Path, settings: Settings) -> Monitor {
+  // The state is only saved over once it has been read, or found to be empty.
+  claim before Stream.catch_up(_, _) { settings.state is none or Journal.load returned _ }
+
   now = Clock.monotonic()
   identity = disk.identify(top)
   var left_out = LeftOut { names: settings.skip }
@@ -217,6 +220,10 @@ pub fn Monitor.run(edit self) {
   claim never uses Stream.new
   claim never uses Stream.add except [Monitor.record, Monitor.report_delays]
   claim never uses Stdout except [Stream.write_ready, Stream.finish]
+
+  // Numbers are given and marked as told only by the functions that have the claims on them.
+  claim never uses Journal.add except [Stream.add_changes]
+  claim never uses Journal.mark_told except [Stream.write_batch]
 
   // No folder is listed, except by a scan that the pacer has granted.
   claim never uses Fs.list except [disk.scan]

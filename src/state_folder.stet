@@ -83,6 +83,13 @@ pub fn StateFolder.told(self) -> Int { @header.told }
 
 // Returns the records, or none if nothing has ever been saved.
 pub fn StateFolder.load(edit self) -> List<u8>? {
+  // A run starts afresh only in a folder that has nothing but an unfinished first save.
+  claim if succeeds and result is none {
+    any io.Folder.list_names(_, _) returned names {
+      every name in names { name == draft_name }
+    }
+  }
+
   names = @folder.list_names()
   for name in names {
     is_ours = name == file_name or name == draft_name
@@ -123,6 +130,9 @@ pub fn StateFolder.replace(edit self, records: [u8]) -> Duration {
 
 // Once this has returned, the records survive a kill or a power cut.
 pub fn StateFolder.append(edit self, records: [u8]) {
+  // The header never counts records that a power cut could lose.
+  claim before StateFolder.write_header(_, _, _) { io.File.sync returned _ }
+
   file = @open_file()
   file.write_at(header_size + @header.size, records)
   file.sync()

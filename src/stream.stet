@@ -86,12 +86,27 @@ pub spec fn Stream.has_gained(self, before: [Line], changes: [Change]) -> Bool {
     and every line in lines[end..] { line is :unreadable(_) }
 }
 
+spec fn Stream.seq_after(self, count: Int) -> Int? {
+  if @journal is some(journal) { journal.numbers_given() + count } else { none }
+}
+
+spec fn Stream.has_numbered(self, before: Stream, count: Int) -> Bool {
+  first = before.waiting().size
+  @seq_after(0) == before.seq_after(count)
+    and @waiting().size == first + count
+    and every at in 0..count { @waiting()[first + at].seq() == before.seq_after(at + 1) }
+}
+
 pub fn Stream.add_changes(edit self, changes: [Change]) {
   claim @has_gained((old self).waiting(), changes)
+
+  // The numbers rise by one from the last that was given, and there are none without a journal.
+  claim @has_numbered(old self, changes.size)
 
   for at, change in changes {
     invariant @waiting().size == (old self).waiting().size + at
       and @has_gained((old self).waiting(), changes[..at])
+    invariant @has_numbered(old self, at)
 
     seq: Int? = if edit @journal is some(journal) { journal.add(change) } else { none }
     @add(Line.of(change, seq))
@@ -142,9 +157,14 @@ fn Stream.write_until(edit self, time: MonotonicTime) {
   claim lines == @gone_from(lines) + @held.items()
   claim if succeeds { io.printed() == as_output(@gone_from(lines)) }
 
+  claim never uses Stdout except [Stream.write_batch]
+  claim before Stream.write_batch(_, output, seq) {
+    last Stream.take_batch returned batch and output == batch.0 and seq == batch.1
+  }
+
   // No line is written early, and the first that's left isn't due yet.
   claim every held in @gone_from(lines) { held.until <= time }
-  claim @held.is_empty() or @ready_at() > time
+  claim if succeeds { @held.is_empty() or @ready_at() > time }
 
   while not @held.is_empty() and @ready_at() <= time {
     invariant lines == @gone_from(lines) + @held.items()
@@ -156,34 +176,52 @@ fn Stream.write_until(edit self, time: MonotonicTime) {
   }
 }
 
-// Returns the text of some lines that are due, and the last number among them.
+// Returns the text of some lines that are due, and the highest number among them.
 fn Stream.take_batch(edit self, time: MonotonicTime) -> (Text, Int?) {
   spec lines = (old @held).items()
 
   claim lines == @gone_from(lines) + @held.items()
   claim result.0.bytes == as_output(@gone_from(lines))
   claim every held in @gone_from(lines) { held.until <= time }
+  claim is_highest(result.1, @gone_from(lines))
 
   var output = "", last_seq: Int? = none
   while output.size < batch_size and @ready_at() <= time and @held.pop_front() is some(held) {
     invariant lines == @gone_from(lines) + @held.items()
     invariant output.bytes == as_output(@gone_from(lines))
     invariant every done in @gone_from(lines) { done.until <= time }
+    invariant is_highest(last_seq, @gone_from(lines))
 
     output.add(held.text)
     output.push('\n')
-    last_seq = held.seq else last_seq
+    if held.seq is some(seq) { last_seq = max(seq, last_seq else seq) }
   }
 
   (output, last_seq)
 }
 
 fn Stream.write_batch(edit self, output: Str, last_seq: Int?) {
+  // No numbered line is written until it's saved, or marked as told until it's written.
+  claim before io.write_stdout(_) {
+    if last_seq is some(seq) { Journal.save_through(_, seq) returned _ }
+  }
+
+  claim before Journal.mark_told(_, seq) { seq == last_seq and io.write_stdout returned _ }
+  claim if succeeds and last_seq is some(seq) { Journal.mark_told(_, seq) returned _ }
+
   seq = last_seq else return io.write_stdout(output)
   edit journal = @journal else panic("only a journal gives numbers")
   journal.save_through(seq)
   io.write_stdout(output)
   journal.mark_told(seq)
+}
+
+spec fn is_highest(seq: Int?, lines: [Held]) -> Bool {
+  match seq {
+    none => every held in lines { held.seq is none }
+    some(highest) => (any held in lines { held.seq == highest })
+      and every held in lines { (held.seq else highest) <= highest }
+  }
 }
 
 spec fn Stream.gone_from(self, earlier: [Held]) -> [Held] {
