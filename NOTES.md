@@ -44,6 +44,11 @@
 - Between runs, device numbers aren't compared. Nor is the top's own inode, so a top that was replaced
   while it was stopped is compared by what's in it.
 - DIR is told apart by its device and inode, as the log is. Missing folders above it are made too.
+- DIR holds `watchbudget.state`, which only its owner can read, and for a moment `watchbudget.state.new`.
+  One of those that a kill has left doesn't count as another file. Every start rewrites the state.
+- That DIR can't be written is noticed at the next save that needs it. With `--state`, a failure that
+  comes after a signal still exits with 3, so that it doesn't look like a clean stop.
+- After a save, lines are held for as long as it took, up to a second, so that the rounds go on.
 - A folder earns a point for each second in which it's seen to change. At the start it has one point,
   dated by its newest file. A new folder has one point.
 - A polled folder takes a free watch, or the lowest-scoring folder's if its own score is over twice that.

@@ -18,6 +18,7 @@ It prints lines of JSON like these until you press Ctrl-C:
 | `ready` | The inventory is done, and changes are reported from here on |
 | `created`, `modified`, `removed` | A change to `path`. A rename is a removal and a creation, of all that's inside too |
 | `unreadable` | Some or all of the folder at `path` can't be read, for `reason`. Its changes follow when it can |
+| `caught_up` | With `--state`, all that changed since the last run has been told, up to the number `seq` |
 | `delays` | For each area, a forecast of the longest that a change made there so far may take to be reported. A sudden flood may outrun it |
 
 | Option | Default | Meaning |
@@ -29,16 +30,17 @@ It prints lines of JSON like these until you press Ctrl-C:
 | `--area-depth N` | 1 | How many levels below the top an area begins |
 | `--settle DURATION` | 20ms | How long events are gathered, and then lines held. Use 2s on a disk with coarse times, such as FAT |
 | `--skip NAME` | | Leaves out everything with this name, such as `.git`. It can be repeated |
+| `--state DIR` | | Remembers in DIR what has been told, and goes on from there |
 
 When standard output is a regular file, as with `> changes.log`, that file is left out, under whatever
 name it has in the tree. It isn't counted in `entries` and earns its folder no points, and a file that
 it's renamed over is reported as removed. For a pipe, as with `| tee changes.log`, use
 `--skip changes.log`.
 
-It exits with 1 if the top folder goes away, 2 if it can't start, 3 if its output or its inotify
-handle fails, and 141 if its reader leaves. After SIGINT, SIGTERM or SIGHUP it writes the changes
-that it has found, however long the reader takes, and ends by that signal. Press Ctrl-C again to stop
-waiting.
+It exits with 1 if the top folder goes away, 2 if it can't start, 3 if its output, its inotify
+handle or a save fails, and 141 if its reader leaves. After SIGINT, SIGTERM or SIGHUP it writes the
+changes that it has found, however long the reader takes, and ends by that signal. Press Ctrl-C again
+to stop waiting.
 
 On one machine, 300,000 folders with 1.2 million files took 7 s to list and 380 MB to hold, and
 polling them at the default rate took 5% of a core. It has two limits:
@@ -46,12 +48,42 @@ polling them at the default rate took 5% of a core. It has two limits:
 - A write through another hard link may take about a minute to be told in a watched folder.
 - A tree thousands of levels deep is slow. A chain of 3,000 folders took 83 s to list.
 
+## Going on from the last run
+With `--state DIR`, each change has a number, and a run begins by telling what has changed since the
+last one. If DIR is missing or empty, it starts from the tree as it is.
+
+    {"event":"ready","folders":2,"entries":2,"resumed":true}
+    {"event":"modified","path":"src/a.c","kind":"file","seq":2}
+    {"event":"caught_up","seq":2}
+
+Drop any line whose number you've already had, and you hear of each lasting change once. After a stop
+by a signal, or exit 1, nothing is repeated. After any other end, the next run may begin by repeating
+the lines that were being written, with their old numbers.
+
+- **Gaps.** A line counts as told once it's wholly written. So lines that a reader left unread in a
+  pipe aren't told again, and show as a gap in the numbers. After a gap, search the tree.
+- **A power cut.** Each change is synced to DIR before its line is written, so DIR stays usable and no
+  number gets a second meaning. The note that a line was told isn't synced, so the last lines may be
+  repeated, even if they're over 5 s old or the run had stopped cleanly. Lines that your reader or your
+  log hadn't yet stored are lost with it, and show as a gap. On a disk that doesn't keep what it has
+  synced, or tears a sector, DIR may be refused as damaged, or go back to earlier numbers.
+- **Refusals.** It exits with 2 if DIR is damaged, holds other files, is the top, belongs to another
+  top, is in use or can't be written. To start afresh, remove DIR.
+- **Inodes.** A disk that gives its files new inode numbers at each mount, as FAT may, has everything
+  told as changed.
+
+DIR may be inside the tree, where it's left out. On one machine, 100,000 folders with 300,000 files
+took 2 s to resume, and 18 MB in DIR. That grows a few times over with changes, and is then rewritten.
+
 ## How it works
 A change is only ever a difference between a fresh look at a name and what was last reported about
 it (src/entries.stet). A kernel event just says where to look, so it doesn't matter whether a watch
 or a scan gets there first. A folder gets its watch just before a scan, and rejoins the rotation as
 soon as it loses it. A polled folder that changes has extra scans while it keeps changing, so that it
 can earn a watch (src/trials.stet). src/monitor.stet has the loop that ties this together.
+
+With `--state`, a change is added to a journal before its line is written, and marked as told afterward
+(src/journal.stet). The next run loads the tree from that, and its inventory finds the differences.
 
 ## What's proved
 The proofs take the kernel's answers as they come, and say nothing of a run that panics.
@@ -77,9 +109,14 @@ The proofs take the kernel's answers as they come, and say nothing of a run that
   the right path, action and kind for each difference, and for all that was below a folder that has
   gone, and there are no more lines than those. Their order within one look is only tested, and so
   is the `unreadable` line for a scan that failed.
-- **Output.** Unless the output itself fails, each of those lines is written once and in order, by
+- **Output.** Unless the output or a save fails, each of those lines is written once and in order, by
   the time that the loop ends. That they come promptly, and that a signal ends the loop and leaves it
   time to write, is only tested.
+- **State.** A change's line takes the number after the journal's last. It's written only once the
+  journal has said that it's saved, and is marked as told only once it's written. The state folder
+  is taken to be empty only if its listing has nothing but an unfinished save. Learning a name's device
+  changes nothing else in its stamp. That the journal saves the right records, keeps its count and
+  reads them back is only tested.
 
 These are proofs of the links, one function at a time. No single claim joins them from the disk to
 the reader.
@@ -89,13 +126,17 @@ the reader.
   fake disk, with changes between scans and in the middle of them. Other tests make a change at each
   moment of a switch, and fail each call to the disk in turn. test/kernel.py tries the real kernel,
   with churn, an overflowing queue and 50,000 folders, and has it count the watches and the listings.
-- Leaving the log out. That a look sees nothing of the file that it's told is the log is proved, but
-  not that this is the right file.
+- The same from run to run. Generated histories have kills, readers that leave and saves that fail, and
+  other tests cut the power at each write and damage each byte of a small state. test/state.py tries
+  100 real kills under churn, a paused reader, and 100,000 folders. The refusals, the size of DIR and
+  new device numbers are only tested too, the last on the fake disk alone.
+- Leaving the log and DIR out. That a look sees nothing of what it's told to leave out is proved, but
+  not that these are the right files.
 - That a signal waits for a slow reader, and stops waiting if it leaves or at a further Ctrl-C.
   test/output.py tries that on a real pipe, and the log on a real file.
 - The first inventory, `--skip`, the exit codes, and finding the change when a folder is no longer
   at its path. Unreadable folders are tried only on the fake disk.
 - The scores, the trials, which folders get the watches, and how the extra scans are shared.
-- The delays, through stalls, floods, moves, switches and slow disks. They're a forecast, which assumes
-  that looks take as long as they lately did, that extra scans and hints don't slow a round by over a
-  third, and that the output is being read. NOTES.md says what they leave out.
+- The delays, through stalls, floods, moves, switches, slow disks and slow saves. They're a forecast,
+  which assumes that looks and saves take as long as they lately did, that extra scans and hints don't
+  slow a round by over a third, and that the output is being read. NOTES.md says what they leave out.

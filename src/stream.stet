@@ -106,6 +106,8 @@ pub fn Stream.add_changes(edit self, changes: [Change]) {
   for at, change in changes {
     invariant @waiting().size == (old self).waiting().size + at
       and @has_gained((old self).waiting(), changes[..at])
+
+    // Each change so far has taken one number.
     invariant @has_numbered(old self, at)
 
     seq: Int? = if edit @journal is some(journal) { journal.add(change) } else { none }
