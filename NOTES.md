@@ -1,10 +1,10 @@
 # Notes
 
 ## Open questions
-- **Is a top that's named by a link known by the link, or by where it leads?** By where it leads, since
-  `.` from inside it has to be the same top. So once the link is switched, DIR is refused.
-- **What if DIR is inside a top that's removed?** DIR can't be written then, so it exits with 3 and
-  not 1, and the removals that it couldn't save aren't told. A top that's moved takes DIR along.
+- **What if more folders are pinned than there are watches?** They can't all have one, since rule 1
+  outranks a pin. So the pinned folders have all the watches, and the rest of them are polled. They
+  compete among themselves by their scores, as rule 6 says, so only then can an idle one give its watch
+  up, to a much busier one that's pinned too. Otherwise `--pin .` would freeze the watches.
 
 ## Rules that must always hold
 1. It never holds more kernel watches than I allowed, not even for a moment.
@@ -14,7 +14,8 @@
 5. Every unwatched folder gets one turn in each round, however many others are busy, and however busy.
 6. The watches follow my work: a busy folder gets one, and an idle folder gives its own up. A folder
    that I keep working in takes the watch of a much quieter one, even if a round outlasts the half-life.
-   But when a folder can't be scanned often enough to win a watch, the rounds keep their share.
+   But when a folder can't be scanned often enough to win a watch, the rounds keep their share. And
+   pins come first: a pinned folder needn't earn its watch, and the others compete for what's left.
 7. A report forecasts how long a change that I made before it will take to reach me, for each area, from
    the work seen so far. The change comes within that delay, unless a sudden flood outruns it, or it's
    in a new folder that hasn't been found yet. The delays cover any time spent on saving.
@@ -26,6 +27,8 @@
     repeating lines in order, and only those of the last 5 s if my reader was keeping up.
 11. It never silently starts afresh over a state that it can't use. It leaves such a DIR as it was.
 12. DIR grows with the tree, and not with the number of changes ever told.
+13. A pinned folder never loses its watch to one that isn't pinned, however busy that is.
+14. Pinning changes how soon I hear of a lasting change, and never whether I do.
 
 ## Other rules
 - The polling allowance is counted in folder scans a second, whatever a folder's size. It pays for
@@ -43,28 +46,41 @@
   if it's newly skipped. Its changes follow when it can be read.
 - Between runs, device numbers aren't compared. Nor is the top's own inode, so a top that was replaced
   while it was stopped is compared by what's in it.
+- A top that's named by a link is known by where it leads, so once the link is switched, DIR is refused.
+- If DIR is removed along with the top, the exit is 3, and the removals that couldn't be saved aren't
+  told. A top that's moved takes DIR along.
 - DIR is told apart by its device and inode, as the log is. Missing folders above it are made too.
 - DIR holds `watchbudget.state`, which only its owner can read, and for a moment `watchbudget.state.new`.
   One of those that a kill has left doesn't count as another file. Every start rewrites the state.
 - That DIR can't be written is noticed at the next save that needs it. With `--state`, a failure that
   comes after a signal still exits with 3, so that it doesn't look like a clean stop.
 - After a save, lines are held for as long as it took, up to a second, so that the rounds go on.
+- A pin is compared with the names as they're listed, even on a disk that ignores case. Doubled slashes
+  and `.` are dropped from it. The folders above it aren't pinned.
+- A pinned folder gets its watch in the inventory, or when it's found, without waiting for a scan. It
+  takes a free one, or else that of the lowest-scoring folder that isn't pinned. If it has to wait, it
+  gets the next that comes free. While it can't be read, or the system refuses it, it's polled.
+- A pinned folder that has its watch but hasn't had its scan counts as watched, with the delay of a
+  polled folder.
 - A folder earns a point for each second in which it's seen to change. At the start it has one point,
   dated by its newest file. A new folder has one point.
 - A polled folder takes a free watch, or the lowest-scoring folder's if its own score is over twice that.
 - A polled folder that's seen to change goes on trial for a watch. It has an extra scan a second after
   each point, and then after 2 s, 4 s and so on. The trial ends when the folder has been quiet for too
-  long to win, which is at most a half-life, or a second if that's more. With no watches there's none.
+  long to win, which is at most a half-life, or a second if that's more. With no watch that it
+  could win, there's none.
 - The oldest trial that's due goes first. Trials get at least one in four of the extra scans that
   watched folders leave, and no more while a new folder is waiting.
 - Rounds begin at least a second apart. A folder that joins during a round has its turn in the next.
 - A new folder, or one that's about to get or has just lost a watch, has an extra scan out of turn.
   While a round is under way, extra scans get at most one in four, and about a quarter of the time.
+  Pinned folders go first, but leave the others one in four of those scans.
 - Watched folders are scanned about once a minute too, if the allowance is enough. They get at least
   one extra scan in four. That finds what the kernel doesn't report, such as a write through a memory
   map, another hard link or NFS.
 - If the system refuses a watch, the folder is polled, and the system is asked again within a minute.
-- If the kernel's queue overflows, all watches are dropped, and then earned again by scans.
+- If the kernel's queue overflows, pinned folders keep their watches and are scanned again. All the
+  other watches are dropped, and then earned again by scans.
 - A delay counts from when a change was made, so it grows while the program is held up or behind.
 - An area with a watch has at least the delay of each folder between it and the top, since its
   watches aren't told when one of those is moved.
