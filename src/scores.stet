@@ -2,7 +2,7 @@
 //
 // A folder earns a point for each second in which it's seen to change, and its points halve with
 // every half-life. Counting seconds and not changes keeps one bulk copy from outweighing an
-// afternoon's editing.
+// afternoon's editing. A pinned folder ranks above all that aren't, whatever their scores.
 import sorted { SortedMap }
 import ./tree { FolderId }
 
@@ -24,26 +24,34 @@ fn Score.plus_point(self, now: MonotonicTime, half_life: HalfLife) -> Score {
   Score { one_point_at: now + lasts, earned_at: now }
 }
 
+// Whether a folder is pinned, and then its score, and then its id.
+type Rank = (Bool, MonotonicTime, Int)
+
 pub type Scores {
   half_life: HalfLife,
   by_folder: Map<FolderId, Score> = Map(),
-  watched: SortedMap<(MonotonicTime, Int), FolderId> = SortedMap(),  // the lowest score first
+  pinned: Set<FolderId> = Set(),
+  watched: SortedMap<Rank, FolderId> = SortedMap(),  // the lowest first
 }
 
 pub fn Scores.new(half_life: HalfLife) -> Scores { Scores { half_life } }
 
 // Starts a folder off with one point, earned at `changed_at`.
-pub fn Scores.add(edit self, id: FolderId, changed_at: MonotonicTime) {
+pub fn Scores.add(edit self, id: FolderId, changed_at: MonotonicTime, is_pinned: Bool = false) {
   @by_folder[id] = Score { one_point_at: changed_at, earned_at: changed_at }
+  if is_pinned { @pinned.add(id) }
 }
+
+pub fn Scores.is_pinned(self, id: FolderId) -> Bool { @pinned.has(id) }
 
 pub fn Scores.remove(edit self, id: FolderId) {
   @mark_unwatched(id)
   @by_folder.swap_remove(id)
+  @pinned.swap_remove(id)
 }
 
-fn Scores.rank(self, id: FolderId) -> (MonotonicTime, Int) {
-  (@by_folder[id].one_point_at, Int(id))
+fn Scores.rank(self, id: FolderId) -> Rank {
+  (@is_pinned(id), @by_folder[id].one_point_at, Int(id))
 }
 
 pub fn Scores.mark_watched(edit self, id: FolderId) { _ = @watched.put(@rank(id), id) }
@@ -57,10 +65,15 @@ pub fn Scores.note_change(edit self, id: FolderId, now: MonotonicTime) {
   if is_watched { @mark_watched(id) }
 }
 
-// Returns the watched folder with the lowest score, if this one's is more than twice as high. That
-// margin keeps two folders that are about as busy from passing a watch back and forth.
+// Returns the lowest watched folder, if this one's score is more than twice as high. That margin
+// keeps two folders that are about as busy from passing a watch back and forth. If just one of the
+// two is pinned, it wins.
 pub fn Scores.outscored_by(self, id: FolderId) -> FolderId? {
   weakest = (try @watched.first()).value
+  if @is_pinned(weakest) != @is_pinned(id) {
+    return if @is_pinned(id) { weakest } else { none }
+  }
+
   lead = @by_folder[id].one_point_at - @by_folder[weakest].one_point_at
   if lead > @half_life { weakest } else { none }
 }
@@ -76,15 +89,16 @@ pub fn Scores.next_look(
 ) -> MonotonicTime? {
   earned_at = @by_folder[id].earned_at
   quiet = now - earned_at
-  longest = max(try @winning_gap(now), 1s)
+  longest = max(try @winning_gap(id, now), 1s)
   if max(quiet, spacing) >= longest { return none }
   earned_at + min(max(quiet * 2, 1s), longest)
 }
 
 // How far apart a folder's points can be, and still add up to twice the lowest watched score. It's
 // at most a half-life, since a score that's under one point will soon give way to a single change.
-fn Scores.winning_gap(self, now: MonotonicTime) -> Duration? {
+fn Scores.winning_gap(self, id: FolderId, now: MonotonicTime) -> Duration? {
   weakest = (try @watched.first()).value
+  if @is_pinned(weakest) and not @is_pinned(id) { return none }
   target = 2.0 * max(@by_folder[weakest].points(now, @half_life), 1.0)
 
   // That's the time in which the target decays by one point.

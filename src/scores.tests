@@ -72,3 +72,33 @@ test "one change brings a few more looks, and the fewer the harder a watch is to
   for second in 0..120 { scores.note_change(a, start + 1s * second) }
   expect scores.looks_after_one_change(start + 2m) == [1000]
 }
+
+// The folders a and b are pinned, and c isn't.
+fn with_two_pinned() -> Scores {
+  var scores = Scores(1m)
+  for id in [a, b, c] {
+    scores.add(id, MonotonicTime.distant_past(), is_pinned: id != c)
+  }
+
+  scores
+}
+
+test "an idle pinned folder outranks a busy one that isn't, which gets no trial against it" {
+  start = Clock.monotonic()
+  var scores = with_two_pinned()
+  for second in 0..99 { scores.note_change(c, start + 1s * second) }
+  expect scores.highest_first([a, c]) == [a, c]
+  for id in [a, c] { scores.mark_watched(id) }
+  expect scores.outscored_by(b) == c
+  scores.mark_unwatched(c)
+  expect scores.outscored_by(c) is none and scores.looks_after_one_change(start + 2m) == []
+}
+
+test "pinned folders compete with each other by their scores" {
+  now = Clock.monotonic()
+  var scores = with_two_pinned()
+  scores.mark_watched(a)
+  expect scores.outscored_by(b) is none
+  scores.note_change(b, now)
+  expect scores.outscored_by(b) == a and scores.next_look(b, now, spacing: 0s) == now + 1s
+}
