@@ -6,6 +6,7 @@ import io
 import sockets
 import ./monitor { Monitor, Settings, TopIsGone }
 import ./pacer { Pacer, PerSecond }
+import ./pins { PinPath }
 import ./scores { HalfLife }
 import ./state_folder { Refusal }
 import ./watches { Watches }
@@ -20,6 +21,7 @@ data Options {
   report_every: Period = 10s,  // how often to report the delays
   area_depth: Size = 1,  // how many levels down an area begins
   skip: List<Name>,  // leave out everything with this name, at any depth
+  pin: List<PinPath>,  // keep a watch on the folder at PATH below the top, and on all below it
   state: cli.File?,  // remember in DIR what has been told, and go on from there
 }
 
@@ -29,6 +31,7 @@ Options is cli.Cli {
   settle as "--settle DURATION"
   report_every as "--report-every DURATION"
   skip as "--skip NAME"
+  pin as "--pin PATH"
   state as "--state DIR"
 }
 
@@ -69,6 +72,7 @@ fn main() -> u8 {
     report_every: options.report_every,
     area_depth: options.area_depth,
     skip: Set.of(options.skip),
+    pins: Set.of(options.pin.map(pin => pins.folder_path(pin))),
     state: options.state?.path(),
   }
 

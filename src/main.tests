@@ -5,6 +5,7 @@ import sockets { FakeSignals }
 import system { Disks, FakeDisk, FakeEnv, FakeStdout }
 import tasks
 import unix { FakeWatch, SignalKind }
+import ./areas { Area }
 import ./stream { Line }
 import server/scenarios {
   CommandResult, DiskFault, HostProcess, main_host, run_command, start_command, write_file,
@@ -364,13 +365,16 @@ test "a state that can't be used is refused, and left as it was" with scenarios 
   })
 }
 
-// The delay that the latest report gives for an area.
-fn promised(process: HostProcess, name: Str) -> Duration {
+fn latest_area(process: HostProcess, name: Str) -> Area {
   output = process.stdout()
   report = output.lines().last_where(line => line.contains(`"delays"`)) else panic("it has begun")
   :delays(delays) = json.decode<Line>(report) else panic("it's a report")
-  area = delays.areas.first_where(area => area.area == name) else panic("it's an area")
-  Duration.from_ms(area.worst_delay_ms)
+  delays.areas.first_where(area => area.area == name) else panic("it's an area")
+}
+
+// The delay that the latest report gives for an area.
+fn promised(process: HostProcess, name: Str) -> Duration {
+  Duration.from_ms(latest_area(process, name).worst_delay_ms)
 }
 
 // Keeps t/a busy, and with it the saves, until the condition holds.
@@ -401,5 +405,151 @@ test "on a disk that's slow to save, a change comes within its delay, and the ro
     for number in 0..100 { write_file("t/b/{number}/f", "1") }
     keep_busy(() => Clock.monotonic() >= deadline)
     expect process.stdout().count(`"path":"b/`) == 100 and delay < 5s
+  })
+}
+
+// The rest are the tests of `--pin`.
+
+// The folders work and workshop have been idle for a year, and the 500 in cold are new.
+fn with_cold_folders(scene: fn()) {
+  sim.set_max_delay(0ms)  // Or else the inventory takes 2 ms for each call to the disk.
+  scenarios.run(main, autostart: false, () => {
+    for path in ["work/a/f", "work/b/g", "workshop/h"] { write_file("t/{path}", "") }
+    _ = tasks.sleep(8760h)
+    for number in 0..500 { write_file("t/cold/{number}/f", "") }
+    scene()
+  })
+}
+
+// Returns a run that has been ready for 2 s.
+fn pinned_run(options: Str, polls: Int = 20) -> HostProcess {
+  process =
+    start_command("t --watches 10 --polls {polls} --half-life 1s --report-every 1s {options}")
+  expect scenarios.becomes_true(10s, () => process.stdout().contains("ready"))
+  _ = tasks.sleep(2s)
+  process
+}
+
+// How many of an area's folders are watched, and how many are polled.
+fn coverage(process: HostProcess, name: Str) -> (Int, Int) {
+  area = latest_area(process, name)
+  (area.watched, area.polled)
+}
+
+fn make_folder(path: Path) {
+  main_host()
+    .edit_disk(disk => with Fs = edit disk { expect Fs.mkdir(:path(path), :default) is :done })
+}
+
+// The changes outside cold, each as its event and its path.
+fn news(process: HostProcess) -> List<Text> {
+  changes(process).filter(line => not line.contains("cold/")).map(line => {
+    parts = line.split('"').list()
+    "{parts[3]} {parts[7]}"
+  })
+}
+
+// Writes in 20 of the cold folders five times a second, and calls `check` after each time.
+fn keep_cold_busy(time: Duration, check: fn() = do_nothing) {
+  for _ in 0..time / 200ms {
+    for number in 0..20 { write_file("t/cold/{number}/f", "{Clock.now()}") }
+    _ = tasks.sleep(200ms)
+    check()
+  }
+}
+
+test "a pinned folder and those below it are watched, however long they've been idle"
+    with scenarios {
+  with_cold_folders(() => {
+    process = pinned_run("--pin work")
+    expect lines_of(process) == [`{"event":"ready","folders":506,"entries":1008}`]
+    expect coverage(process, "work") == (3, 0) and promised(process, "work") < 1s
+    expect coverage(process, "workshop") == (0, 1)
+    write_file("t/work/a/f", "1")
+    _ = tasks.sleep(1s)
+    expect news(process) == ["modified work/a/f"]
+  })
+}
+
+test "pinned folders keep their watches while others are busy" with scenarios {
+  with_cold_folders(() => {
+    process = pinned_run("--pin work", polls: 1000)
+    keep_cold_busy(5s, () => { expect coverage(process, "work") == (3, 0) })
+    write_file("t/work/b/g", "1")
+    keep_cold_busy(1s, () => { expect coverage(process, "work") == (3, 0) })
+    expect news(process) == ["modified work/b/g"] and coverage(process, "cold").0 == 7
+  })
+}
+
+test "folders that are made in a pinned one are pinned too" with scenarios {
+  with_cold_folders(() => {
+    process = pinned_run("--pin work")
+    make_folder("t/work/c")
+    make_folder("t/work/c/d")
+    _ = tasks.sleep(3s)
+    expect news(process) == ["created work/c", "created work/c/d"]
+    _ = tasks.sleep(2s)
+    expect coverage(process, "work") == (5, 0)
+    write_file("t/work/c/d/new", "")
+    _ = tasks.sleep(1s)
+    expect news(process)[2..] == ["created work/c/d/new"]
+  })
+}
+
+test "pins may overlap, and one on a file or on what's skipped does nothing" with scenarios {
+  (options, counts, work, workshop) = each(
+    ("", `506,"entries":1008`, (0, 3), (0, 1)),
+    ("--pin ./work/a/ --pin work/a --pin workshop", `506,"entries":1008`, (1, 2), (1, 0)),
+    ("--pin work --skip a", `505,"entries":1006`, (2, 0), (0, 1)),
+    ("--pin work/a --skip a", `505,"entries":1006`, (0, 2), (0, 1)),
+    ("--pin work/a/f", `506,"entries":1008`, (0, 3), (0, 1)),
+  )
+
+  with_cold_folders(() => {
+    process = pinned_run(options)
+    expect lines_of(process) == [`{"event":"ready","folders":` + counts + "}"]
+    expect coverage(process, "work") == work and coverage(process, "workshop") == workshop
+  })
+}
+
+// The lines for all of the work folder, under this name.
+fn all_of_work(event: Str, name: Str) -> List<Text> {
+  ["", "/a", "/a/f", "/b", "/b/g"].map(below => "{event} {name}{below}")
+}
+
+test "a pin stays with its path, which needn't exist yet" with scenarios {
+  with_cold_folders(() => {
+    process = pinned_run("--pin later", polls: 1000)
+    rename("t/work", "t/later")
+    keep_cold_busy(8s)
+    expect coverage(process, "later") == (3, 0)
+    expect news(process).sorted()
+      == all_of_work("created", "later") + all_of_work("removed", "work")
+    rename("t/later", "t/work")
+    keep_cold_busy(8s)
+    expect coverage(process, "work") == (0, 3)
+    expect news(process)[10..].sorted()
+      == all_of_work("created", "work") + all_of_work("removed", "later")
+  })
+}
+
+test "a pin that's empty or absolute, or has .. in it, is refused" with scenarios {
+  with_tool(() => {
+    for path in [`""`, "/work", "work/../cold"] {
+      refusal = run_command("t --pin {path}")
+      expect refusal.exit_code == 2 and refusal.stdout == "" and refusal.stderr.contains("--pin")
+    }
+  })
+}
+
+test "the state doesn't remember pins" with scenarios {
+  with_cold_folders(() => {
+    first = pinned_run("--pin work --state s")
+    _ = tasks.sleep(1s)
+    first.signal(:term)
+    expect first.wait_for_exit(1s) == 143 and coverage(first, "work") == (3, 0)
+    second = pinned_run("--state s")
+    expect lines_of(second) == [ready(506, 1008, true), caught_up(0)]
+    expect coverage(second, "work") == (0, 3)
   })
 }

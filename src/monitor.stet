@@ -14,7 +14,7 @@ import ./pacer { Pacer, PerSecond }
 import ./schedule { Schedule, extra_spacing }
 import ./scores { HalfLife, Scores }
 import ./stream { Delays, Inventory, Line, Problem, Stream }
-import ./tree { Change, FolderId, Outcome, Sighting, Tree }
+import ./tree { Change, Folder, FolderId, Outcome, Sighting, Tree }
 import ./watches { Notice, Watches }
 
 pub data Settings {
@@ -25,6 +25,7 @@ pub data Settings {
   report_every: Duration,
   area_depth: Size,
   skip: Set<Text> = Set(),  // names that are left out, at any depth
+  pins: Set<Text> = Set(),  // the paths of the folders that are pinned, with all below them
   state: Path? = none,      // where to remember what has been told
 }
 
@@ -165,6 +166,7 @@ fn take_inventory(
   var survey = Survey { known, changes: untold, scores: Scores(settings.half_life) }
   var waiting: List<FolderId> = [tree.top]
   while waiting.pop() is some(id) {
+    is_pinned = is_under_pin(survey.known.folders[id], settings, survey.scores)
     began = Clock.monotonic()
     findings = match disk.scan(top, survey.known.folders[id], left_out) {
       :found(found) => found
@@ -172,7 +174,7 @@ fn take_inventory(
     }
 
     survey.statuses[id] = Status { known_until: began, scan_time: Clock.monotonic() - began }
-    survey.scores.add(id, last_written(findings.sightings))
+    survey.scores.add(id, last_written(findings.sightings), is_pinned)
     survey.folder_count += findings.sightings.count(seen => seen.stamp?.kind == :folder)
     survey.entry_count += findings.sightings.count(seen => seen.stamp is not none)
     survey.known.learn_devices(id, findings.sightings)
@@ -183,6 +185,11 @@ fn take_inventory(
   }
 
   survey
+}
+
+// The folder's parent has to be in `scores` already.
+fn is_under_pin(folder: Folder, settings: Settings, scores: Scores) -> Bool {
+  settings.pins.has(folder.path) or (folder.parent is some(parent) and scores.is_pinned(parent))
 }
 
 // When the newest of these files was written, which is the best guess at a folder's activity before
@@ -537,7 +544,8 @@ fn Monitor.record(edit self, id: FolderId, findings: Findings) {
     }
 
     @statuses[folder] = Status { known_until }
-    @scores.add(folder, Clock.monotonic())
+    is_pinned = is_under_pin(@tree.folders[folder], @settings, @scores)
+    @scores.add(folder, Clock.monotonic(), is_pinned)
     @schedule.hurry(folder)
   }
 
