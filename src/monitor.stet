@@ -96,7 +96,7 @@ pub fn Monitor.start(top: Path, settings: Settings) -> Monitor {
   identity = disk.identify(top)
   var left_out = LeftOut { names: settings.skip }
   if disk.identify_log() is some(log) { left_out.identities.push(log) }
-  watches = Watches.open(settings.watches)
+  var watches = Watches.open(settings.watches)
   var journal: Journal? = none, past: Past? = none, resumed: Bool? = none
   if settings.state is some(path) {
     var opened = Journal.open(path, top)
@@ -107,11 +107,11 @@ pub fn Monitor.start(top: Path, settings: Settings) -> Monitor {
   }
 
   Survey { known, statuses, scores, folder_count, entry_count, changes, problems } =
-    take_inventory(top, identity, past, left_out, settings)
+    take_inventory(top, identity, past, left_out, settings, edit watches)
 
-  // The first folders to be scanned get the watches.
+  // The first folders to be scanned get the watches that the pins have left.
   var schedule = Schedule()
-  ranked = scores.highest_first(known.folders.keys())
+  ranked = scores.highest_first(known.folders.keys().filter(id => not watches.has(id)))
   for at, id in ranked {
     invariant every other: FolderId { schedule.is_polled(other) == ranked[..at].has(other) }
 
@@ -160,21 +160,30 @@ fn take_inventory(
   take past: Past?,
   left_out: LeftOut,
   settings: Settings,
+  edit watches: Watches,
 ) -> Survey {
   is_resumed = past is not none
   Past { known, untold } = (past else Past { known: Tree(identity), untold: [] })
   var survey = Survey { known, changes: untold, scores: Scores(settings.half_life) }
   var waiting: List<FolderId> = [tree.top]
   while waiting.pop() is some(id) {
+    // A pinned folder is watched from here on, so it needs no scan out of the allowance.
     is_pinned = is_under_pin(survey.known.folders[id], settings, survey.scores)
+    if is_pinned {
+      _ = watches.add(id, disk.path_of(top, survey.known.folders[id]))
+    }
+
     began = Clock.monotonic()
-    findings = match disk.scan(top, survey.known.folders[id], left_out) {
+    look = disk.scan(top, survey.known.folders[id], left_out)
+    if look is not :found(Findings { problem: none, .. }) { watches.remove(id) }
+    findings = match take look {
       :found(found) => found
       :gone => Findings {}  // It's dealt with at its turn.
     }
 
     survey.statuses[id] = Status { known_until: began, scan_time: Clock.monotonic() - began }
     survey.scores.add(id, last_written(findings.sightings), is_pinned)
+    if watches.has(id) { survey.scores.mark_watched(id) }
     survey.folder_count += findings.sightings.count(seen => seen.stamp?.kind == :folder)
     survey.entry_count += findings.sightings.count(seen => seen.stamp is not none)
     survey.known.learn_devices(id, findings.sightings)

@@ -24,6 +24,7 @@ fn start(
   area_depth: Size = 1,
   top: Path = "t",
   state: Path? = none,
+  pins: [Text] = [],
 ) -> Monitor {
   Monitor.start(top, Settings {
     watches,
@@ -32,6 +33,7 @@ fn start(
     settle: 20ms,
     report_every: 10s,
     area_depth,
+    pins: Set.of(pins),
     state,
   })
 }
@@ -1419,4 +1421,47 @@ test "the state shrinks with the tree, in a run or between two" {
   expect state_size() > 40_000
   if is_running { io.rename("t/b", "away") }
   expect monitor.told_within(3s).words().count() == 1002 and state_size() < 1000
+}
+
+// The rest are the tests of pins.
+
+test "pinned folders are watched from the start, however few scans are allowed" {
+  sim.set_max_delay(0ms)
+  for number in 0..50 { io.make_folders("t/c/{number}") }
+  var monitor = start(watches: 60, polls: 1, pins: ["c"])
+  expect Fs.list.calls.size == 55
+  expect monitor.delays_now()["c"] == areas.Area { area: "c", worst_delay_ms: 85, watched: 51 }
+  for number in 0..50 { _ = Fs.write("t/c/{number}/new", "") }
+  expect monitor.told_within(100ms).words().count() == 50
+}
+
+test "a change at any moment of a pinned folder's inventory is counted, or else reported once" {
+  var monitor = with Watch = MeddledWatch {} {
+    with Fs = MeddledFs {} { start(watches: 1, pins: ["b"]) }
+  }
+
+  expect monitor.watched() == "b"
+  listed = monitor.tree.folders[monitor.watches.folders()[0]].entries.stamps.keys()
+  missed = io.list_names("t/b").filter(name => not listed.has(name))
+  expect not missed.is_empty()
+  expect monitor.told_within(1s).words().list().sorted().join(" ")
+    == missed.map(name => "+b/{name}").join(" ")
+}
+
+test "a pinned folder that the inventory can't all read is polled" {
+  Fs.denied = ["t/b/three"]
+  var monitor = start(watches: 1, pins: ["b"])
+  expect monitor.watched() == "" and monitor.told_within(3s) == "?b"
+  Fs.denied = []
+  expect monitor.told_within(3s) == "+b/three" and monitor.watched() == "b"
+}
+
+test "with too few watches for the pinned folders, they follow the work among those alone" {
+  _ = tasks.sleep(1h)
+  var monitor = start(watches: 1, pins: ["a", "b"])
+  for (folder, watched) in [("a", "a"), ("c", "a"), ("b", "b")] {
+    monitor.work_in(folder, 30)
+    expect monitor.watched() == watched and Fs.watch_count_() == 1
+    expect summary(take_lines()).contains("+{folder}/work")
+  }
 }
