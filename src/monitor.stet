@@ -3,8 +3,11 @@
 // Each folder is either watched or polled. It gets a watch just before a scan, and leaves the
 // rotation only if that scan succeeds, so the watch hears of whatever the scan came too early for.
 // A folder that loses its watch is polled again at once.
+//
+// A pinned folder doesn't wait for a scan to get its watch. It's then both watched and polled,
+// until a scan has seen all of it.
 import tasks
-import ./areas { Areas }
+import ./areas { Areas, Coverage }
 import ./disk { Findings, LeftOut, Look }
 import ./disk_speed { DiskSpeed }
 import ./entries { Identity }
@@ -36,6 +39,7 @@ pub data TopIsGone {}
 const scan_slice = 10ms
 
 // Hints are followed up for no longer than this at a time, so that they can't crowd out the scans.
+// Pinned folders are given their watches in what's left of it.
 const hint_slice = 5ms
 
 // A look is sized to fit that slice. The lower limit keeps the names of a rename together, and the
@@ -78,6 +82,7 @@ pub type Monitor {
   next_audit_at: MonotonicTime,
   next_report_at: MonotonicTime,
   disk_speed: DiskSpeed = DiskSpeed(),
+  awaiting_watch: Set<FolderId> = Set(),  // pinned folders that have none, the latest last
 }
   // Every folder is watched or else in the rotation, and nothing is spent on one that has gone.
   claim every id: FolderId {
@@ -135,6 +140,7 @@ pub fn Monitor.start(top: Path, settings: Settings) -> Monitor {
     next_report_at: now,
   }
 
+  for id in reverse ranked { monitor.await_watch(id) }
   monitor.stream.add(:ready(Inventory { folders: folder_count, entries: entry_count, resumed }))
   monitor.stream.add_changes(changes)
   for (id, findings) in problems { monitor.note_problem(id, findings) }
@@ -226,7 +232,7 @@ pub fn Monitor.run(edit self) {
   claim never uses Schedule.next except [Monitor.scan_some]
   claim never uses Schedule.stop_polling except [Monitor.scan]
   claim never uses Schedule.forget except [Monitor.record]
-  claim never uses Watches.add except [Monitor.scan]
+  claim never uses Watches.add except [Monitor.scan, Monitor.watch_pinned]
   claim never uses Hints.new
   claim never uses Hints.take_ready except [Monitor.follow_hints]
 
@@ -263,7 +269,9 @@ fn Monitor.step(edit self) {
 
   // A request to stop would make a look fail, as if its folder were unreadable.
   tasks.uncanceled(forever, () => {
-    @follow_hints()
+    deadline = Clock.monotonic() + hint_slice
+    @follow_hints(deadline)
+    @watch_pinned(deadline)
     @scan_some()
     @check_top()
   })
@@ -362,12 +370,11 @@ fn Monitor.unwatch_all(edit self) {
   }
 }
 
-fn Monitor.follow_hints(edit self) {
+fn Monitor.follow_hints(edit self, deadline: MonotonicTime) {
   claim after Hints.take_ready(_, _, _) returned some((id, names)) {
     Monitor.follow(_, id, names) called
   }
 
-  deadline = Clock.monotonic() + hint_slice
   while Clock.monotonic() < deadline {
     most = @disk_speed.count_within(hint_slice).clamp(fewest_names_per_look, most_names_per_look)
     (id, names) = @hints.take_ready(Clock.monotonic(), most) else return
@@ -444,6 +451,8 @@ fn Monitor.scan(edit self, id: FolderId) {
       and last Watches.has(_, id) returned true
   }
 
+  // A watch that came early is taken afresh, since its path may then have led to another folder.
+  if @schedule.is_polled(id) { @unwatch(id) }
   if @deserves_watch(id) { @watch(id) }
   began = Clock.monotonic()
   look = disk.scan(@top, @tree.folders[id], @left_out)
@@ -453,6 +462,34 @@ fn Monitor.scan(edit self, id: FolderId) {
     @statuses[id] = Status { known_until: began, scan_time }
     @disk_speed.note(scan_time, sightings.size)
     if @watches.has(id) { @schedule.stop_polling(id) }
+    if @watches.was_refused(id) { return }
+  }
+
+  @await_watch(id)
+}
+
+// Has `watch_pinned` try a folder, if it's pinned and has no watch. A refusal may only have meant
+// that the folder was away or unreadable for a moment, so it stands only if a scan then succeeds.
+fn Monitor.await_watch(edit self, id: FolderId) {
+  if not @scores.is_pinned(id) or @watches.has(id) { return }
+  @watches.forget_refusal(id)
+  @awaiting_watch.add(id)
+}
+
+// Gives pinned folders their watches ahead of their scans. It gets to one even if it has no time.
+fn Monitor.watch_pinned(edit self, deadline: MonotonicTime) {
+  while not @awaiting_watch.is_empty() {
+    id = @awaiting_watch.key_at(@awaiting_watch.size - 1)
+    if @could_watch(id) {
+      if not @deserves_watch(id) { return }  // Pinned folders have all the watches.
+      @watch(id)
+      if @watches.has(id) { @schedule.hurry(id) }
+    }
+
+    // If the system has run out of watches, the folder stays, and next takes another's.
+    if not @could_watch(id) { @awaiting_watch.swap_remove(id) }
+    @watches.forget_refusal(id)
+    if Clock.monotonic() >= deadline { return }
   }
 }
 
@@ -466,7 +503,9 @@ fn Monitor.deserves_watch(self, id: FolderId) -> Bool {
 
 fn Monitor.watch(edit self, id: FolderId) {
   if not @watches.has_room() and @scores.outscored_by(id) is some(weakest) { @unwatch(weakest) }
-  if @watches.add(id, disk.path_of(@top, @tree.folders[id])) { @scores.mark_watched(id) }
+  if not @watches.add(id, disk.path_of(@top, @tree.folders[id])) { return }
+  @scores.mark_watched(id)
+  @awaiting_watch.swap_remove(id)
 }
 
 // The folder is scanned soon, since events that are still in the kernel's queue will be dropped.
@@ -480,6 +519,7 @@ fn Monitor.unwatch(edit self, id: FolderId) {
   @watches.remove(id)
   @scores.mark_unwatched(id)
   @schedule.hurry(id)
+  @await_watch(id)
 }
 
 fn Monitor.absorb(edit self, id: FolderId, look: Look) {
@@ -544,6 +584,7 @@ fn Monitor.record(edit self, id: FolderId, findings: Findings) {
     @schedule.forget(folder)
     @scores.remove(folder)
     @watches.remove(folder)
+    @awaiting_watch.swap_remove(folder)
   }
 
   for at, folder in added {
@@ -556,6 +597,7 @@ fn Monitor.record(edit self, id: FolderId, findings: Findings) {
     is_pinned = is_under_pin(@tree.folders[folder], @settings, @scores)
     @scores.add(folder, Clock.monotonic(), is_pinned)
     @schedule.hurry(folder)
+    @await_watch(folder)
   }
 
   @note_problem(id, findings)
@@ -611,6 +653,7 @@ fn Monitor.delays(self, now: MonotonicTime) -> Delays {
   // All the hints may be ahead of a change, and they get one slice for each slice of scans.
   backlog = @disk_speed.time_for(@hints.size()) * ((hint_slice + scan_slice) / hint_slice)
   for id in @watches.folders() {
+    if @schedule.is_polled(id) { continue }  // What came before its watch has to wait for a scan.
     delay = now - @known_until(id) + @stream.with_saving(@settings.settle + backlog + margin)
     summary.add(@tree.folders[id].path, :watched(delay))
   }
@@ -622,10 +665,8 @@ fn Monitor.delays(self, now: MonotonicTime) -> Delays {
     (id, wait) => {
       status = @statuses[id]
       delay = now - status.known_until + @stream.with_saving(wait + margin)
-      summary.add(
-        @tree.folders[id].path,
-        if status.is_unreadable { :unreadable } else { :polled(delay) },
-      )
+      coverage: Coverage = if @watches.has(id) { :watched(delay) } else { :polled(delay) }
+      summary.add(@tree.folders[id].path, if status.is_unreadable { :unreadable } else { coverage })
     },
   )
 

@@ -1465,3 +1465,86 @@ test "with too few watches for the pinned folders, they follow the work among th
     expect summary(take_lines()).contains("+{folder}/work")
   }
 }
+
+// Returns a monitor whose rounds take 100 s or so, and in which t/b is pinned and watched.
+fn with_pin_and_long_rounds(watches: Size, pins: [Text] = ["b"]) -> Monitor {
+  sim.set_max_delay(0ms)
+  for number in 0..95 { io.make_folders("t/c/{number}") }
+  var monitor = start(watches, polls: 1, pins: pins)
+  monitor.pass(10s)
+  expect monitor.watched().words().has("b")
+  monitor
+}
+
+test "a pinned folder is watched as soon as it's found, even if the system's limit is the lower" {
+  Fs.max_watches = 4
+  var monitor = with_pin_and_long_rounds(watches: each(4, 99))
+  for name in ["x", "y", "z"] { io.make_folders("t/b/{name}") }
+  expect monitor.told_within(100ms) == "+b/x +b/y +b/z" and monitor.watched() == "b b/x b/y b/z"
+  expect monitor.delays_now()["b"] is areas.Area { watched: 4, polled: 0, .. }
+  io.make_folders("t/b/z/new")
+  expect monitor.told_within(100ms) == "+b/z/new"
+}
+
+test "what was in a pinned folder before its watch is reported within its delay" {
+  var monitor = with_pin_and_long_rounds(watches: 9)
+  for name in ["first", "new"] { io.make_folders("t/b/{name}") }
+  (promised, taken) = monitor.promised_and_taken(0s, "b/new/quiet")
+  expect 1s < taken <= promised
+}
+
+test "a watch that comes free goes to a pinned folder that's waiting" {
+  for name in ["x", "y"] { io.make_folders("t/b/{name}") }
+  var monitor = with_pin_and_long_rounds(watches: 2)
+  expect monitor.watched() == "b b/y"
+  io.remove("t/b/y")
+  expect monitor.told_within(100ms) == "-b/y" and monitor.watched() == "b b/x"
+}
+
+test "a pinned folder that was away for a moment gets its watch back at its scan" {
+  var monitor = with_pin_and_long_rounds(watches: 2)
+  io.rename("t/b", "away")
+  monitor.pass(1ms)
+  expect Watch.add.calls.last()?.result is some(:failed(:missing))
+  io.rename("away", "t/b")
+  expect monitor.told_within(5s) == "" and monitor.watched().words().has("b")
+}
+
+test "a pinned folder is watched as soon as it's found to be readable" {
+  file_details.chmod("t/b", 0)
+  var monitor = start(watches: 1, polls: 1, pins: ["b"])
+  expect monitor.told_within(10s) == "?b"
+  file_details.chmod("t/b", 0o755)
+  while not monitor.told_within(100ms).contains("+b/three") {}
+  expect monitor.watched() == "b"
+}
+
+test "a pinned folder that the system refuses is polled, and isn't asked for at every scan" {
+  // It's asked for in the inventory, after it and at its first scan, and each of the others once.
+  for _ in 0..7 { Watch.add.answer_next(:failed(:denied)) }
+  var monitor = start(watches: 1, pins: ["a/deep"])
+  monitor.pass(3s)
+  io.save("t/a/deep/new", "")
+  expect monitor.told_within(30s) == "+a/deep/new" and Watch.add.calls.size == 7
+}
+
+test "an early watch on the wrong folder doesn't hide the right one's changes" {
+  var monitor = with_pin_and_long_rounds(watches: 9, pins: ["b", "a/new"])
+  io.make_folders("t/a/new")
+  monitor.follow(monitor.id_of("a"), ["new"])
+
+  // The watch isn't told when the folder above it is moved.
+  io.rename("t/a", "away")
+  io.make_folders("t/a/new")
+  monitor.watch_pinned(Clock.monotonic())
+  expect monitor.watched().words().has("a/new")
+  io.rename("t/a", "wrong")
+  io.rename("away", "t/a")
+  expect monitor.told_within(20s) == "+a/new"
+  io.make_folders("t/a/new/inner")
+  expect monitor.told_within(100ms) == "+a/new/inner"
+}
+
+fn Monitor.id_of(self, path: Str) -> FolderId {
+  @tree.folders.keys().first_where(id => @tree.folders[id].path == path) else panic("it's known")
+}

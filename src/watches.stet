@@ -59,6 +59,12 @@ pub fn Watches.forget_refusals(edit self) {
   @refused.clear()
 }
 
+pub fn Watches.forget_refusal(edit self, folder: FolderId) {
+  claim identical(self, Watches { ..old self, refused: @refused })
+
+  @refused.swap_remove(folder)
+}
+
 // Returns whether the folder is now watched. One that isn't can still be polled.
 pub fn Watches.add(edit self, folder: FolderId, path: Path) -> Bool {
   require not @has(folder)
