@@ -315,14 +315,19 @@ fn Monitor.listen(edit self) {
   }
 }
 
-// A name that's mentioned waits for a look, and a watch that can't be trusted is given up.
+// A name that's mentioned waits for a look, and a watch that can't be trusted isn't relied on.
 spec fn Monitor.has_heeded(self, notice: Notice) -> Bool {
   match notice {
     :entry(id, name) => @settings.skip.has(name) or @hints.has(id, name)
     :itself(_) => true  // That's only tested.
     :ended(id) => not @watches.has(id)
-    :overflow => every id: FolderId { not @watches.has(id) }
+    :overflow => every id: FolderId { @is_distrusted(id) }
   }
+}
+
+// Whether the folder has no watch, or else is pinned and polled as well.
+spec fn Monitor.is_distrusted(self, id: FolderId) -> Bool {
+  not @watches.has(id) or (@scores.is_pinned(id) and @schedule.is_polled(id))
 }
 
 fn Monitor.wake_at(self) -> MonotonicTime {
@@ -355,19 +360,26 @@ fn Monitor.hear(edit self, notice: Notice, since: MonotonicTime) {
     }
     :ended(id) => @unwatch(id)
     // The end of any watch may be among what was lost, so none of them can be trusted.
-    :overflow => @unwatch_all()
+    :overflow => @distrust_all()
   }
 }
 
-fn Monitor.unwatch_all(edit self) {
-  claim every id: FolderId { not @watches.has(id) }
+fn Monitor.distrust_all(edit self) {
+  claim every id: FolderId { @is_distrusted(id) }
 
   ranked = @scores.highest_first(@watches.folders())
   for at, id in ranked {
-    invariant every other: FolderId { not @watches.has(other) or ranked[at..].has(other) }
+    invariant every other: FolderId { @is_distrusted(other) or ranked[at..].has(other) }
 
-    @unwatch(id)
+    @distrust(id)
   }
+}
+
+// Asks for a scan of a folder whose watch may have missed something. Only a pinned one keeps it.
+fn Monitor.distrust(edit self, id: FolderId) {
+  if not (@scores.is_pinned(id) and @watches.has(id)) { return @unwatch(id) }
+  @statuses[id].known_until = @known_until(id)
+  @schedule.hurry(id)
 }
 
 fn Monitor.follow_hints(edit self, deadline: MonotonicTime) {
@@ -403,7 +415,7 @@ fn Monitor.follow(edit self, id: FolderId, names: [Text]) {
   began = Clock.monotonic()
   look = disk.check(@top, @tree.folders[id], names, @left_out)
   @absorb(id, look)
-  if look.has_aliases() { @unwatch(id) }  // That brings a scan.
+  if look.has_aliases() { @distrust(id) }
   @disk_speed.note(Clock.monotonic() - began, names.size)
 }
 

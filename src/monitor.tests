@@ -142,7 +142,7 @@ test "a change of mode alone is reported, at once if the folder itself is watche
 
 test "a rename that only changes case removes the old name in a watched folder too" {
   Fs.ignores_case = true
-  var monitor = start(watches: 99)
+  var monitor = start(watches: 99, pins: [each("b", "c")])
   monitor.pass(3s)
   io.rename("t/b/three", "t/b/THREE")
   told = monitor.told_within(1s)
@@ -688,7 +688,7 @@ test "a folder that loses its watch isn't counted as unseen for the time that it
   sim.set_max_delay(0ms)
   var monitor = start(watches: 99)
   monitor.pass(30s)
-  monitor.unwatch_all()
+  monitor.distrust_all()
   expect monitor.delays_now()["b"].worst_delay_ms < 500
 }
 
@@ -1547,4 +1547,44 @@ test "an early watch on the wrong folder doesn't hide the right one's changes" {
 
 fn Monitor.id_of(self, path: Str) -> FolderId {
   @tree.folders.keys().first_where(id => @tree.folders[id].path == path) else panic("it's known")
+}
+
+test "when the queue overflows, a pinned folder keeps its watch, and what was dropped is found" {
+  var monitor = with_pin_and_long_rounds(watches: 2)
+  Fs.files["t/b/unheard"] = []
+  Watch.emit(-1, :events_lost, false, 0, [])
+  monitor.pass(1ms)
+  expect monitor.watched() == "b" and monitor.delays_now()["b"].worst_delay_ms > 1000
+  io.make_folders("t/b/heard")
+  expect monitor.told_within(100ms) == "+b/heard"
+  expect monitor.told_within(20s) == "+b/unheard"
+}
+
+test "a pinned folder is watched afresh if the end of its watch was dropped" {
+  var monitor = with_pin_and_long_rounds(watches: 2)
+  io.remove_tree("t/b")
+  io.make_folders("t/b")
+  _ = monitor.watches.read(1s)
+  Watch.emit(-1, :events_lost, false, 0, [])
+  expect monitor.told_within(20s) == "-b/three"
+  io.make_folders("t/b/new")
+  expect monitor.told_within(100ms) == "+b/new"
+}
+
+test "a change at any moment of a pinned folder's scan after an overflow is reported once" {
+  var monitor = start(watches: each(1, 99), pins: ["b"])
+  monitor.pass(3s)
+  Watch.emit(-1, :events_lost, false, 0, [])
+  monitor.withstand_meddling()
+  expect monitor.watched().words().has("b")
+}
+
+test "whatever work a busy folder makes, the pinned ones keep their watches" {
+  var monitor = start(watches: 3, half_life: 100ms, pins: ["b", "c"])
+  flood = each(Flood.hints, Flood.overflows, Flood.audits)
+  for number in 0..60 {
+    io.make_folders("t/a/new{number}")
+    monitor.withstand(flood, 50ms)
+    expect ["b", "c"].all(folder => monitor.watched().words().has(folder))
+  }
 }
