@@ -379,7 +379,7 @@ fn Monitor.distrust_all(edit self) {
 fn Monitor.distrust(edit self, id: FolderId) {
   if not (@scores.is_pinned(id) and @watches.has(id)) { return @unwatch(id) }
   @statuses[id].known_until = @known_until(id)
-  @schedule.hurry(id)
+  @hurry(id)
 }
 
 fn Monitor.follow_hints(edit self, deadline: MonotonicTime) {
@@ -495,7 +495,7 @@ fn Monitor.watch_pinned(edit self, deadline: MonotonicTime) {
     if @could_watch(id) {
       if not @deserves_watch(id) { return }  // Pinned folders have all the watches.
       @watch(id)
-      if @watches.has(id) { @schedule.hurry(id) }
+      if @watches.has(id) { @hurry(id) }
     }
 
     // If the system has run out of watches, the folder stays, and next takes another's.
@@ -504,6 +504,8 @@ fn Monitor.watch_pinned(edit self, deadline: MonotonicTime) {
     if Clock.monotonic() >= deadline { return }
   }
 }
+
+fn Monitor.hurry(edit self, id: FolderId) { @schedule.hurry(id, @scores.is_pinned(id)) }
 
 fn Monitor.could_watch(self, id: FolderId) -> Bool {
   not (@watches.has(id) or @watches.was_refused(id) or @statuses[id].is_unreadable)
@@ -530,7 +532,7 @@ fn Monitor.unwatch(edit self, id: FolderId) {
   @statuses[id].known_until = @known_until(id)
   @watches.remove(id)
   @scores.mark_unwatched(id)
-  @schedule.hurry(id)
+  @hurry(id)
   @await_watch(id)
 }
 
@@ -608,14 +610,14 @@ fn Monitor.record(edit self, id: FolderId, findings: Findings) {
     @statuses[folder] = Status { known_until }
     is_pinned = is_under_pin(@tree.folders[folder], @settings, @scores)
     @scores.add(folder, Clock.monotonic(), is_pinned)
-    @schedule.hurry(folder)
+    @hurry(folder)
     @await_watch(folder)
   }
 
   @note_problem(id, findings)
   if not changes.is_empty() {
     @scores.note_change(id, Clock.monotonic())
-    if @deserves_watch(id) { @schedule.hurry(id) }
+    if @deserves_watch(id) { @hurry(id) }
   }
 
   // One point a round may never be enough for a watch, so a change begins a trial.

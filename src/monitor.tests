@@ -1588,3 +1588,13 @@ test "whatever work a busy folder makes, the pinned ones keep their watches" {
     expect ["b", "c"].all(folder => monitor.watched().words().has(folder))
   }
 }
+
+test "a new pinned folder's scan doesn't wait behind a crowd of other new folders" {
+  sim.set_max_delay(0ms)
+  var monitor = start(watches: 9, polls: 20, pins: ["b"])
+  monitor.pass(3s)
+  for number in 0..200 { io.make_folders("t/c/{number}") }
+  monitor.pass(2s)
+  io.make_folders("t/b/x/y/z")
+  expect monitor.told_within(1s).ends_with("+b/x +b/x/y +b/x/y/z")
+}

@@ -18,6 +18,9 @@ const extras_per_audit = 3
 // While both are waiting, hurried folders get this many scans for each one of a folder on trial.
 const hurries_per_trial = 3
 
+// While both are hurried, pinned folders get this many scans for each one of another folder.
+const pinned_per_other = 3
+
 type Streak = Int where 0 <= it <= turns_per_extra
 
 pub type Schedule {
@@ -26,7 +29,9 @@ pub type Schedule {
   streak: Streak = 0,  // turns since the last extra scan
   next_extra_at: MonotonicTime = MonotonicTime.distant_past(),
   hurried: Deque<FolderId> = Deque(),
-  in_hurried: Set<FolderId> = Set(),
+  hurried_pinned: Deque<FolderId> = Deque(),
+  in_hurried: Set<FolderId> = Set(),  // what's in either of those
+  pinned_streak: Int = 0,             // scans of hurried pinned folders since the last of another
   audits: Set<FolderId> = Set(),
   overtakes: Int = 0,  // extra scans that have gone ahead of the next audit
   trials: Trials = Trials(),
@@ -64,12 +69,13 @@ pub fn Schedule.stop_polling(edit self, id: FolderId) {
 }
 
 // Polls a folder, and asks for an extra scan of it soon.
-pub fn Schedule.hurry(edit self, id: FolderId) {
+pub fn Schedule.hurry(edit self, id: FolderId, is_pinned: Bool = false) {
   claim @only_sets(old self, id, true)
   claim @scans_left() == (old self).scans_left()
 
   @poll(id)
-  if @in_hurried.add(id) { @hurried.push_back(id) }
+  if not @in_hurried.add(id) { return }
+  if is_pinned { @hurried_pinned.push_back(id) } else { @hurried.push_back(id) }
 }
 
 // Asks for an extra scan of each of these, some time. It's ignored until the last lot is done.
@@ -111,7 +117,7 @@ pub fn Schedule.ready_at(self) -> MonotonicTime {
   claim if not @rounds.due.is_empty() { result == MonotonicTime.distant_past() }
   claim every _ in @rounds.polled { result <= @next_round_at }
 
-  is_idle = @rounds.due.is_empty() and @hurried.is_empty() and @audits.is_empty()
+  is_idle = @rounds.due.is_empty() and @in_hurried.is_empty() and @audits.is_empty()
   if not is_idle { return MonotonicTime.distant_past() }
   if @rounds.upcoming.is_empty() { return @trials.ready_at() }
   min(@next_round_at, @trials.ready_at())
@@ -187,10 +193,15 @@ fn Schedule.take_extra(edit self, now: MonotonicTime) -> FolderId? {
 
 fn Schedule.take_hurried_or_trial(edit self, now: MonotonicTime) -> FolderId? {
   is_trial_due = @hurries >= hurries_per_trial and @trials.ready_at() <= now
-  while not is_trial_due and @hurried.pop_front() is some(id) {
+  while not is_trial_due {
+    is_pinned =
+      not @hurried_pinned.is_empty() and (@pinned_streak < pinned_per_other or @hurried.is_empty())
+    edit queue = if is_pinned { @hurried_pinned } else { @hurried }
+    id = queue.pop_front() else break
     @in_hurried.swap_remove(id)
     if @is_polled(id) {
       @hurries += 1
+      @pinned_streak = if is_pinned { @pinned_streak + 1 } else { 0 }
       return id
     }
   }

@@ -86,3 +86,13 @@ test "a trial's scan is woken for, unless its folder has got a watch or has gone
   schedule.forget(FolderId(1))
   expect schedule.ready_at() == now + 500ms and schedule.run(now + 500ms, 99) == [2]
 }
+
+test "pinned folders are hurried first, but the round and the other hurried folders keep a share" {
+  now = Clock.monotonic()
+  var schedule = polling(99)
+  expect schedule.run(now, 1) == [0]
+  for id in 100..200 { schedule.hurry(FolderId(id)) }
+  for id in 200..206 { schedule.hurry(FolderId(id), is_pinned: true) }
+  expect schedule.run(now, 36).filter(id => id >= 100)
+    == [200, 201, 202, 100, 203, 204, 205, 101, 102]
+}
