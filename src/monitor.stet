@@ -517,9 +517,24 @@ fn Monitor.deserves_watch(self, id: FolderId) -> Bool {
 
 fn Monitor.watch(edit self, id: FolderId) {
   if not @watches.has_room() and @scores.outscored_by(id) is some(weakest) { @unwatch(weakest) }
-  if not @watches.add(id, disk.path_of(@top, @tree.folders[id])) { return }
+  path = disk.path_of(@top, @tree.folders[id])
+  if not @watches.add(id, path) {
+    holder = @watches.refused_for(id) else return
+    if not @takes_over(id, holder) { return }
+    @unwatch(holder)
+    @watches.forget_refusal(id)
+    if not @watches.add(id, path) { return }
+  }
+
   @scores.mark_watched(id)
   @awaiting_watch.swap_remove(id)
+}
+
+// A folder that's moved to a pinned path may bring a watch that's still held under its old one. But
+// a mount can give a folder two pinned paths, and then the first keeps it.
+fn Monitor.takes_over(self, id: FolderId, holder: FolderId) -> Bool {
+  if not @scores.is_pinned(id) { return false }
+  not @scores.is_pinned(holder) or disk.check(@top, @tree.folders[holder], [], @left_out) is :gone
 }
 
 // The folder is scanned soon, since events that are still in the kernel's queue will be dropped.

@@ -1598,3 +1598,35 @@ test "a new pinned folder's scan doesn't wait behind a crowd of other new folder
   io.make_folders("t/b/x/y/z")
   expect monitor.told_within(1s).ends_with("+b/x +b/x/y +b/x/y/z")
 }
+
+test "a folder that's moved to a pinned path gets the watch that its old path still has" {
+  sim.set_max_delay(0ms)
+  for number in 0..95 { io.make_folders("t/c/{number}") }
+  _ = tasks.sleep(1h)
+  for folder in ["0", "1"] { io.save("t/c/{folder}/new", "") }
+  _ = tasks.sleep(1s)
+  io.save("t/a/deep/two", "newest")
+  var monitor = start(watches: 4, polls: 1, pins: ["b", each("b", "a/deep")])
+  monitor.pass(10s)
+  expect monitor.watched() == "a/deep b c/0 c/1"
+
+  // The watch of a/deep hears nothing of this.
+  io.rename("t/a", "t/b/a")
+  while not monitor.told_within(100ms).contains("+b/a/deep") {}
+  expect monitor.watched().contains("b b/a b/a/deep") and not monitor.watched().starts_with("a")
+}
+
+test "of two paths to one folder, the watch stays with a pinned one" {
+  sim.set_max_delay(0ms)
+  var monitor = start(watches: 9, pins: ["b"])
+  monitor.pass(3s)
+  held = monitor.watches.holders.keys()[0]
+  expect monitor.watches.holders[held] == monitor.id_of("b")
+  folder = each("a", "b")
+  io.make_folders("t/{folder}/mount")
+
+  // A pinned folder is asked for before its scan too.
+  for _ in 0..if folder == "b" { 2 } else { 1 } { Watch.add.answer_next(:ok(held)) }
+  expect monitor.told_within(3s) == "+{folder}/mount" and monitor.watched() == ". a a/deep b c"
+  expect Watch.remove never called
+}

@@ -20,7 +20,8 @@ pub type Watches {
   // Every watch that the kernel may still hold for us, by its id.
   pub readonly holders: Map<Int, FolderId> = Map(),
   ids: Map<FolderId, Int> = Map(),
-  refused: Set<FolderId> = Set(),
+  // Each with the folder that has its watch under another path, if that was the reason.
+  refused: Map<FolderId, FolderId?> = Map(),
   // Every event from before this time has been read.
   pub readonly heard_until: MonotonicTime = MonotonicTime.distant_past(),
 }
@@ -50,6 +51,8 @@ pub fn Watches.folders(self) -> List<FolderId> { @ids.keys() }
 pub fn Watches.has_room(self) -> Bool { @holders.size < @ceiling }
 
 pub fn Watches.was_refused(self, folder: FolderId) -> Bool { @refused.has(folder) }
+
+pub fn Watches.refused_for(self, folder: FolderId) -> FolderId? { try @refused.get(folder) }
 
 // Has the kernel asked again for what it has refused, since others may have given their watches up.
 pub fn Watches.forget_refusals(edit self) {
@@ -93,9 +96,9 @@ pub fn Watches.add(edit self, folder: FolderId, path: Path) -> Bool {
       return true
     }
     // The kernel has one watch for a folder, however many paths it has after a move or a mount.
-    :ok(_) => @refused.add(folder)
+    :ok(id) => @refused[folder] = @holders[id]
     :failed(:full) => @ceiling = @holders.size
-    :failed(_) => @refused.add(folder)
+    :failed(_) => @refused[folder] = none
   }
 
   false

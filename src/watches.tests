@@ -41,6 +41,7 @@ test "a second path to a watched folder doesn't share its watch" {
   expect watches.add(a, "a")
   io.rename("a", "moved")
   expect not watches.add(b, "moved") and watches.was_refused(b)
+  expect watches.refused_for(b) == a
 }
 
 test "the kernel's queue counts as heard unless a read may have left something in it" {
