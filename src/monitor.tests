@@ -1002,7 +1002,12 @@ fn perform<E>(step: Step, number: Int, wait: fn(Duration) fails E) {
 
 // Passes on all that has been found so far, and returns whether there was any change in it.
 fn Monitor.tell(edit self, edit follower: Reader) -> Bool {
-  for id, _ in @tree.folders { expect @watches.has(id) != @schedule.is_polled(id) }
+  for id, folder in @tree.folders {
+    is_pinned = @settings.pins.any(pin => pin == "" or "{folder.path}/".starts_with("{pin}/"))
+    expect @scores.is_pinned(id) == is_pinned
+    expect @watches.has(id) != @schedule.is_polled(id) or (is_pinned and @watches.has(id))
+  }
+
   expect Set.of(@statuses.keys()) == Set.of(@tree.folders.keys())
   @stream.finish()
   lines = take_lines()
@@ -1012,10 +1017,10 @@ fn Monitor.tell(edit self, edit follower: Reader) -> Bool {
 
 type Allowance = Int where 0 <= it <= 6
 
-fn expect_each_change_once(allowance: Allowance, is_slow: Bool, steps: [Step]) {
+fn expect_each_change_once(allowance: Allowance, is_slow: Bool, steps: [Step], pins: [Text] = []) {
   // The short half-life makes the watches change hands all the time.
   polls = if is_slow { 5 } else { 200 }
-  var monitor = start(allowance, polls, half_life: 100ms)
+  var monitor = start(allowance, polls, half_life: 100ms, pins: pins)
   var follower = Reader()
   Fs.max_watches = allowance
   monitor.stream.finish()
@@ -1040,6 +1045,10 @@ fn expect_each_change_once(allowance: Allowance, is_slow: Bool, steps: [Step]) {
 
   expect follower.known == whole_tree()
   expect not Watch.add.calls.any(call => call.result is :failed(:full))
+
+  // The pinned folders have as many watches as there are for them.
+  pinned = monitor.tree.folders.keys().filter(id => monitor.scores.is_pinned(id))
+  expect pinned.count(id => monitor.watches.has(id)) == min(pinned.size, allowance)
 }
 
 test "whatever happens, a reader hears of each lasting change once" (
@@ -1116,11 +1125,8 @@ fn perform_and_follow(steps: [Step]) -> LateReader {
   follower
 }
 
-test "a reader ends up knowing the tree, even if it changes in the middle of scans" (
-  allowance: Allowance,
-  steps: List<Step>,
-) {
-  var monitor = start(allowance, half_life: 100ms)
+fn expect_none_lost_in_scans(allowance: Allowance, steps: [Step], pins: [Text] = []) {
+  var monitor = start(allowance, half_life: 100ms, pins: pins)
   monitor.next_audit_at = MonotonicTime.distant_future()  // An audit could cover up a loss.
   pauses = steps.sum(step => if step is :pause(pause) { pause.length.ms() } else { 0 })
   var follower = tasks.all(
@@ -1131,6 +1137,13 @@ test "a reader ends up knowing the tree, even if it changes in the middle of sca
   monitor.pass(5s)
   follower.follow(take_lines())
   follower.expect_up_to_date()
+}
+
+test "a reader ends up knowing the tree, even if it changes in the middle of scans" (
+  allowance: Allowance,
+  steps: List<Step>,
+) {
+  expect_none_lost_in_scans(allowance, steps)
 }
 
 table Spelling | text: Str {
@@ -1629,4 +1642,48 @@ test "of two paths to one folder, the watch stays with a pinned one" {
   for _ in 0..if folder == "b" { 2 } else { 1 } { Watch.add.answer_next(:ok(held)) }
   expect monitor.told_within(3s) == "+{folder}/mount" and monitor.watched() == ". a a/deep b c"
   expect Watch.remove never called
+}
+
+// A pin with no place is on the top.
+fn paths_of(pins: [Place?]) -> List<Text> { pins.map(pin => copy (pin?.path else "")) }
+
+test "whatever is pinned, a reader hears of each lasting change once" (
+  allowance: Allowance,
+  is_slow: Bool,
+  pins: (Place?, Place?),
+  steps: List<Step>,
+) {
+  expect_each_change_once(allowance, is_slow, steps, paths_of([pins.0, pins.1]))
+}
+
+test "whatever is pinned, no change is lost in the middle of a scan" (
+  allowance: Allowance,
+  pins: (Place?, Place?),
+  steps: List<Step>,
+) {
+  expect_none_lost_in_scans(allowance, steps, paths_of([pins.0, pins.1]))
+}
+
+test "with pins, no change is lost or repeated, whichever call to the disk fails" {
+  var monitor = start(watches: each(2, 99), pins: [each("", "b")])
+  monitor.pass(3s)
+  io.make_folders("t/b/x")
+  io.save("t/b/x/y", "")
+  io.remove_tree("t/a/deep")
+  Fs.failing_calls = [each(0..40)]
+  told = monitor.told_within(5s)
+  expect told.words().filter(word => not word.starts_with("?")).sorted().join(" ")
+    == "+b/x +b/x/y -a/deep -a/deep/two"
+}
+
+test "whatever work a pinned folder makes, every polled folder is scanned within its delay"
+    with FileInfo = SlowDisk {} {
+  sim.set_max_delay(0ms)
+  for number in 0..100 { io.make_folders("t/b/{number / 10}/{number}") }
+  rewrite_large_folder()
+  var monitor = start(watches: each(1, 9), polls: 50, pins: ["a"])
+  monitor.pass(3s)
+  for number in 0..100 { _ = Fs.write("t/b/{number / 10}/{number}/quiet", "") }
+  monitor.withstand(each(Flood.all), Duration.from_ms(monitor.delays_now()["b"].worst_delay_ms))
+  expect summary(take_lines()).count("/quiet") == 100
 }
