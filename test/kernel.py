@@ -116,7 +116,7 @@ def test_watches_follow_the_work():
         assert sorted(run.changes) == sorted(("created", p[len("follow/"):]) for p in made)
 
 
-def test_churn():
+def test_churn(*options):
     os.mkdir("churn")
     rng = random.Random(1)
 
@@ -131,7 +131,7 @@ def test_churn():
         lambda: os.rename(place(), place()),
         lambda: rng.random() < 0.2 and shutil.rmtree(place()),
     ]
-    with Run("churn", 8, "--half-life", "50ms") as run:
+    with Run("churn", 8, "--half-life", "50ms", *options) as run:
         for _ in range(5):
             for _ in range(1500):
                 with contextlib.suppress(OSError):
