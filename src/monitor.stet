@@ -168,11 +168,18 @@ fn take_inventory(
   settings: Settings,
   edit watches: Watches,
 ) -> Survey {
+  proved require every id: FolderId { not watches.has(id) }
+
+  claim every id: FolderId { not watches.has(id) or result.known.folders.has(id) }
+  claim watches.allowance == old watches.allowance
+
   is_resumed = past is not none
   Past { known, untold } = (past else Past { known: Tree(identity), untold: [] })
   var survey = Survey { known, changes: untold, scores: Scores(settings.half_life) }
   var waiting: List<FolderId> = [tree.top]
   while waiting.pop() is some(id) {
+    invariant every other: FolderId { not watches.has(other) or survey.known.folders.has(other) }
+
     // A pinned folder is watched from here on, so it needs no scan out of the allowance.
     is_pinned = is_under_pin(survey.known.folders[id], settings, survey.scores)
     if is_pinned {
@@ -194,6 +201,18 @@ fn take_inventory(
     survey.entry_count += findings.sightings.count(seen => seen.stamp is not none)
     survey.known.learn_devices(id, findings.sightings)
     outcome = survey.known.observe(id, findings.sightings)
+
+    // None of these has been scanned yet, so this only shows the prover that none keeps a watch.
+    for at, folder in outcome.dropped {
+      invariant every other: FolderId {
+        not watches.has(other)
+          or survey.known.folders.has(other)
+          or outcome.dropped[at..].has(other)
+      }
+
+      watches.remove(folder)
+    }
+
     if is_resumed { survey.changes.extend(outcome.changes) }
     waiting.extend(survey.known.folders[id].subfolders())
     if findings.problem is not none { survey.problems.push((id, findings)) }
@@ -233,6 +252,7 @@ pub fn Monitor.run(edit self) {
   claim never uses Schedule.stop_polling except [Monitor.scan]
   claim never uses Schedule.forget except [Monitor.record]
   claim never uses Watches.add except [Monitor.scan, Monitor.watch_pinned]
+  claim never uses Watches.add except [Monitor.watch]
   claim never uses Hints.new
   claim never uses Hints.take_ready except [Monitor.follow_hints]
 
@@ -367,9 +387,18 @@ fn Monitor.hear(edit self, notice: Notice, since: MonotonicTime) {
 fn Monitor.distrust_all(edit self) {
   claim every id: FolderId { @is_distrusted(id) }
 
+  // However busy the others are, an overflow costs no pinned folder its watch.
+  claim every id: FolderId {
+    if (old @scores).is_pinned(id) { @watches.has(id) == (old @watches).has(id) }
+  }
+
   ranked = @scores.highest_first(@watches.folders())
   for at, id in ranked {
     invariant every other: FolderId { @is_distrusted(other) or ranked[at..].has(other) }
+    invariant identical(@scores.pinned, old @scores.pinned)
+    invariant every other: FolderId {
+      if @scores.is_pinned(other) { @watches.has(other) == (old @watches).has(other) }
+    }
 
     @distrust(id)
   }
@@ -377,9 +406,18 @@ fn Monitor.distrust_all(edit self) {
 
 // Asks for a scan of a folder whose watch may have missed something. Only a pinned one keeps it.
 fn Monitor.distrust(edit self, id: FolderId) {
+  claim @is_distrusted(id) and identical(@scores.pinned, old @scores.pinned)
+  claim every other: FolderId {
+    if (old self).is_distrusted(other) { @is_distrusted(other) }
+  }
+
+  claim every other: FolderId {
+    if @scores.is_pinned(other) { @watches.has(other) == (old @watches).has(other) }
+  }
+
   if not (@scores.is_pinned(id) and @watches.has(id)) { return @unwatch(id) }
   @statuses[id].known_until = @known_until(id)
-  @hurry(id)
+  @schedule.hurry(id, @scores.is_pinned(id))
 }
 
 fn Monitor.follow_hints(edit self, deadline: MonotonicTime) {
@@ -463,6 +501,11 @@ fn Monitor.scan(edit self, id: FolderId) {
       and last Watches.has(_, id) returned true
   }
 
+  // A watch that a polled folder already had isn't relied on.
+  claim before Schedule.stop_polling(_, _) {
+    not (old @schedule).is_polled(id) or Watches.add(_, id, _) returned true
+  }
+
   // A watch that came early is taken afresh, since its path may then have led to another folder.
   if @schedule.is_polled(id) { @unwatch(id) }
   if @deserves_watch(id) { @watch(id) }
@@ -483,6 +526,9 @@ fn Monitor.scan(edit self, id: FolderId) {
 // Has `watch_pinned` try a folder, if it's pinned and has no watch. A refusal may only have meant
 // that the folder was away or unreadable for a moment, so it stands only if a scan then succeeds.
 fn Monitor.await_watch(edit self, id: FolderId) {
+  claim identical(self, Monitor { ..old self, watches: @watches, awaiting_watch: @awaiting_watch })
+  claim every other: FolderId { @watches.has(other) == (old @watches).has(other) }
+
   if not @scores.is_pinned(id) or @watches.has(id) { return }
   @watches.forget_refusal(id)
   @awaiting_watch.add(id)
@@ -495,7 +541,7 @@ fn Monitor.watch_pinned(edit self, deadline: MonotonicTime) {
     if @could_watch(id) {
       if not @deserves_watch(id) { return }  // Pinned folders have all the watches.
       @watch(id)
-      if @watches.has(id) { @hurry(id) }
+      if @watches.has(id) { @schedule.hurry(id, @scores.is_pinned(id)) }
     }
 
     // If the system has run out of watches, the folder stays, and next takes another's.
@@ -504,8 +550,6 @@ fn Monitor.watch_pinned(edit self, deadline: MonotonicTime) {
     if Clock.monotonic() >= deadline { return }
   }
 }
-
-fn Monitor.hurry(edit self, id: FolderId) { @schedule.hurry(id, @scores.is_pinned(id)) }
 
 fn Monitor.could_watch(self, id: FolderId) -> Bool {
   not (@watches.has(id) or @watches.was_refused(id) or @statuses[id].is_unreadable)
@@ -516,6 +560,13 @@ fn Monitor.deserves_watch(self, id: FolderId) -> Bool {
 }
 
 fn Monitor.watch(edit self, id: FolderId) {
+  // A pinned folder never loses its watch to one that isn't pinned.
+  claim every other: FolderId {
+    if (old @scores).is_pinned(other) and not (old @scores).is_pinned(id) {
+      @watches.has(other) == (old @watches).has(other)
+    }
+  }
+
   if not @watches.has_room() and @scores.outscored_by(id) is some(weakest) { @unwatch(weakest) }
   path = disk.path_of(@top, @tree.folders[id])
   if not @watches.add(id, path) {
@@ -543,18 +594,28 @@ fn Monitor.unwatch(edit self, id: FolderId) {
     @watches.has(other) == (other != id and (old @watches).has(other))
   }
 
+  claim identical(@scores.pinned, old @scores.pinned)
+  claim every other: FolderId {
+    @schedule.is_polled(other) or not (old @schedule).is_polled(other)
+  }
+
   if not @watches.has(id) { return }
   @statuses[id].known_until = @known_until(id)
   @watches.remove(id)
   @scores.mark_unwatched(id)
-  @hurry(id)
+  @schedule.hurry(id, @scores.is_pinned(id))
   @await_watch(id)
+}
+
+spec fn Monitor.has_no_new_watch(self, before: Monitor) -> Bool {
+  every id: FolderId { not @watches.has(id) or before.watches.has(id) }
 }
 
 fn Monitor.absorb(edit self, id: FolderId, look: Look) {
   proved require look.has_no_name_twice()
 
   claim if look is :found(findings) { Monitor.record(_, id, findings) called }
+  claim @has_no_new_watch(old self)
 
   match look {
     :found(findings) => @record(id, findings)
@@ -567,10 +628,12 @@ fn Monitor.absorb(edit self, id: FolderId, look: Look) {
 fn Monitor.trace_loss(edit self, id: FolderId) {
   // Its hints have been used up, so if it turns out to be back, only a scan can find their changes.
   claim if succeeds { Monitor.unwatch(_, id) called }
+  claim @has_no_new_watch(old self)
 
   var lost = id
   while @tree.folders[lost].parent is some(parent) {
     invariant lost == id or Monitor.unwatch(_, id) called
+    invariant @has_no_new_watch(old self)
 
     @unwatch(lost)
     name: Text = @tree.folders[lost].name()
@@ -598,6 +661,7 @@ fn Monitor.record(edit self, id: FolderId, findings: Findings) {
 
   // A folder that couldn't all be read is left to the scans.
   claim if findings.problem is not none { not @watches.has(id) }
+  claim @has_no_new_watch(old self)
 
   known_until = @known_until(id)
   @tree.learn_devices(id, findings.sightings)
@@ -625,14 +689,14 @@ fn Monitor.record(edit self, id: FolderId, findings: Findings) {
     @statuses[folder] = Status { known_until }
     is_pinned = is_under_pin(@tree.folders[folder], @settings, @scores)
     @scores.add(folder, Clock.monotonic(), is_pinned)
-    @hurry(folder)
-    @await_watch(folder)
+    @schedule.hurry(folder, is_pinned)
   }
 
+  for folder in added { @await_watch(folder) }
   @note_problem(id, findings)
   if not changes.is_empty() {
     @scores.note_change(id, Clock.monotonic())
-    if @deserves_watch(id) { @hurry(id) }
+    if @deserves_watch(id) { @schedule.hurry(id, @scores.is_pinned(id)) }
   }
 
   // One point a round may never be enough for a watch, so a change begins a trial.
@@ -649,7 +713,7 @@ fn Monitor.next_trial_scan(self, id: FolderId) -> MonotonicTime? {
 // A folder that can't be read is reported once, and then polled until a scan of it succeeds.
 fn Monitor.note_problem(edit self, id: FolderId, findings: Findings) {
   claim if findings.problem is not none { not @watches.has(id) }
-  claim identical(@tree, old @tree)
+  claim identical(@tree, old @tree) and @has_no_new_watch(old self)
   claim @stream.has_gained((old @stream).waiting(), [])
 
   problem = findings.problem else return

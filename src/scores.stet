@@ -30,7 +30,7 @@ type Rank = (Bool, MonotonicTime, Int)
 pub type Scores {
   half_life: HalfLife,
   by_folder: Map<FolderId, Score> = Map(),
-  pinned: Set<FolderId> = Set(),
+  pub readonly pinned: Set<FolderId> = Set(),
   watched: SortedMap<Rank, FolderId> = SortedMap(),  // the lowest first
 }
 

@@ -36,6 +36,9 @@ fn failure(reason: FsError) -> io.Error { io.Error { path: "inotify", reason } }
 
 pub fn Watches.open(allowance: Size) -> Watches {
   claim if succeeds { result.allowance == allowance and result.holders.is_empty() }
+  claim if succeeds {
+    every folder: FolderId { not result.has(folder) }
+  }
 
   if allowance == 0 { return Watches { watcher: none, allowance, ceiling: 0 } }
   match Watch.open() {
