@@ -509,6 +509,10 @@ fn Monitor.scan(edit self, id: FolderId) {
   // A watch that came early is taken afresh, since its path may then have led to another folder.
   if @schedule.is_polled(id) { @unwatch(id) }
   if @deserves_watch(id) { @watch(id) }
+  prove if (old @schedule).is_polled(id) and @watches.has(id) {
+    Watches.add(_, id, _) returned true
+  }
+
   began = Clock.monotonic()
   look = disk.scan(@top, @tree.folders[id], @left_out)
   @absorb(id, look)
@@ -560,6 +564,10 @@ fn Monitor.deserves_watch(self, id: FolderId) -> Bool {
 }
 
 fn Monitor.watch(edit self, id: FolderId) {
+  claim identical(@tree, old @tree)
+  claim if @watches.has(id) { Watches.add(_, id, _) returned true }
+  claim before Watches.add(_, watched, _) { watched == id }
+
   // A pinned folder never loses its watch to one that isn't pinned.
   claim every other: FolderId {
     if (old @scores).is_pinned(other) and not (old @scores).is_pinned(id) {
@@ -594,7 +602,7 @@ fn Monitor.unwatch(edit self, id: FolderId) {
     @watches.has(other) == (other != id and (old @watches).has(other))
   }
 
-  claim identical(@scores.pinned, old @scores.pinned)
+  claim identical(@tree, old @tree) and identical(@scores.pinned, old @scores.pinned)
   claim every other: FolderId {
     @schedule.is_polled(other) or not (old @schedule).is_polled(other)
   }
