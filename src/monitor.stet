@@ -506,13 +506,7 @@ fn Monitor.scan(edit self, id: FolderId) {
     not (old @schedule).is_polled(id) or Watches.add(_, id, _) returned true
   }
 
-  // A watch that came early is taken afresh, since its path may then have led to another folder.
-  if @schedule.is_polled(id) { @unwatch(id) }
-  if @deserves_watch(id) { @watch(id) }
-  prove if (old @schedule).is_polled(id) and @watches.has(id) {
-    Watches.add(_, id, _) returned true
-  }
-
+  @watch_for_scan(id)
   began = Clock.monotonic()
   look = disk.scan(@top, @tree.folders[id], @left_out)
   @absorb(id, look)
@@ -525,6 +519,18 @@ fn Monitor.scan(edit self, id: FolderId) {
   }
 
   @await_watch(id)
+}
+
+// A watch that came early is taken afresh, since its path may then have led to another folder.
+fn Monitor.watch_for_scan(edit self, id: FolderId) {
+  claim identical(@tree, old @tree)
+  claim before Watches.add(_, watched, _) { watched == id }
+  claim if (old @schedule).is_polled(id) and @watches.has(id) {
+    Watches.add(_, id, _) returned true
+  }
+
+  if @schedule.is_polled(id) { @unwatch(id) }
+  if @deserves_watch(id) { @watch(id) }
 }
 
 // Has `watch_pinned` try a folder, if it's pinned and has no watch. A refusal may only have meant
