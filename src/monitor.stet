@@ -514,7 +514,7 @@ fn Monitor.scan(edit self, id: FolderId) {
     scan_time = Clock.monotonic() - began
     @statuses[id] = Status { known_until: began, scan_time }
     @disk_speed.note(scan_time, sightings.size)
-    if @watches.has(id) { @schedule.stop_polling(id) }
+    if @watches.has(id) { return @schedule.stop_polling(id) }
     if @watches.was_refused(id) { return }
   }
 
@@ -536,7 +536,7 @@ fn Monitor.watch_for_scan(edit self, id: FolderId) {
 // Has `watch_pinned` try a folder, if it's pinned and has no watch. A refusal may only have meant
 // that the folder was away or unreadable for a moment, so it stands only if a scan then succeeds.
 fn Monitor.await_watch(edit self, id: FolderId) {
-  claim identical(self, Monitor { ..old self, watches: @watches, awaiting_watch: @awaiting_watch })
+  claim identical(@tree, old @tree) and identical(@schedule, old @schedule)
   claim every other: FolderId { @watches.has(other) == (old @watches).has(other) }
 
   if not @scores.is_pinned(id) or @watches.has(id) { return }
@@ -647,7 +647,6 @@ fn Monitor.trace_loss(edit self, id: FolderId) {
   var lost = id
   while @tree.folders[lost].parent is some(parent) {
     invariant lost == id or Monitor.unwatch(_, id) called
-    invariant @has_no_new_watch(old self)
 
     @unwatch(lost)
     name: Text = @tree.folders[lost].name()

@@ -104,6 +104,7 @@ pub fn Stream.add_changes(edit self, changes: [Change]) {
   claim @has_numbered(old self, changes.size)
 
   for at, change in changes {
+    // Each change so far has one line.
     invariant @waiting().size == (old self).waiting().size + at
       and @has_gained((old self).waiting(), changes[..at])
 
