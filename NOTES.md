@@ -60,6 +60,7 @@
 - A pinned folder gets its watch in the inventory, or when it's found, without waiting for a scan. It
   takes a free one, or else that of the lowest-scoring folder that isn't pinned. If it has to wait, it
   gets the next that comes free. While it can't be read, or the system refuses it, it's polled.
+- If a mount gives a folder two paths, just one has the watch, and that's a pinned one if either is.
 - A pinned folder that has its watch but hasn't had its scan counts as watched, with the delay of a
   polled folder.
 - A folder earns a point for each second in which it's seen to change. At the start it has one point,

@@ -30,6 +30,7 @@ It prints lines of JSON like these until you press Ctrl-C:
 | `--area-depth N` | 1 | How many levels below the top an area begins |
 | `--settle DURATION` | 20ms | How long events are gathered, and then lines held. Use 2s on a disk with coarse times, such as FAT |
 | `--skip NAME` | | Leaves out everything with this name, such as `.git`. It can be repeated |
+| `--pin PATH` | | Keeps a watch on the folder at PATH and on every folder below it. It can be repeated |
 | `--state DIR` | | Remembers in DIR what has been told, and goes on from there |
 
 When standard output is a regular file, as with `> changes.log`, that file is left out, under whatever
@@ -47,6 +48,27 @@ polling them at the default rate took 5% of a core. It has two limits:
 
 - A write through another hard link may take about a minute to be told in a watched folder.
 - A tree thousands of levels deep is slow. A chain of 3,000 folders took 83 s to list.
+
+## Pinning where you work
+    tmp/main ~/src --pin packages/app --pin docs
+
+A pinned folder doesn't have to earn a watch. It has one by `ready`, or as soon as it's found, and no
+folder that isn't pinned can take it. The others compete by their scores for the watches that are left.
+On one machine, in a tree of 100,000 folders, a first edit in a pinned one was told in 0.05 s.
+
+PATH is relative to the top, and goes by whole names, so `work` doesn't pin `workshop`. `./work/` is the
+same as `work`, and `.` is the top. Pins may overlap. One on a file, a link or something that's skipped
+does nothing. If PATH is empty, is absolute or has `..` as a name, it exits with 2. `--state` doesn't
+remember pins.
+
+- **The pin stays with the path,** which needn't exist yet. A folder that's made or moved there is
+  pinned, and one that's moved away no longer is. The folders above it aren't pinned, so it may take a
+  round to find that it has appeared, or that one of those was moved.
+- **Pins count toward `--watches`.** If there are more pinned folders than watches, they take all the
+  watches and compete for them by their scores, and the rest are polled. `delays` then shows polled
+  folders in a pinned area, so raise `--watches` or pin less.
+- **What a watch missed waits for a scan,** which counts toward `--polls`. That's what was already in a
+  new folder, and what the kernel dropped in a flood.
 
 ## Going on from the last run
 With `--state DIR`, each change has a number, and a run begins by telling what has changed since the
@@ -80,7 +102,9 @@ A change is only ever a difference between a fresh look at a name and what was l
 it (src/entries.stet). A kernel event just says where to look, so it doesn't matter whether a watch
 or a scan gets there first. A folder gets its watch just before a scan, and rejoins the rotation as
 soon as it loses it. A polled folder that changes has extra scans while it keeps changing, so that it
-can earn a watch (src/trials.stet). src/monitor.stet has the loop that ties this together.
+can earn a watch (src/trials.stet). A pinned folder may get its watch sooner, or keep it through an
+overflow, and is then polled as well until it's scanned. src/monitor.stet has the loop that ties this
+together.
 
 With `--state`, a change is added to a journal before its line is written, and marked as told afterward
 (src/journal.stet). The next run loads the tree from that, and its inventory finds the differences.
@@ -100,10 +124,14 @@ The proofs take the kernel's answers as they come, and say nothing of a run that
   folder whose turn it is gets scanned. Once a round is over and a second old, the next request for a
   scan begins another, and every step of the loop has a slice for scans. How long a round takes while
   other folders are busy is only tested.
-- **Switching.** A watch is taken before its folder's scan, and polling stops only if that scan saw
-  all of the folder. A watch is given up if it ends, if the queue overflows, or if the folder can't be
-  read. A name that a watch mentions is kept until it's looked at. That the look comes, that the
-  watch is on the right folder, and that the kernel's events become the right names, is only tested.
+- **Switching.** After the inventory, polling stops only if a watch was taken just before the folder's
+  scan, and that scan saw all of the folder. A watch is given up if it ends or the folder can't be read.
+  If the queue overflows, each watch is given up, or else its folder is pinned and is polled as well. A
+  name that a watch mentions is kept until it's looked at. That the look comes, that the watch is on the
+  right folder, and that the kernel's events become the right names, is only tested.
+- **Pins.** Giving a watch to a folder that isn't pinned costs no pinned folder its own, and nor does
+  hearing of an overflow. Which folders are pinned, that they get their watches, and that they get them
+  back after a scan or a failure, is only tested.
 - **Changes.** A scan examines every name that was known or listed, or else counts as failed.
   What a look finds is compared with what was last reported, and is remembered. There's a line with
   the right path, action and kind for each difference, and for all that was below a folder that has
@@ -126,6 +154,8 @@ the reader.
   fake disk, with changes between scans and in the middle of them. Other tests make a change at each
   moment of a switch, and fail each call to the disk in turn. test/kernel.py tries the real kernel,
   with churn, an overflowing queue and 50,000 folders, and has it count the watches and the listings.
+- The same with pins, and that the inventory watches a pinned folder before it lists it. test/pins.py
+  tries the real kernel, with churn, an overflowing queue, a move and 100,000 folders.
 - The same from run to run. Generated histories have kills, readers that leave and saves that fail, and
   other tests cut the power at each write and damage each byte of a small state. test/state.py tries
   100 real kills under churn, a paused reader, and 100,000 folders. The refusals, the size of DIR and
