@@ -37,3 +37,53 @@ The owner has since had 1, 4 and 7 mended, and let the rest stand. NOTES.md has 
    is opened from the top. Keeping handles would cure it, but would stop disks from being unmounted.
 7. **Output written into the tree reports itself for ever,** at about 25 lines a second, unless it's
    named by `--skip`. It could be left out unasked.
+
+## 2027-01-07
+Mostly `--state` and `--pin`, on the real kernel. About 11,000 runs of random churn had renames, swaps,
+links, pins, kills, restarts and real permissions, with a reader that checked every line and number.
+Also tried: 15 odd pins, 20 ways to name DIR, extreme dates in the state, a state that's cut short,
+read-only, too large or replaced in use, signals in the inventory, `nohup`, a closed output, a flood
+beside a pin, resuming with 800,400 changes, removing 100,000 pinned folders, and the delays on 300,000.
+Not tried: mounts, NFS, a power cut and the system's own watch limit.
+
+### Bugs
+It has one, which is open. It takes a narrow race, and the changes are late and not lost.
+
+1. **A watch can land on the wrong folder and stay there, while `delays` promises 87 ms.**
+   - **Input.** Make the folders `t/a/0` to `t/a/199` and `other/0` to `other/199`, and run
+     `watchbudget t --report-every 1s`. From `ready`, swap `t/a` with `other` (`renameat2` with
+     `RENAME_EXCHANGE`) and swap them back 30 µs later. Do that 300 times, 0.5 ms apart, and wait 2.5 s.
+     Find an N for which /proc/PID/fdinfo has the inode of `other/N`, and make a file in `t/a/N`.
+   - **The right answer.** `created` within the area's delay, by rule 7. The tree is quiet by then, the
+     folder isn't new, and it's an ordinary write.
+   - **What it did.** It took 57 s, and a second file made after that took 60 s, so it doesn't heal.
+     `delays` had 201 watched, 0 polled and 87 ms for `a`.
+   - **How often.** 17 runs of 20 had such a watch, 9 of 20 with `--pin a`, and 6 of 20 with just 20
+     swaps, 2 ms apart. None of 80 did when each swap lasted 0.5 ms or more. One run of the random
+     churn left two new folders untold for the 12 s that it waited, which is probably the same bug.
+
+### For the owner to decide
+README.md or NOTES.md allows or names most of these.
+
+1. **An install inside a pin takes the watches from the sources.** With `--pin app` and the defaults, in
+   a tree of 20,000 folders, 3,000 folders were made in `app/node_modules`. Edits in `app/src`, idle for
+   an hour, then took 12 s and 24 s. It's NOTES.md's open question. `--skip` avoids it, and a warning on
+   standard error would say when that's needed.
+2. **A pinned folder that's replaced while in use looks watched, and isn't.** With `--pin work --polls 20`
+   and 506 folders, `work` was held open, emptied, and 0.5 s later removed and made again. A file there
+   took 21 s, while `work` showed 1 watched and 88 ms. The folders above a pin could be watched too.
+3. **A pinned folder that's unreadable for a moment waits for the round.** In that tree, one was made with
+   mode 0 and opened up 0.5 s later. A file in it took 25 s. Its change of mode could hurry its scan.
+4. **A pin can make a change slower.** A write through a memory map took 1 s in a polled folder, and 58 s
+   once that was pinned. README.md gives this limit only for hard links, and NOTES.md adds NFS.
+5. **A state file that's replaced in use isn't noticed.** With an older copy put in its place, the run told
+   the next change and stopped cleanly. The next run refused DIR as damaged. It could exit with 3 at once.
+6. **Ctrl-C on a whole pipeline looks like a clean stop.** With a backlog, and a reader that left just after
+   the signal, it ended by SIGINT. The reader's last whole line was 1,695 of 5,001, and the next run began
+   at 3,374. README.md names the gap, but the exit doesn't show it.
+7. **Two runs that each keep their DIR in the same tree report each other for ever,** at about 15 lines a
+   second each, unless `--skip` names the other's DIR.
+8. **A huge report outlasts its own forecast.** With 300,000 folders and `--area-depth 2`, `delays` is 25 MB.
+   Pinned edits made just before one took up to 324 ms, with 102 ms promised. Some of that was the reader.
+9. **The churn brought a message about package.stet on standard error,** which began "A link that points
+   outside its folder was denied". No change was missed, but a user can't act on it.
