@@ -110,44 +110,42 @@ With `--state`, a change is added to a journal before its line is written, and m
 (src/journal.stet). The next run loads the tree from that, and its inventory finds the differences.
 
 ## What's proved
-The proofs take the kernel's answers as they come, and say nothing of a run that panics.
+Each proof covers one step, and none joins the steps from the disk to the reader. They take the kernel's
+answers as they come, and say nothing of a run that panics. Nor do they say how soon anything happens.
+
+The inventory is the first pass over the tree, before `ready`. That it finds every folder, and with
+`--state` tells all that changed since the last run, is only tested.
 
 - **Watches.** The kernel is asked for a watch only while fewer than `--watches` are counted, and
-  each is counted until the kernel has been told to remove it. No other module can reach the watches.
-- **Scans.** After the inventory, a folder is listed only by a scan that the pacer has granted, and it
-  grants no more in any second than `--polls`. A scan lists its one folder at most twice. The time
-  that counts is that of the grant, just before the scan.
-- **Coverage.** Every folder that has been found, and not reported as removed, is watched or in the
-  rotation. No other is.
-- **Rounds.** A round begins with every polled folder in it, passes none over that's still polled,
-  and gives none a second turn. Other work can add at most a third to its number of scans. The
-  folder whose turn it is gets scanned. Once a round is over and a second old, the next request for a
-  scan begins another, and every step of the loop has a slice for scans. How long a round takes while
-  other folders are busy is only tested.
-- **Switching.** After the inventory, polling stops only if a watch was taken just before the folder's
-  scan, and that scan saw all of the folder. A watch is given up if it ends or the folder can't be read.
-  If the queue overflows, each watch is given up, or else its folder is pinned and is polled as well. A
-  name that a watch mentions is kept until it's looked at. That the look comes, that the watch is on the
-  right folder, and that the kernel's events become the right names, is only tested.
-- **Pins.** Giving a watch to a folder that isn't pinned costs no pinned folder its own, and nor does
-  hearing of an overflow. Which folders are pinned, that they get their watches, and that they get them
-  back after a scan or a failure, is only tested.
-- **Changes.** A scan examines every name that was known or listed, or else counts as failed.
-  What a look finds is compared with what was last reported, and is remembered. There's a line with
-  the right path, action and kind for each difference, and for all that was below a folder that has
-  gone, and there are no more lines than those. Their order within one look is only tested, and so
-  is the `unreadable` line for a scan that failed.
+  each is counted until the kernel has been told to remove it.
+- **Scans.** After the inventory, no more than `--polls` scans begin in any second, and nothing else
+  lists a folder. A scan lists its one folder at most twice.
+- **Coverage.** Every folder that has been found, and not reported as removed, has a watch or is polled.
+  No other folder does. That its watch is on the right folder isn't proved, and a rare race breaks it:
+  changes there then take up to a minute (see REVIEWS.md).
+- **Rounds.** A round begins with every polled folder in it. Each gets one turn, and is scanned then if
+  it's still polled. Other work can add at most a third to a round's number of scans. Once a round is
+  over and a second old, the next scan begins another. That the scans keep coming is only tested.
+- **Switching.** After the inventory, a folder stops being polled only if it got a watch just before a
+  scan, and that scan didn't fail. A watch is given up once it's known to have ended, or its folder is
+  found to be unreadable. When it hears that the kernel's queue has overflowed, every folder is polled
+  again. A name that a watch mentions is kept until it's looked at, unless it's skipped. That the look
+  comes, and that the kernel's events are read rightly, is only tested.
+- **Pins.** The step that gives a watch to a folder that isn't pinned takes none from a pinned one. Nor
+  does the step that handles an overflow. That the right folders are pinned, get their watches and keep
+  them at all other times is only tested.
+- **Changes.** A scan passes over no name that was known or listed, unless it's left out, the scan fails
+  or the folder has gone. What it finds is compared with what was last reported, and is remembered. Each
+  difference gets a line with the right path, action and kind, and so does all that was below a folder
+  that has gone. No other change gets one. That what it finds is what the disk said is only tested. So
+  are the order of a scan's lines, and the `unreadable` line.
 - **Output.** Unless the output or a save fails, each of those lines is written once and in order, by
-  the time that the loop ends. That they come promptly, and that a signal ends the loop and leaves it
-  time to write, is only tested.
-- **State.** A change's line takes the number after the journal's last. It's written only once the
-  journal has said that it's saved, and is marked as told only once it's written. The state folder
-  is taken to be empty only if its listing has nothing but an unfinished save. Learning a name's device
-  changes nothing else in its stamp. That the journal saves the right records, keeps its count and
-  reads them back is only tested.
-
-These are proofs of the links, one function at a time. No single claim joins them from the disk to
-the reader.
+  the time that the program stops. That a signal stops it, and leaves it time to write, is only tested.
+- **State.** Each change takes the number after the journal's last. Its line is written only once the
+  journal says that it's saved, and it's marked as told only once it's written. DIR counts as empty only
+  if it holds nothing but an unfinished save. Allowing for a disk's new device number hides no other
+  change. That the journal saves the right things and keeps its count, and that the next run goes on
+  from them, is only tested.
 
 ## What's only tested
 - That no change is lost or repeated from end to end. Model readers follow generated histories on a
