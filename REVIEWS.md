@@ -87,3 +87,51 @@ README.md or NOTES.md allows or names most of these.
    Pinned edits made just before one took up to 324 ms, with 102 ms promised. Some of that was the reader.
 9. **The churn brought a message about package.stet on standard error,** which began "A link that points
    outside its folder was denied". No change was missed, but a user can't act on it.
+
+## 2027-01-07, second review
+Looked where the first didn't, on the real kernel: 388 runs that each had one system call fail, 276 odd
+names, 15 ways to change a file, a moved working folder, paths of 10,000 bytes, the mounts below /dev,
+eight runs started at once on one DIR, and output to a terminal, a socket, a non-blocking pipe and a
+full or closed file. Five minutes of churn gave 885,000 lines in 4 MB of memory. None of these lost a
+change. The system's watch limit was imitated by refusing the call, and pins and recovery were right.
+Not tried: making or removing a mount, NFS and a power cut. The first review's bug is still open.
+
+### Bugs, worst first
+Both are open. In each, the changes are late and not lost.
+
+1. **Moving the folder that I'm working in costs it its watch for a minute or more, however busy it is.**
+   - **Input.** `t` has 100,000 folders with an old file in each, and the new files `new/x` and
+     `old/pkg/src/f`. So `new` and `src` start with watches, and `old` and `pkg` don't. Run
+     `watchbudget t`. Run `mv t/old/pkg t/new/pkg` 3 s after `ready`, and from 1 s after that, write
+     to `new/pkg/src/f` four times a second.
+   - **The right answer.** `src` gets a watch, by rule 6, since it's new and busy, and nearly all the
+     watches are on idle folders. If `f` is old, so that `src` had no watch before the move, that's
+     what happens, and each write is told at once.
+   - **What it did.** It told the move within 1 s, and then none of the writes until 102 s. `delays`
+     did show the folder as polled. With 2,000 folders and `--watches 10 --polls 100`, scans found
+     it changed at 19 s and 40 s, and it still had no watch until 60 s. NOTES.md allows a minute if
+     the system refuses a watch, but the system had plenty. `--pin new` avoids it.
+2. **Beside large polled folders, a watched area is often later than its delay, with no flood.**
+   - **Input.** `t` has `src`, and ten folders `data/0` to `data/9` of 100,000 files each, which never
+     change. Run `watchbudget t --pin src --watches 1 --report-every 100ms`. From 15 s on, make a file
+     in `src` about once a second. Compare its wait with a report that was made after it.
+   - **The right answer.** `created` within that report's delay for `src`, by rule 7. The load is
+     steady, and every folder has been scanned several times.
+   - **What it did.** 25 of 58 files were late. The worst took 1,009 ms, and the two reports in that
+     time promised 645 ms and 673 ms. With `--report-every 1s`, 22 of 46 were later than the report
+     that came while they waited.
+
+### For the owner to decide
+1. **Short-lived folders make the delays far too high.** With 500 quiet folders and `--polls 20`, 100
+   folders a second were made and removed in a pinned one. The quiet area's delay rose from 34 s to
+   261 s and stayed there, while its rounds took about 35 s. It's a true bound, but of little use.
+2. **One slow folder holds up all the others, even pinned ones.** With a polled folder that was made to
+   take 2 s to list, as a network mount might, each pinned edit took 5 to 6 s. README.md doesn't warn of it.
+3. **A watched folder that has grown large brings a stall with no warning.** One gained 437,600 files. At
+   its once-a-minute scan, 10 s later, an edit elsewhere took 1.6 s. The report before had said 86 ms.
+4. **A reader can get a line that isn't JSON.** A run was killed with its pipe full, and the next one
+   wrote to the same pipe, as under a restart loop. The reader got `{"event":"cre{"event":"ready",…`,
+   though every change came too. Two runs that shared a pipe tore 19 of 10,006 lines in a burst.
+5. **The system's limits aren't explained.** With no inotify handle to be had, it exits with 2 and
+   `"inotify": too many files are open`, though it could poll. With no watches to be had, or a path of
+   over 4,096 bytes, even a pinned folder is polled, and only `delays` shows it.
