@@ -1687,3 +1687,42 @@ test "whatever work a pinned folder makes, every polled folder is scanned within
   monitor.withstand(each(Flood.all), Duration.from_ms(monitor.delays_now()["b"].worst_delay_ms))
   expect summary(take_lines()).count("/quiet") == 100
 }
+
+// The rest are the tests of folders that are moved, installed or replaced.
+
+// Makes folders with a file f in each.
+fn make_with_files(top: Path, folders: [Text]) {
+  for folder in folders {
+    path = top.inside(folder) else panic("it's a relative path")
+    io.make_folders(path)
+    _ = Fs.write("{path}/f", "")
+  }
+}
+
+fn numbered(parent: Str, count: Int) -> List<Text> {
+  List.filled_by(count, number => "{parent}/{number}")
+}
+
+fn Monitor.is_watching(self, folder: Str) -> Bool { @watched().words().has(folder) }
+
+test "writes are told at once in a folder that was moved with its watch" {
+  set_time_limit(120s)
+  sim.set_max_delay(0ms)
+  make_with_files("m", numbered("cold", 2000))
+  sleep(8760h)
+  make_with_files("m", ["old/pkg/src"])
+  io.make_folders("m/new")
+  io.save("m/new/x", "")
+  var monitor = start(watches: 10, polls: 100, half_life: 1m, top: "m")
+  monitor.pass(3s)
+  io.rename("m/old/pkg", "m/new/pkg")
+  var early = monitor.told_within(1s)
+  for count in 0..116 {
+    _ = Fs.write("m/new/pkg/src/f", "{count}")
+    told = monitor.told_within(250ms)
+    if count < 16 { early += " {told}" } else { expect told == "~new/pkg/src/f" }
+  }
+
+  expect early.words().filter(word => word != "~new/pkg/src/f").sorted().join(" ")
+    == "+new/pkg +new/pkg/src +new/pkg/src/f -old/pkg -old/pkg/src -old/pkg/src/f"
+}
