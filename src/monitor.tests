@@ -1046,6 +1046,9 @@ fn expect_each_change_once(allowance: Allowance, is_slow: Bool, steps: [Step], p
   expect follower.known == whole_tree()
   expect not Watch.add.calls.any(call => call.result is :failed(:full))
 
+  // No watch lies idle while a folder is polled.
+  expect monitor.watches.holders.size == min(monitor.tree.folders.size, allowance)
+
   // The pinned folders have as many watches as there are for them.
   pinned = monitor.tree.folders.keys().filter(id => monitor.scores.is_pinned(id))
   expect pinned.count(id => monitor.watches.has(id)) == min(pinned.size, allowance)
@@ -1725,4 +1728,38 @@ test "writes are told at once in a folder that was moved with its watch" {
 
   expect early.words().filter(word => word != "~new/pkg/src/f").sorted().join(" ")
     == "+new/pkg +new/pkg/src +new/pkg/src/f -old/pkg -old/pkg/src -old/pkg/src/f"
+}
+
+test "a folder that I work in gets its watch, whatever was moved, watched or pinned" {
+  set_time_limit(120s)
+  sim.set_max_delay(0ms)
+  make_with_files("m", numbered("cold", 40))
+  sleep(1h)
+  io.make_folders("m/old/pkg/src")
+  io.make_folders("m/new")
+
+  // Any of these may start with a watch, and idle folders have enough for all that the move stirs.
+  newest = ["old", "old/pkg", "old/pkg/src", "new"].filter(_ => each(false, true))
+  make_with_files("m", newest.map(folder => copy folder))
+  pins = ["old/pkg/src", "new"].filter(_ => each(false, true))
+  var monitor = start(newest.size + 9, polls: 20, top: "m", pins: pins.map(pin => copy pin))
+  monitor.pass(3s)
+  (moved, folder) =
+    each(("old", "new/it/pkg/src"), ("old/pkg", "new/it/src"), ("old/pkg/src", "new/it"))
+  top = io.Folder.open_to_edit("m")
+  top.rename(moved, "new/it")
+
+  // I go straight on working there, or else come back once it has had time for its first scan.
+  is_working = each(false, true)
+  while not monitor.told_within(250ms).words().has("+{folder}") {
+    if is_working { top.save("{folder}/f", "{Clock.now()}") }
+  }
+
+  monitor.pass(if is_working { 0s } else { 1s })
+  for count in 0..8 {
+    top.save("{folder}/f", "{count}")
+    monitor.pass(250ms)
+  }
+
+  expect monitor.is_watching(folder)
 }
