@@ -14,6 +14,7 @@
 5. Every unwatched folder gets one turn in each round, however many others are busy, and however busy.
 6. The watches follow my work: a busy folder gets one, and an idle folder gives its own up. A folder
    that I keep working in takes the watch of a much quieter one, even if a round outlasts the half-life.
+   It gets its watch as quickly whether or not it was moved.
    But when a folder can't be scanned often enough to win a watch, the rounds keep their share. And
    pins come first: a pinned folder needn't earn its watch, and the others compete for what's left.
 7. A report forecasts how long a change that I made before it will take to reach me, for each area, from

@@ -309,7 +309,7 @@ fn Monitor.step(edit self) {
 // moved or a link is switched, and nor of a removal while the folder is in use. Below the top, the
 // parent finds those.
 fn Monitor.check_top(edit self) {
-  if disk.check(@top, @tree.folders[tree.top], [], @left_out) is :gone { @trace_loss(tree.top) }
+  if @has_gone(tree.top) { @trace_loss(tree.top) }
 }
 
 fn Monitor.listen(edit self) {
@@ -574,10 +574,10 @@ fn Monitor.watch(edit self, id: FolderId) {
   claim if @watches.has(id) { Watches.add(_, id, _) returned true }
   claim before Watches.add(_, watched, _) { watched == id }
 
-  // A pinned folder never loses its watch to one that isn't pinned.
+  // A pinned folder never loses its watch to one that isn't pinned, while it's at its path.
   claim every other: FolderId {
     if (old @scores).is_pinned(other) and not (old @scores).is_pinned(id) {
-      @watches.has(other) == (old @watches).has(other)
+      @watches.has(other) == (old @watches).has(other) or Monitor.has_gone(_, other) returned true
     }
   }
 
@@ -595,11 +595,14 @@ fn Monitor.watch(edit self, id: FolderId) {
   @awaiting_watch.swap_remove(id)
 }
 
-// A folder that's moved to a pinned path may bring a watch that's still held under its old one. But
-// a mount can give a folder two pinned paths, and then the first keeps it.
+// A folder that's moved may bring a watch that's still held under its old path. But a mount can
+// give a folder two paths at once, and then the first keeps it, unless only the second is pinned.
 fn Monitor.takes_over(self, id: FolderId, holder: FolderId) -> Bool {
-  if not @scores.is_pinned(id) { return false }
-  not @scores.is_pinned(holder) or disk.check(@top, @tree.folders[holder], [], @left_out) is :gone
+  (@scores.is_pinned(id) and not @scores.is_pinned(holder)) or @has_gone(holder)
+}
+
+fn Monitor.has_gone(self, id: FolderId) -> Bool {
+  disk.check(@top, @tree.folders[id], [], @left_out) is :gone
 }
 
 // The folder is scanned soon, since events that are still in the kernel's queue will be dropped.

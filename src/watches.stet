@@ -20,8 +20,8 @@ pub type Watches {
   // Every watch that the kernel may still hold for us, by its id.
   pub readonly holders: Map<Int, FolderId> = Map(),
   ids: Map<FolderId, Int> = Map(),
-  // Each with the folder that has its watch under another path, if that was the reason.
-  refused: Map<FolderId, FolderId?> = Map(),
+  // Each with the id of the watch that it has under another path, if that was the reason.
+  refused: Map<FolderId, Int?> = Map(),
   // Every event from before this time has been read.
   pub readonly heard_until: MonotonicTime = MonotonicTime.distant_past(),
 }
@@ -53,9 +53,16 @@ pub fn Watches.folders(self) -> List<FolderId> { @ids.keys() }
 
 pub fn Watches.has_room(self) -> Bool { @holders.size < @ceiling }
 
-pub fn Watches.was_refused(self, folder: FolderId) -> Bool { @refused.has(folder) }
+// A refusal for the sake of another path's watch ends with that watch.
+pub fn Watches.was_refused(self, folder: FolderId) -> Bool {
+  reason = @refused.get(folder) else return false
+  if reason is some(id) { @holders.has(id) } else { true }
+}
 
-pub fn Watches.refused_for(self, folder: FolderId) -> FolderId? { try @refused.get(folder) }
+pub fn Watches.refused_for(self, folder: FolderId) -> FolderId? {
+  reason = try @refused.get(folder)
+  @holders.get(try reason)
+}
 
 // Has the kernel asked again for what it has refused, since others may have given their watches up.
 pub fn Watches.forget_refusals(edit self) {
@@ -99,7 +106,7 @@ pub fn Watches.add(edit self, folder: FolderId, path: Path) -> Bool {
       return true
     }
     // The kernel has one watch for a folder, however many paths it has after a move or a mount.
-    :ok(id) => @refused[folder] = @holders[id]
+    :ok(id) => @refused[folder] = id
     :failed(:full) => @ceiling = @holders.size
     :failed(_) => @refused[folder] = none
   }

@@ -36,12 +36,14 @@ test "when the system runs out first, its limit stands until refusals are forgot
   expect watches.add(b, "b")
 }
 
-test "a second path to a watched folder doesn't share its watch" {
+test "a second path to a watched folder doesn't share its watch, and is refused only while that lasts" {
   var watches = Watches.open(5)
   expect watches.add(a, "a")
   io.rename("a", "moved")
   expect not watches.add(b, "moved") and watches.was_refused(b)
   expect watches.refused_for(b) == a
+  watches.remove(a)
+  expect not watches.was_refused(b) and watches.add(b, "moved")
 }
 
 test "the kernel's queue counts as heard unless a read may have left something in it" {
