@@ -1763,3 +1763,29 @@ test "a folder that I work in gets its watch, whatever was moved, watched or pin
 
   expect monitor.is_watching(folder)
 }
+
+test "an install in a pin leaves the sources their watches, and work in it then earns one" {
+  sim.set_max_delay(0ms)
+  sources = numbered("app/src", 5)
+  make_with_files("m", sources + numbered("cold", 500))
+  Fs.max_watches = 10
+  var monitor = start(watches: 10, polls: 100, half_life: 1s, top: "m", pins: ["app"])
+  monitor.pass(4s)
+  installed = numbered("app/deps", 30)
+  make_with_files("m", installed)
+  expect monitor.told_within(10s).count("+") == 61
+  expect monitor.delays_now()["app"] is areas.Area { watched: 10, polled: 28, .. }
+  for folder in sources + ["app", "app/src"] { expect monitor.is_watching(folder) }
+  make_with_files("m", sources)
+  expect monitor.told_within(1s).count("~") == 5
+
+  busy =
+    installed.first_where(folder => not monitor.is_watching(folder)) else panic("28 are polled")
+  for _ in 0..100 {
+    make_with_files("m", [busy])
+    monitor.pass(200ms)
+  }
+
+  expect monitor.is_watching(busy)
+  expect not Watch.add.calls.any(call => call.result is :failed(:full))
+}
