@@ -1789,3 +1789,56 @@ test "an install in a pin leaves the sources their watches, and work in it then 
   expect monitor.is_watching(busy)
   expect not Watch.add.calls.any(call => call.result is :failed(:full))
 }
+
+// Each way in which the folder b/it can come to have things in it.
+type Arrival = made | made_full | moved_in | moved_within | filled | filled_while_stopped
+
+test "a pinned folder takes another's watch after changes in three seconds, and never sooner" {
+  sim.set_max_delay(0ms)
+  arrival = each(Arrival.all)
+  if arrival is :filled | :filled_while_stopped { io.make_folders("t/b/it") }
+  make_with_files("t", ["b/other"])
+  make_with_files(".", ["outside"])
+  _ = catch_up()
+  if arrival is :filled_while_stopped { make_with_files("t", ["b/it"]) }
+
+  // The watches start on the pinned folders a, a/deep and b, which then lie idle.
+  sleep(24h)
+  make_with_files("t", ["a", "a/deep", "b"])
+  var monitor = start(3, half_life: each(100ms, 1s, 1m), state: "s", pins: ["a", "b"])
+  monitor.pass(3m)
+  expect monitor.watched() == "a a/deep b"
+  removals = Watch.remove.calls.size
+  match arrival {
+    :made => io.make_folders("t/b/it")
+    :made_full => make_with_files("t", numbered("b/it", 9))
+    :moved_in => io.rename("outside", "t/b/it")
+    :moved_within => io.rename("t/b/other", "t/b/it")
+    :filled => for number in 0..99 { _ = Fs.write("t/b/it/{number}", "") }
+    :filled_while_stopped => {}
+  }
+
+  // Only a folder that had had its scan has been seen to change by now.
+  for _ in 0..if arrival is :filled { 2 } else { 3 } {
+    monitor.pass(3s)
+    expect monitor.watched() == "a a/deep b" and Watch.remove.calls.size == removals
+    make_with_files("t", ["b/it"])
+  }
+
+  monitor.pass(3s)
+  expect monitor.is_watching("b/it")
+}
+
+test "with too few watches for the pinned folders, those written last have them from ready on" {
+  sim.set_max_delay(0ms)
+  folders = numbered("b", 9)
+  make_with_files("t", folders)
+  sleep(1h)
+  first = each(0..7)
+  make_with_files("t", folders[first..first + 3])
+  var monitor = start(watches: 3, pins: ["b"])
+  at_ready = monitor.watched()
+  monitor.pass(5s)
+  expect monitor.watched() == folders[first..first + 3].join(" ")
+  expect monitor.watched() == at_ready
+}
