@@ -1,10 +1,7 @@
 # Notes
 
 ## Open questions
-- **What if more folders are pinned than there are watches?** They can't all have one, since rule 1
-  outranks a pin. So the pinned folders have all the watches, and the rest of them are polled. They
-  compete among themselves by their scores, as rule 6 says, so only then can an idle one give its watch
-  up, to a much busier one that's pinned too. Otherwise `--pin .` would freeze the watches.
+None.
 
 ## Rules that must always hold
 1. It never holds more kernel watches than I allowed, not even for a moment.
@@ -28,7 +25,8 @@
     repeating lines in order, and only those of the last 5 s if my reader was keeping up.
 11. It never silently starts afresh over a state that it can't use. It leaves such a DIR as it was.
 12. DIR grows with the tree, and not with the number of changes ever told.
-13. A pinned folder never loses its watch to one that isn't pinned, however busy that is.
+13. A pinned folder never loses its watch to one that isn't pinned, however busy that is, or to one
+    that's merely new.
 14. Pinning changes how soon I hear of a lasting change, and never whether I do.
 
 ## Other rules
@@ -61,6 +59,9 @@
 - A pinned folder gets its watch in the inventory, or when it's found, without waiting for a scan. It
   takes a free one, or else that of the lowest-scoring folder that isn't pinned. If it has to wait, it
   gets the next that comes free. While it can't be read, or the system refuses it, it's polled.
+- With more pinned folders than watches, the allowance wins and the rest are polled. At `ready` the
+  watches are shared out by the scores. After that, one takes another's watch only if it has earned three
+  points since its first scan of the run, and has over twice its score. A scan that fails isn't the first.
 - If a mount gives a folder two paths, just one has the watch, and that's a pinned one if either is.
 - A pinned folder that has its watch but hasn't had its scan counts as watched, with the delay of a
   polled folder.

@@ -140,12 +140,25 @@ pub fn Monitor.start(top: Path, settings: Settings) -> Monitor {
     next_report_at: now,
   }
 
-  for id in reverse ranked { monitor.await_watch(id) }
   monitor.stream.add(:ready(Inventory { folders: folder_count, entries: entry_count, resumed }))
   monitor.stream.add_changes(changes)
   for (id, findings) in problems { monitor.note_problem(id, findings) }
+  monitor.share_out(ranked)
+  for id in reverse ranked { monitor.await_watch(id) }
   monitor.stream.catch_up(monitor.tree)
   monitor
+}
+
+// The inventory gives pinned folders their watches in the order that it finds them. If there were
+// too few, those that were written last take them now, while nobody has been told `ready`.
+fn Monitor.share_out(edit self, ranked: [FolderId]) {
+  for id in ranked {
+    if @watches.has_room() or not @scores.is_pinned(id) { return }
+    if not @could_watch(id) { continue }
+    weakest = @scores.outscored_by(id) else return
+    @unwatch(weakest)
+    @watch_early(id)
+  }
 }
 
 // What the inventory has found. The counts are of what it saw, so they leave out what's only
@@ -188,7 +201,8 @@ fn take_inventory(
 
     began = Clock.monotonic()
     look = disk.scan(top, survey.known.folders[id], left_out)
-    if look is not :found(Findings { problem: none, .. }) { watches.remove(id) }
+    is_whole = look is :found(Findings { problem: none, .. })
+    if not is_whole { watches.remove(id) }
     findings = match take look {
       :found(found) => found
       :gone => Findings {}  // It's dealt with at its turn.
@@ -196,6 +210,7 @@ fn take_inventory(
 
     survey.statuses[id] = Status { known_until: began, scan_time: Clock.monotonic() - began }
     survey.scores.add(id, last_written(findings.sightings), is_pinned)
+    if is_whole { survey.scores.mark_scanned(id) }
     if watches.has(id) { survey.scores.mark_watched(id) }
     survey.folder_count += findings.sightings.count(seen => seen.stamp?.kind == :folder)
     survey.entry_count += findings.sightings.count(seen => seen.stamp is not none)
@@ -514,6 +529,7 @@ fn Monitor.scan(edit self, id: FolderId) {
     scan_time = Clock.monotonic() - began
     @statuses[id] = Status { known_until: began, scan_time }
     @disk_speed.note(scan_time, sightings.size)
+    @scores.mark_scanned(id)
     if @watches.has(id) { return @schedule.stop_polling(id) }
     if @watches.was_refused(id) { return }
   }
@@ -550,8 +566,7 @@ fn Monitor.watch_pinned(edit self, deadline: MonotonicTime) {
     id = @awaiting_watch.key_at(@awaiting_watch.size - 1)
     if @could_watch(id) {
       if not @deserves_watch(id) { return }  // Pinned folders have all the watches.
-      @watch(id)
-      if @watches.has(id) { @schedule.hurry(id, @scores.is_pinned(id)) }
+      @watch_early(id)
     }
 
     // If the system has run out of watches, the folder stays, and next takes another's.
@@ -561,12 +576,17 @@ fn Monitor.watch_pinned(edit self, deadline: MonotonicTime) {
   }
 }
 
+fn Monitor.watch_early(edit self, id: FolderId) {
+  @watch(id)
+  if @watches.has(id) { @schedule.hurry(id, @scores.is_pinned(id)) }
+}
+
 fn Monitor.could_watch(self, id: FolderId) -> Bool {
   not (@watches.has(id) or @watches.was_refused(id) or @statuses[id].is_unreadable)
 }
 
 fn Monitor.deserves_watch(self, id: FolderId) -> Bool {
-  @could_watch(id) and (@watches.has_room() or @scores.outscored_by(id) is not none)
+  @could_watch(id) and (@watches.has_room() or @scores.displaced_by(id) is not none)
 }
 
 fn Monitor.watch(edit self, id: FolderId) {
@@ -574,14 +594,15 @@ fn Monitor.watch(edit self, id: FolderId) {
   claim if @watches.has(id) { Watches.add(_, id, _) returned true }
   claim before Watches.add(_, watched, _) { watched == id }
 
-  // A pinned folder never loses its watch to one that isn't pinned, while it's at its path.
+  // A pinned folder that's at its path loses its watch only to one that's pinned and has been busy.
+  spec may_take = (old @scores).is_pinned(id) and (old @scores).has_been_busy(id)
   claim every other: FolderId {
-    if (old @scores).is_pinned(other) and not (old @scores).is_pinned(id) {
+    if (old @scores).is_pinned(other) and other != id and not may_take {
       @watches.has(other) == (old @watches).has(other) or Monitor.has_gone(_, other) returned true
     }
   }
 
-  if not @watches.has_room() and @scores.outscored_by(id) is some(weakest) { @unwatch(weakest) }
+  if not @watches.has_room() and @scores.displaced_by(id) is some(weakest) { @unwatch(weakest) }
   path = disk.path_of(@top, @tree.folders[id])
   if not @watches.add(id, path) {
     holder = @watches.refused_for(id) else return

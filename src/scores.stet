@@ -27,11 +27,16 @@ fn Score.plus_point(self, now: MonotonicTime, half_life: HalfLife) -> Score {
 // Whether a folder is pinned, and then its score, and then its id.
 type Rank = (Bool, MonotonicTime, Int)
 
+// In how many seconds a pinned folder has to be seen to change, before it may take another's watch.
+const seconds_to_earn = 3
+
 pub type Scores {
   half_life: HalfLife,
   by_folder: Map<FolderId, Score> = Map(),
   pub readonly pinned: Set<FolderId> = Set(),
   watched: SortedMap<Rank, FolderId> = SortedMap(),  // the lowest first
+  // Each pinned folder that has had a scan, with the points that it has earned since the first.
+  busy_seconds: Map<FolderId, Int> = Map(),
 }
 
 pub fn Scores.new(half_life: HalfLife) -> Scores { Scores { half_life } }
@@ -48,6 +53,7 @@ pub fn Scores.remove(edit self, id: FolderId) {
   @mark_unwatched(id)
   @by_folder.swap_remove(id)
   @pinned.swap_remove(id)
+  @busy_seconds.swap_remove(id)
 }
 
 fn Scores.rank(self, id: FolderId) -> Rank {
@@ -58,11 +64,21 @@ pub fn Scores.mark_watched(edit self, id: FolderId) { _ = @watched.put(@rank(id)
 
 pub fn Scores.mark_unwatched(edit self, id: FolderId) { _ = @watched.remove(@rank(id)) }
 
+// Says that all of a folder has been seen, and that any change in it has been noted.
+pub fn Scores.mark_scanned(edit self, id: FolderId) {
+  if @is_pinned(id) and not @busy_seconds.has(id) { @busy_seconds[id] = 0 }
+}
+
 pub fn Scores.note_change(edit self, id: FolderId, now: MonotonicTime) {
   if now - @by_folder[id].earned_at < 1s { return }
   is_watched = @watched.remove(@rank(id)) is not none
   @by_folder[id] = @by_folder[id].plus_point(now, @half_life)
   if is_watched { @mark_watched(id) }
+  if edit @busy_seconds.get(id) is some(seconds) { seconds += 1 }
+}
+
+pub spec fn Scores.has_been_busy(self, id: FolderId) -> Bool {
+  @busy_seconds.get(id) is some(seconds) and seconds >= 3
 }
 
 // Returns the lowest watched folder, if this one's score is more than twice as high. That margin
@@ -76,6 +92,16 @@ pub fn Scores.outscored_by(self, id: FolderId) -> FolderId? {
 
   lead = @by_folder[id].one_point_at - @by_folder[weakest].one_point_at
   if lead > @half_life { weakest } else { none }
+}
+
+// Returns the folder whose watch this one may take. A score alone isn't enough to take a pinned
+// one's, since every folder of an install outscores the sources that it finds idle.
+pub fn Scores.displaced_by(self, id: FolderId) -> FolderId? {
+  claim if result is some(other) and @is_pinned(other) { @is_pinned(id) and @has_been_busy(id) }
+
+  weakest = try @outscored_by(id)
+  has_earned = @busy_seconds.get(id) is some(seconds) and seconds >= seconds_to_earn
+  if has_earned or not @is_pinned(weakest) { weakest } else { none }
 }
 
 // When to look at a polled folder again, to see whether it's busy enough to win a watch. That's a

@@ -102,3 +102,17 @@ test "pinned folders compete with each other by their scores" {
   scores.note_change(b, now)
   expect scores.outscored_by(b) == a and scores.next_look(b, now, spacing: 0s) == now + 1s
 }
+
+test "a pinned folder that has been busy still needs over twice the other's score" {
+  start = Clock.monotonic()
+  var scores = with_two_pinned()
+  scores.mark_watched(a)
+  scores.mark_scanned(b)
+  for second in 0..2 { scores.note_change(a, start + 1s * second) }
+  for second in 0..4 {
+    expect scores.displaced_by(b) is none
+    scores.note_change(b, start + 1s * second)
+  }
+
+  expect scores.displaced_by(b) == a
+}
