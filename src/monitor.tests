@@ -1842,3 +1842,22 @@ test "with too few watches for the pinned folders, those written last have them 
   expect monitor.watched() == folders[first..first + 3].join(" ")
   expect monitor.watched() == at_ready
 }
+
+test "a name that's made after a folder above it was replaced is told once" {
+  make_with_files("m", ["app/data"])
+  io.rename("m/app/data/f", "m/app/data/old")
+  (watches, pin, has_state) = each((0, "none", false), (1, "app/data", false), (0, "none", true))
+  state: Path? = if has_state { "s" } else { none }
+  var monitor = start(watches, polls: 1000, top: "m", state: state, pins: [pin])
+  monitor.pass(1400ms)
+  io.rename("m/app", "was")
+  io.make_folders("m/app")
+  io.rename("was/data", "m/app/data")
+  _ = Fs.write("m/app/data/new", "")
+  monitor.pass(5s)
+  lines = take_lines()
+  expect summary(lines) == "-app/data/old -app/data -app +app +app/data +app/data/new +app/data/old"
+  if has_state {
+    expect lines.filter_map(line => line.seq()) == [1, 2, 3, 4, 5, 6, 7]
+  }
+}
