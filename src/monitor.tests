@@ -5,7 +5,7 @@ import json
 import sim
 import system { At, Disks, FakeDisk, FakeStdout, FileTime, OpenFile }
 import unix { FakeWatch, Metadata, Watcher }
-import ./reader { LateReader, Numbers, Reader, whole_tree }
+import ./reader { LateReader, Numbers, Reader, Witness, whole_tree }
 
 fn sample_disk() -> FakeDisk {
   var fake = FakeDisk.new()
@@ -978,6 +978,7 @@ type Step =
   | make_folder(Place)
   | remove(Place)
   | move(Place, Place)
+  | renew(Place)
   | overflow
   | pause(Pause)
 
@@ -995,13 +996,22 @@ fn perform<E>(step: Step, number: Int, wait: fn(Duration) fails E) {
     :make_folder(place) => io.make_folders(place.on_disk()) catch _ {}
     :remove(place) => io.remove_tree(place.on_disk()) catch _ {}
     :move(from, to) => io.rename(from.on_disk(), to.on_disk()) catch _ {}
+    :renew(place) => renew(place.on_disk(), "was{number}") catch _ {}
     :overflow => Watch.emit(-1, :events_lost, false, 0, [])
     :pause(pause) => wait(pause.length)
   }
 }
 
+// Replaces a folder with a new one, and moves into that all that the old one had.
+fn renew(folder: Path, was: Path) {
+  names = io.list_names(folder)
+  io.rename(folder, was)
+  io.make_folders(folder)
+  for name in names { io.rename("{was}/{name}", "{folder}/{name}") }
+}
+
 // Passes on all that has been found so far, and returns whether there was any change in it.
-fn Monitor.tell(edit self, edit follower: Reader) -> Bool {
+fn Monitor.tell(edit self, edit follower: Reader, edit witness: Witness) -> Bool {
   for id, folder in @tree.folders {
     is_pinned = @settings.pins.any(pin => pin == "" or "{folder.path}/".starts_with("{pin}/"))
     expect @scores.is_pinned(id) == is_pinned
@@ -1012,6 +1022,7 @@ fn Monitor.tell(edit self, edit follower: Reader) -> Bool {
   @stream.finish()
   lines = take_lines()
   follower.follow(lines)
+  witness.follow(lines)
   not summary(lines).is_empty()
 }
 
@@ -1021,13 +1032,13 @@ fn expect_each_change_once(allowance: Allowance, is_slow: Bool, steps: [Step], p
   // The short half-life makes the watches change hands all the time.
   polls = if is_slow { 5 } else { 200 }
   var monitor = start(allowance, polls, half_life: 100ms, pins: pins)
-  var follower = Reader()
+  var follower = Reader(), witness = Witness()
   Fs.max_watches = allowance
   monitor.stream.finish()
   monitor.next_audit_at = MonotonicTime.distant_future()  // An audit could cover up a loss.
   for number, step in steps {
     perform(step, number, time => monitor.pass(time))
-    _ = monitor.tell(edit follower)
+    _ = monitor.tell(edit follower, edit witness)
   }
 
   // Each level of a new tree waits for its own scan, so this goes on until a whole round has no
@@ -1035,7 +1046,7 @@ fn expect_each_change_once(allowance: Allowance, is_slow: Bool, steps: [Step], p
   var last_news = monitor.schedule.rounds.number
   loop {
     monitor.pass(1s)
-    if monitor.tell(edit follower) {
+    if monitor.tell(edit follower, edit witness) {
       last_news = monitor.schedule.rounds.number
     } else if monitor.schedule.rounds.number >= last_news + 2
         or monitor.schedule.rounds.polled.is_empty() {

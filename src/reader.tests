@@ -54,6 +54,34 @@ pub fn Reader.follow(edit self, lines: [Line]) {
   }
 }
 
+// Somebody who sees the tree after every step, and so knows which removals really happened. `intact`
+// has each path that hasn't gone since its creation was told, with the inodes that then led to it.
+pub type Witness { intact: Map<Text, Text> }
+
+pub fn Witness.new() -> Witness { Witness { intact: inodes_by_path() } }
+
+fn inodes_by_path() -> Map<Text, Text> {
+  var found = Map<Text, Text>()
+  top = io.Folder.open_to_read("t")
+  for path, _ in whole_tree() {
+    metadata = file_details.metadata_in(top, path) else panic("it was just listed")
+    above: Text = if path.cut_last('/') is (parent, some(_)) { found[parent] } else { "" }
+    found[path] = "{above}/{metadata.kind} {metadata.inode}"
+  }
+
+  found
+}
+
+// Follows lines that were all found while the tree was as it is now.
+pub fn Witness.follow(edit self, lines: [Line]) {
+  actual = inodes_by_path()
+  @intact.retain((path, inodes) => actual.get(path) == inodes)
+  for line in lines {
+    if line is :created(entry) { @intact[entry.path] = actual[entry.path] }
+    if line is :removed(entry) { expect not @intact.has(entry.path) }
+  }
+}
+
 // A reader for lines whose entries may have changed again since. It can't check them against the
 // disk, so it believes them, and notes when it last heard of each path.
 pub type LateReader { heard: Map<Text, (Text, Moment)> }
