@@ -7,7 +7,8 @@ None.
 1. It never holds more kernel watches than I allowed, not even for a moment.
 2. It never scans more folders in a second than I allowed.
 3. No lasting change is lost, even while its folder switches between watching and polling.
-4. No change is reported twice, apart from the lines that rule 10 lets a run repeat.
+4. No change is reported twice, apart from the lines that rule 10 lets a run repeat. No removal is
+   reported that didn't happen.
 5. Every unwatched folder gets one turn in each round, however many others are busy, and however busy.
 6. The watches follow my work: a busy folder gets one, and an idle folder gives its own up. A folder
    that I keep working in takes the watch of a much quieter one, even if a round outlasts the half-life.
@@ -94,6 +95,8 @@ None.
   Contents are never read. A folder is modified only when its mode or owner changes.
 - A folder is reported as created before what's in it, and as removed after. Lines that come from
   different folders are in the order found, which may not be the order in which things happened.
+- When a folder is replaced, all that was below it is told as removed, even what's moved into the new
+  one. A name that's made after that is told once, as created, after the new folders above it.
 - On a disk that ignores case, a rename of case alone may show the old name as modified before it's
   removed. In a flood, the removal may wait for the folder's next scan.
 - The log is told apart by its device and inode, so its hard links are left out too, but not a

@@ -5,7 +5,7 @@ import system { FsError }
 import unicode
 import unix { Metadata }
 import ./entries { Identity, Stamp }
-import ./tree { Folder, Sighting, has_no_name_twice }
+import ./tree { Folder, FolderId, Sighting, Tree, has_no_name_twice }
 
 // What's seen as missing wherever it is. So it's never reported, and anything that was known under
 // its name is reported as removed.
@@ -18,7 +18,8 @@ pub data LeftOut {
 // They have no sighting, since a name that can't be examined may well still be there.
 pub data Findings { sightings: List<Sighting> = [], problem: FsError? = none }
 
-// `gone` means that the folder's path now leads to something else, or to nothing.
+// `gone` means that the folder's path now leads to something else or to nothing, or that a folder
+// on the way has been replaced.
 pub type Look = found(Findings) | gone
 
 // Whether one entry answered to two spellings. Only a listing can tell which of them it has now.
@@ -104,8 +105,15 @@ pub fn path_of(top: Path, folder: Folder) -> Path {
   top.inside(folder.path) else panic("a folder's path is made of names from listings")
 }
 
-// Looks at every name in a folder, apart from those that are left out.
-pub fn scan(top: Path, folder: Folder, left_out: LeftOut) -> Look {
+// Looks at every name in a folder, apart from those that are left out. An inventory gives a time
+// `since` which the folders above have all been looked at.
+pub fn scan(
+  top: Path,
+  known: Tree,
+  id: FolderId,
+  left_out: LeftOut,
+  since: Moment? = none,
+) -> Look {
   claim result.has_no_name_twice()
   claim result.leaves_out(left_out)
 
@@ -117,12 +125,13 @@ pub fn scan(top: Path, folder: Folder, left_out: LeftOut) -> Look {
   }
 
   // It passes over no name that was known, and none that its listing gave.
-  claim every name, _ in folder.entries.stamps { result.covers(name) }
+  claim every name, _ in known.folders[id].entries.stamps { result.covers(name) }
   claim result is :gone | :found(Findings { problem: some(_), .. })
     or any io.Folder.list_names(_, _) returned listed {
       every name in listed { left_out.names.has(name) or result.covers(name) }
     }
 
+  folder = known.folders[id]
   look_in(top, folder, opened => {
     var names = Set.of(opened.list_names().filter(name => not left_out.names.has(name)))
     unlisted = folder.entries.stamps.keys().filter(name => not names.has(name))
@@ -138,38 +147,70 @@ pub fn scan(top: Path, folder: Folder, left_out: LeftOut) -> Look {
       }
     }
 
-    findings
+    // Most scans have nothing new to place, and are spared the walk.
+    has_news = match since {
+      some(time) => file_details.metadata_of(opened).changed.moment() >= time
+      none => findings.sightings.any(seen => seen.stamp != folder.entries.stamps.get(seen.name))
+    }
+
+    if has_news and not is_in_place(top, known, id) { :gone } else { :found(findings) }
   })
 }
 
 // Looks at just these names.
-pub fn check(top: Path, folder: Folder, names: [Text], left_out: LeftOut) -> Look {
+pub fn check(top: Path, known: Tree, id: FolderId, names: [Text], left_out: LeftOut) -> Look {
   proved require are_distinct(names)
 
   claim result.has_no_name_twice()
   claim result.leaves_out(left_out)
   claim every name in names { result.covers(name) }
 
-  look_in(top, folder, opened => examine(opened, names, left_out))
+  look_in(top, known.folders[id], opened => {
+    findings = examine(opened, names, left_out)
+    if is_in_place(top, known, id) { :found(findings) } else { :gone }
+  })
 }
 
 // The top is opened again each time. A handle that was kept would follow it if it moved, and would
 // stop its disk from being unmounted.
-fn look_in(top: Path, folder: Folder, find: fn(io.Folder) -> Findings fails io.Error) -> Look {
+fn look_in(top: Path, folder: Folder, find: fn(io.Folder) -> Look fails io.Error) -> Look {
   {
     opened_top = io.Folder.open_to_read(top)
     opened = if folder.path.is_empty() { opened_top } else { opened_top.subfolder(folder.path) }
     metadata = file_details.metadata_of(opened)
-    if not folder.identity.could_be(identity_of(metadata)) { return :gone }
+    if not is_same(folder, metadata) { return :gone }
 
     // A removed folder can still be opened as ".". It has no links, but some disks never count any.
     if metadata.links == 0 and has_no_path(top) { return :gone }
-    :found(find(opened))
+    find(opened)
   } catch e {
     if e.reason is :missing | :not_folder | :link { return :gone }
     :found(Findings { problem: e.reason })
   }
 }
+
+// Whether each folder on the way down to this one is the one that's known there. A folder can be at
+// its old path inside a new one, and what it has gained then belongs under that. This is asked
+// after a look, so that it covers all that the look saw.
+fn is_in_place(top: Path, known: Tree, id: FolderId) -> Bool {
+  var opened = io.Folder.open_to_read(top), walked = 0
+  if not is_same(known.folders[tree.top], file_details.metadata_of(opened)) { return false }
+  for level in known.lineage(id) {
+    folder = known.folders[level]
+    rest = folder.path[walked..]
+    metadata = file_details.metadata_in(opened, rest) else return false
+    if not is_same(folder, metadata) { return false }
+    if level == id { break }
+
+    // A folder that can't be opened may still be passed through.
+    opened = opened.subfolder(rest) catch io.Error { reason: :denied, .. } { continue }
+    walked = folder.path.size + 1
+  }
+
+  true
+}
+
+fn is_same(folder: Folder, found: Metadata) -> Bool { folder.identity.could_be(identity_of(found)) }
 
 fn has_no_path(top: Path) -> Bool {
   _ = io.real_path(top) catch e { return e.reason is :missing }

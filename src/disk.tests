@@ -1,5 +1,4 @@
 import system { FakeDisk }
-import ./tree { Tree }
 
 fn sample_disk() -> FakeDisk {
   var disk = FakeDisk.new()
@@ -9,14 +8,13 @@ fn sample_disk() -> FakeDisk {
 
 with Fs, Disk, FileInfo, FileControl = sample_disk()
 
-// Returns the folder t/a, as it's known after a scan.
-fn known_folder() -> Folder {
-  var known = Tree(identify("t"))
-  :found(in_top) = scan("t", known.folders[tree.top], LeftOut {}) else panic("the top is there")
-  id = known.observe(tree.top, in_top.sightings).added[0]
-  :found(in_a) = scan("t", known.folders[id], LeftOut {}) else panic("a is there")
-  _ = known.observe(id, in_a.sightings)
-  known.folders[id]
+// Returns the tree as it's known after its scans, and the last folder that they found, such as t/a.
+fn known_tree() -> (Tree, FolderId) {
+  var known = Tree(identify("t")), id = tree.top
+  loop {
+    :found(findings) = scan("t", known, id, LeftOut {}) else panic("it's there")
+    id = known.observe(id, findings.sightings).added.first() else return (known, id)
+  }
 }
 
 fn Look.summary(self) -> Text {
@@ -30,15 +28,15 @@ fn Look.summary(self) -> Text {
 }
 
 test "a scan sees old, missing and new names, and a check only those that it's given" {
-  folder = known_folder()
+  (known, id) = known_tree()
   io.remove("t/a/one")
   file_details.make_symlink("../../elsewhere", "t/a/way")
-  expect scan("t", folder, LeftOut {}).summary() == "no one, file two, link way"
-  expect check("t", folder, ["two", "three"], LeftOut {}).summary() == "file two, no three"
+  expect scan("t", known, id, LeftOut {}).summary() == "no one, file two, link way"
+  expect check("t", known, id, ["two", "three"], LeftOut {}).summary() == "file two, no three"
 }
 
 test "a folder is gone if anything else has its name, even a link to it" {
-  folder = known_folder()
+  (known, id) = known_tree()
   io.rename("t/a", "t/b")
   match each(0..4) {
     0 => {}
@@ -47,34 +45,60 @@ test "a folder is gone if anything else has its name, even a link to it" {
     else => file_details.make_symlink("b", "t/a")
   }
 
-  expect scan("t", folder, LeftOut {}).summary() == "gone"
+  expect scan("t", known, id, LeftOut {}).summary() == "gone"
 }
 
 test "a name that one listing leaves out isn't taken for missing" {
-  folder = known_folder()
+  (known, id) = known_tree()
   Fs.list.answer_next(:ok([]))
-  expect scan("t", folder, LeftOut {}).summary() == "file one, file two"
+  expect scan("t", known, id, LeftOut {}).summary() == "file one, file two"
 }
 
 test "a rename that only changes case removes the old name, on a disk that ignores case" {
   Fs.ignores_case = true
-  folder = known_folder()
+  (known, id) = known_tree()
   io.rename("t/a/one", "t/a/ONE")
-  expect scan("t", folder, LeftOut {}).summary() == "no one, file ONE, file two"
+  expect scan("t", known, id, LeftOut {}).summary() == "no one, file ONE, file two"
 }
 
 test "what can't be examined isn't taken for missing" {
-  folder = known_folder()
+  (known, id) = known_tree()
   Fs.denied = ["t/a/one"]
-  expect scan("t", folder, LeftOut {}).summary() == "file two, denied"
+  expect scan("t", known, id, LeftOut {}).summary() == "file two, denied"
   file_details.chmod("t/a", 0)
-  expect scan("t", folder, LeftOut {}).summary() == "denied"
+  expect scan("t", known, id, LeftOut {}).summary() == "denied"
 }
 
 test "a known name that's left out is seen as missing, even if it can't be examined" {
-  folder = known_folder()
+  (known, id) = known_tree()
   Fs.denied = ["t/a/one"]
-  left_out = LeftOut { names: Set.of(["one"]), identities: [folder.entries.stamps["two"].identity] }
-  expect scan("t", folder, left_out).summary() == "no one, no two"
-  expect check("t", folder, ["one", "two"], left_out).summary() == "no one, no two"
+  left_out = LeftOut {
+    names: Set.of(["one"]),
+    identities: [known.folders[id].entries.stamps["two"].identity],
+  }
+
+  expect scan("t", known, id, left_out).summary() == "no one, no two"
+  expect check("t", known, id, ["one", "two"], left_out).summary() == "no one, no two"
+}
+
+test "what a folder has gained isn't found under a folder above it that has been replaced" {
+  io.make_folders("t/a/b/c")
+  since: Moment? = each(none, some(Clock.now()))
+  (known, id) = known_tree()
+  here = io.Folder.open_to_edit(".")
+  (above, child) = each(("t", "a"), ("t/a", "b"), ("t/a/b", "c"))
+  here.rename(above, "was")
+  here.make_folders(above)
+  here.rename("was/{child}", "{above}/{child}")
+  here.save("t/a/b/c/new", "")
+  expect scan("t", known, id, LeftOut {}, since).summary() == "gone"
+  expect check("t", known, id, ["new"], LeftOut {}).summary() == "gone"
+}
+
+test "a folder is still looked at below one that can only be passed through" {
+  io.make_folders("t/a/b/c")
+  (known, id) = known_tree()
+  io.save("t/a/b/c/new", "")
+  file_details.chmod("t/a", 0o111)
+  expect scan("t", known, id, LeftOut {}).summary() == "file new"
 }

@@ -190,6 +190,7 @@ fn take_inventory(
   Past { known, untold } = (past else Past { known: Tree(identity), untold: [] })
   var survey = Survey { known, changes: untold, scores: Scores(settings.half_life) }
   var waiting: List<FolderId> = [tree.top]
+  since = Clock.now() - settings.settle  // A disk's clock may be a tick behind.
   while waiting.pop() is some(id) {
     invariant every other: FolderId { not watches.has(other) or survey.known.folders.has(other) }
 
@@ -200,7 +201,7 @@ fn take_inventory(
     }
 
     began = Clock.monotonic()
-    look = disk.scan(top, survey.known.folders[id], left_out)
+    look = disk.scan(top, survey.known, id, left_out, since)
     is_whole = look is :found(Findings { problem: none, .. })
     if not is_whole { watches.remove(id) }
     findings = match take look {
@@ -453,8 +454,8 @@ fn Monitor.follow(edit self, id: FolderId, names: [Text]) {
 
   // The names are looked at unless their folder has gone, and what's found is taken in.
   claim if (old @tree).folders.has(id) {
-    any disk.check(_, folder, given, _) returned _ {
-      folder.path == (old @tree).folders[id].path and given == names
+    any disk.check(_, known, folder, given, _) returned _ {
+      identical(known, old @tree) and folder == id and given == names
     }
   }
 
@@ -466,7 +467,7 @@ fn Monitor.follow(edit self, id: FolderId, names: [Text]) {
 
   if not @tree.folders.has(id) { return }
   began = Clock.monotonic()
-  look = disk.check(@top, @tree.folders[id], names, @left_out)
+  look = disk.check(@top, @tree, id, names, @left_out)
   @absorb(id, look)
   if look.has_aliases() { @distrust(id) }
   @disk_speed.note(Clock.monotonic() - began, names.size)
@@ -475,7 +476,7 @@ fn Monitor.follow(edit self, id: FolderId, names: [Text]) {
 fn Monitor.scan_some(edit self) {
   // Each scan has been paid for, at the time when it was begun.
   claim before Monitor.scan(_, _) { Pacer.spend.calls.size == Monitor.scan.calls.size + 1 }
-  claim before disk.scan(_, _, _) { Pacer.spend.calls.size == disk.scan.calls.size + 1 }
+  claim before disk.scan(_, _, _, _, _) { Pacer.spend.calls.size == disk.scan.calls.size + 1 }
   claim before Pacer.spend(_, time) { last Clock.monotonic returned now and time == now }
 
   // The folder whose turn it is gets scanned.
@@ -500,11 +501,11 @@ fn Monitor.scan_some(edit self) {
 
 fn Monitor.scan(edit self, id: FolderId) {
   claim disk.scan.calls.size == 1
-  claim before disk.scan(top, folder, _) {
-    top == old @top and identical(some(folder), (old @tree).folders.get(id))
+  claim before disk.scan(top, known, folder, _, since) {
+    top == old @top and identical(known, old @tree) and folder == id and since is none
   }
 
-  claim after disk.scan(_, _, _) returned look { Monitor.absorb(_, id, look) called }
+  claim after disk.scan(_, _, _, _, _) returned look { Monitor.absorb(_, id, look) called }
 
   // The watch comes first, so that no change can fall between the scan and the watch.
   claim before Watches.add(_, watched, _) { watched == id and disk.scan never called }
@@ -523,7 +524,7 @@ fn Monitor.scan(edit self, id: FolderId) {
 
   @watch_for_scan(id)
   began = Clock.monotonic()
-  look = disk.scan(@top, @tree.folders[id], @left_out)
+  look = disk.scan(@top, @tree, id, @left_out)
   @absorb(id, look)
   if look is :found(Findings { problem: none, sightings }) {
     scan_time = Clock.monotonic() - began
@@ -623,7 +624,7 @@ fn Monitor.takes_over(self, id: FolderId, holder: FolderId) -> Bool {
 }
 
 fn Monitor.has_gone(self, id: FolderId) -> Bool {
-  disk.check(@top, @tree.folders[id], [], @left_out) is :gone
+  disk.check(@top, @tree, id, [], @left_out) is :gone
 }
 
 // The folder is scanned soon, since events that are still in the kernel's queue will be dropped.
@@ -674,7 +675,7 @@ fn Monitor.trace_loss(edit self, id: FolderId) {
 
     @unwatch(lost)
     name: Text = @tree.folders[lost].name()
-    if disk.check(@top, @tree.folders[parent], [name], @left_out) is :found(findings) {
+    if disk.check(@top, @tree, parent, [name], @left_out) is :found(findings) {
       return @record(parent, findings)
     }
 

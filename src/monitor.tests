@@ -1742,6 +1742,7 @@ test "writes are told at once in a folder that was moved with its watch" {
 }
 
 test "a folder that I work in gets its watch, whatever was moved, watched or pinned" {
+  run_as_written()
   set_time_limit(120s)
   sim.set_max_delay(0ms)
   make_with_files("m", numbered("cold", 40))

@@ -54,8 +54,9 @@ pub fn Reader.follow(edit self, lines: [Line]) {
   }
 }
 
-// Somebody who sees the tree after every step, and so knows which removals really happened. `intact`
-// has each path that hasn't gone since its creation was told, with the inodes that then led to it.
+// Somebody who sees the tree after every step, and so knows which removals really happened.
+// `intact` has each path that hasn't gone since its creation was told, with the inodes that then
+// led to it.
 pub type Witness { intact: Map<Text, Text> }
 
 pub fn Witness.new() -> Witness { Witness { intact: inodes_by_path() } }

@@ -67,6 +67,17 @@ pub fn Tree.new(identity: Identity) -> Tree {
   Tree { folders: Map.of_pairs([(top, Folder { path: "", identity, parent: none })]) }
 }
 
+// The folders on the way down to this one, with itself and without the top.
+pub fn Tree.lineage(self, id: FolderId) -> List<FolderId> {
+  var found = List<FolderId>(), below = id
+  while @folders[below].parent is some(parent) {
+    found.push(below)
+    below = parent
+  }
+
+  found.reversed()
+}
+
 // Takes the names from an earlier run to have been on the devices where they're now seen.
 pub fn Tree.learn_devices(edit self, id: FolderId, sightings: [Sighting]) {
   require @folders.has(id)
