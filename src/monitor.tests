@@ -1873,3 +1873,36 @@ test "a name that's made after a folder above it was replaced is told once" {
     expect lines.filter_map(line => line.seq()) == [1, 2, 3, 4, 5, 6, 7]
   }
 }
+
+// Replaces an empty folder while it's in use, and makes f in the new one. Expects no report to
+// promise less than f then waits, even one that's made just before and written just after.
+fn Monitor.replace_in_use(edit self, folder: Str, area: Str) -> Text {
+  top = io.Folder.open_to_edit("m")
+  in_use = top.subfolder(folder)
+  var promised = Duration.from_ms(@delays_now()[area].worst_delay_ms), told = ""
+  top.remove(folder)
+  make_with_files("m", [folder])
+  made_at = Clock.monotonic()
+  while not told.contains("+{folder}/f") {
+    promised = min(promised, Duration.from_ms(@delays_now()[area].worst_delay_ms))
+    told = "{told} {@told_within(20ms)}".trim()
+    expect Clock.monotonic() - made_at <= promised
+  }
+
+  _ = take in_use
+  told
+}
+
+test "a pinned folder that's replaced while it's in use is told within its delay" {
+  sim.set_max_delay(0ms)
+  make_with_files("m", numbered("cold", 500) + ["work/a"])
+  var monitor = start(watches: 10, polls: 20, top: "m", pins: ["work"])
+  monitor.pass(2s)
+  area = monitor.delays_now()["work"]
+  expect area.watched == 2 and area.polled == 0 and area.worst_delay_ms < 1000
+  io.remove_tree("m/work/a")
+  expect monitor.told_within(500ms) == "-work/a/f -work/a"
+  began = Clock.monotonic()
+  expect monitor.replace_in_use("work", "work") == "-work +work +work/f"
+  expect Clock.monotonic() - began < 1s
+}
