@@ -1906,3 +1906,29 @@ test "a pinned folder that's replaced while it's in use is told within its delay
   expect monitor.replace_in_use("work", "work") == "-work +work +work/f"
   expect Clock.monotonic() - began < 1s
 }
+
+test "whichever folder is removed while it's in use, that's told within its area's delay" {
+  run_as_written()
+  sim.set_max_delay(0ms)
+  make_with_files("m", numbered("cold", 40))
+  sleep(1h)
+  names = [".", "a", "a/b"]
+  depth = each(1, 2)
+  folder = names[depth]
+  make_with_files("m", [folder])
+  sleep(1h)
+  top = io.Folder.open_to_edit("m")
+  in_use = top.subfolder(folder)
+  top.save("{folder}/f", "newest")
+  area_depth = each(0..3)
+  pins: List<Text> = [each("none", "", "a", "a/b")]
+  var monitor = start(each(0, 1, 2, 99), polls: 20, area_depth: area_depth, top: "m", pins: pins)
+  monitor.pass(3s)
+  top.remove("{folder}/f")
+  monitor.pass(each(0s, 500ms))
+  top.remove(folder)
+  if each(false, true) { top.make_folders(folder) }
+  promised = Duration.from_ms(monitor.delays_now()[names[min(depth, area_depth)]].worst_delay_ms)
+  expect monitor.told_within(promised).words().has("-{folder}")
+  _ = take in_use
+}
