@@ -88,6 +88,9 @@ None.
 - A delay counts from when a change was made, so it grows while the program is held up or behind.
 - An area with a watch has at least the delay of each folder between it and the top, since its
   watches aren't told when one of those is moved.
+- A watch isn't told when its folder is removed while in use. So an empty watched folder has at least
+  the delay of the folder above it. One that `--pin` names is checked about four times a second while
+  that folder is polled, which isn't a scan, and directly below the top it has the delay of those checks.
 - A delay leaves out unreadable folders, which are counted apart, and what's in a new folder that
   hasn't been found yet, since each level waits for its own scan. A watched folder's delay also
   leaves out what the kernel doesn't report or drops.

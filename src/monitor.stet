@@ -58,6 +58,9 @@ const longest_wait = 100ms
 // from another machine, and nor a mount. So watched folders are scanned too, this often.
 const audit_period = 1m
 
+// How often a pin's own folder is checked, while it could be removed unheard.
+const pin_check_period = 200ms
+
 type Status {
   // Every change in the folder before this time has been noticed. While the folder is watched, this
   // isn't kept up to date (see `Monitor.known_until`).
@@ -81,6 +84,7 @@ pub type Monitor {
   next_slice_at: MonotonicTime,
   next_audit_at: MonotonicTime,
   next_report_at: MonotonicTime,
+  next_pin_check_at: MonotonicTime = MonotonicTime.distant_past(),
   disk_speed: DiskSpeed = DiskSpeed(),
   awaiting_watch: Set<FolderId> = Set(),  // pinned folders that have none, the latest last
 }
@@ -310,6 +314,7 @@ fn Monitor.step(edit self) {
     @watch_pinned(deadline)
     @scan_some()
     @check_top()
+    if Clock.monotonic() >= @next_pin_check_at { @check_pins() }
   })
 
   if Clock.monotonic() >= @next_report_at { @report_delays() }
@@ -326,6 +331,26 @@ fn Monitor.step(edit self) {
 // parent finds those.
 fn Monitor.check_top(edit self) {
   if @has_gone(tree.top) { @trace_loss(tree.top) }
+}
+
+// The folder above a pin needn't be watched, so a pin's own folder may need checking as the top
+// does.
+fn Monitor.check_pins(edit self) {
+  @next_pin_check_at = Clock.monotonic() + pin_check_period
+  for pin in @settings.pins.keys() {
+    id = @tree.find(pin) else continue
+    if @may_go_unheard(id) and @has_gone(id) { @trace_loss(id) }
+  }
+}
+
+// Whether this folder could be removed while it's in use, with no watch hearing of that. One that
+// holds something has to be emptied first, which its own watch hears.
+fn Monitor.may_go_unheard(self, id: FolderId) -> Bool {
+  folder = @tree.folders[id]
+  @watches.has(id)
+    and folder.entries.stamps.is_empty()
+    and folder.parent is some(parent)
+    and @schedule.is_polled(parent)
 }
 
 fn Monitor.listen(edit self) {
@@ -781,14 +806,7 @@ fn Monitor.delays(self, now: MonotonicTime) -> Delays {
   for _, status in @statuses { longest_scan = max(longest_scan, status.scan_time) }
   margin = @settings.settle + (scan_slice + hint_slice) * 3 + longest_scan
 
-  // All the hints may be ahead of a change, and they get one slice for each slice of scans.
-  backlog = @disk_speed.time_for(@hints.size()) * ((hint_slice + scan_slice) / hint_slice)
-  for id in @watches.folders() {
-    if @schedule.is_polled(id) { continue }  // What came before its watch has to wait for a scan.
-    delay = now - @known_until(id) + @stream.with_saving(@settings.settle + backlog + margin)
-    summary.add(@tree.folders[id].path, :watched(delay))
-  }
-
+  var top_delay = 0s
   @schedule.forecast(
     now,
     @pacer.interval(),
@@ -796,10 +814,33 @@ fn Monitor.delays(self, now: MonotonicTime) -> Delays {
     (id, wait) => {
       status = @statuses[id]
       delay = now - status.known_until + @stream.with_saving(wait + margin)
+      if id == tree.top { top_delay = delay }
       coverage: Coverage = if @watches.has(id) { :watched(delay) } else { :polled(delay) }
       summary.add(@tree.folders[id].path, if status.is_unreadable { :unreadable } else { coverage })
     },
   )
+
+  // All the hints may be ahead of a change, and they get one slice for each slice of scans.
+  backlog = @disk_speed.time_for(@hints.size()) * ((hint_slice + scan_slice) / hint_slice)
+  for id in @watches.folders() {
+    if @schedule.is_polled(id) { continue }  // What came before its watch has to wait for a scan.
+    folder = @tree.folders[id]
+    var delay = now - @known_until(id) + @stream.with_saving(@settings.settle + backlog + margin)
+
+    // An area allows for each folder above it but the top. What replaces this one needs a scan too.
+    if folder.parent == tree.top and @may_go_unheard(id) {
+      is_checked = @settings.pins.has(folder.path)
+      delay = if is_checked {
+        delay + pin_check_period + longest_wait
+      } else {
+        max(delay, top_delay)
+      }
+
+      delay += extra_spacing(@pacer.interval())
+    }
+
+    summary.add(folder.path, :watched(delay))
+  }
 
   Delays { round: @schedule.rounds.number, watches: @watches.holders.size, areas: summary.sorted() }
 }

@@ -1572,9 +1572,7 @@ test "an early watch on the wrong folder doesn't hide the right one's changes" {
   expect monitor.told_within(100ms) == "+a/new/inner"
 }
 
-fn Monitor.id_of(self, path: Str) -> FolderId {
-  @tree.folders.keys().first_where(id => @tree.folders[id].path == path) else panic("it's known")
-}
+fn Monitor.id_of(self, path: Str) -> FolderId { @tree.find(path) else panic("it's known") }
 
 test "when the queue overflows, a pinned folder keeps its watch, and what was dropped is found" {
   var monitor = with_pin_and_long_rounds(watches: 2)
@@ -1884,7 +1882,11 @@ fn Monitor.replace_in_use(edit self, folder: Str, area: Str) -> Text {
   make_with_files("m", [folder])
   made_at = Clock.monotonic()
   while not told.contains("+{folder}/f") {
-    promised = min(promised, Duration.from_ms(@delays_now()[area].worst_delay_ms))
+    // Once f has been found, its line comes before any further report.
+    if not @tree.folders[@id_of(folder)].entries.stamps.has("f") {
+      promised = min(promised, Duration.from_ms(@delays_now()[area].worst_delay_ms))
+    }
+
     told = "{told} {@told_within(20ms)}".trim()
     expect Clock.monotonic() - made_at <= promised
   }

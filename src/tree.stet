@@ -67,6 +67,13 @@ pub fn Tree.new(identity: Identity) -> Tree {
   Tree { folders: Map.of_pairs([(top, Folder { path: "", identity, parent: none })]) }
 }
 
+pub fn Tree.find(self, path: Str) -> FolderId? {
+  var id = top
+  if path.is_empty() { return id }
+  for name in path.split('/') { id = try @folders[id].children.get(name) }
+  id
+}
+
 // The folders on the way down to this one, with itself and without the top.
 pub fn Tree.lineage(self, id: FolderId) -> List<FolderId> {
   var found = List<FolderId>(), below = id
