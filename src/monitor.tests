@@ -1934,3 +1934,53 @@ test "whichever folder is removed while it's in use, that's told within its area
   expect monitor.told_within(promised).words().has("-{folder}")
   _ = take in_use
 }
+
+// Stands for another program that has a folder somewhere else for just as long as it takes to ask
+// for some of the watches. If `other` is there, the two are swapped.
+type SwappingWatch { folder: Text, other: Text, calls: List<Int>, count: Int = 0 }
+
+SwappingWatch is Watch {
+  forward open, add_tree, remove, read, close
+
+  fn add(edit self, watcher: Watcher, path: Path) -> Watch.add {
+    @count += 1
+    if not @calls.has(@count) { return Watch.add(watcher, path) }
+    swap_or_move(@folder, @other)
+    answer = Watch.add(watcher, path)
+    swap_or_move(@other, @folder)
+    answer
+  }
+}
+
+fn swap_or_move(from: Str, to: Str) {
+  {
+    here = io.Folder.open_to_edit(".")
+    here.with_parent(from, (source, name) => here.with_parent(to, (target, other) => {
+      if here.exists(to) {
+        expect FileControl.swap_in(source.handle, name, target.handle, other) is :done
+      } else {
+        expect FileControl.rename_new_in(source.handle, name, target.handle, other) is :done
+      }
+    }))
+  } catch e {
+    panic("{e}")
+  }
+}
+
+test "a folder that's swapped away and back leaves none of its folders slow" {
+  sim.set_max_delay(0ms)
+  for number in 0..200 {
+    io.make_folders("m/a/{number}")
+    io.make_folders("other/{number}")
+  }
+
+  var monitor = start(watches: 1000, polls: 1000, top: "m")
+  with Watch = SwappingWatch { folder: "m/a", other: "other", calls: [3, 50, 51, 120, 199] } {
+    monitor.pass(5s)
+  }
+
+  area = monitor.delays_now()["a"]
+  expect area.watched == 201 and area.worst_delay_ms < 100
+  make_with_files("m", numbered("a", 200))
+  expect monitor.told_within(100ms).count("+") == 200
+}
