@@ -1984,3 +1984,47 @@ test "a folder that's swapped away and back leaves none of its folders slow" {
   make_with_files("m", numbered("a", 200))
   expect monitor.told_within(100ms).count("+") == 200
 }
+
+test "whatever is away while a watch is asked for, each folder then gets a watch that hears it" {
+  run_as_written()
+  sim.set_max_delay(0ms)
+  folders: List<Text> = ["a", "a/b", "a/b/c", "twin", "twin/b", "twin/b/c"]
+  make_with_files("m", folders + numbered("cold", 9))
+  make_with_files("outside", ["a/b/c"])
+  sleep(each(0s, 1h))
+  below = each("", "/b", "/b/c")
+  other = each("outside/a", "m/twin", "nowhere")
+  var meddler = SwappingWatch {
+    folder: "m/a{below}",
+    other: if other == "nowhere" { other } else { "{other}{below}" },
+    calls: List.filled_by(each(1, 6, 30), at => at + 1),
+  }
+
+  pins: List<Text> = [each("none", "", "a/b/c", "twin")]
+  var monitor = with Watch = edit meddler { start(watches: 99, top: "m", pins: pins) }
+  with Watch = edit meddler { monitor.pass(5s) }
+  expect monitor.delays_now().all((_, area) => area.polled == 0 and area.worst_delay_ms < 100)
+  _ = take_lines()
+  for folder in folders {
+    make_with_files("m", [folder])
+    expect monitor.told_within(100ms) == "~{folder}/f"
+  }
+}
+
+test "a watch that's asked for during a swap isn't relied on, when it's the only one" {
+  sim.set_max_delay(0ms)
+  make_with_files("m", numbered("cold", 99))
+  make_with_files("outside", ["m/a/b/c"])
+  sleep(1h)
+  make_with_files("m", ["a/b/c"])
+  sleep(1h)
+  folder = each("m", "m/a", "m/a/b", "m/a/b/c")
+  var monitor = with Watch = SwappingWatch { folder, other: "outside/{folder}", calls: [1, 2] } {
+    var started = start(1, polls: 20, area_depth: 3, top: "m", pins: [each("none", "a/b/c")])
+    started.pass(2s)
+    started
+  }
+
+  make_with_files("m", ["a/b/c"])
+  expect monitor.told_within(100ms) == "~a/b/c/f"
+}
