@@ -83,6 +83,10 @@ None.
   one extra scan in four. That finds what the kernel doesn't report, such as a write through a memory
   map, another hard link or NFS.
 - If the system refuses a watch, the folder is polled, and the system is asked again within a minute.
+- A watch is in doubt if a folder on its path, and that one's parent, both changed from 20 ms before it
+  was asked for, since that's how a move looks. On a disk that keeps whole seconds it's `--settle`. The
+  folder then counts as watched, with the delay of a polled one. It's asked for again at each scan, and
+  has an extra one after 0.1 s, 0.2 s and so on. With watches, a run waits 20 ms before its inventory.
 - If the kernel's queue overflows, pinned folders keep their watches and are scanned again. All the
   other watches are dropped, and then earned again by scans.
 - A delay counts from when a change was made, so it grows while the program is held up or behind.

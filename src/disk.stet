@@ -1,7 +1,7 @@
 // Looks at the real tree. No link below the top is followed, and no file is opened.
 import file_details
 import io
-import system { FsError }
+import system { FileTime, FsError }
 import unicode
 import unix { Metadata }
 import ./entries { Identity, Stamp }
@@ -153,7 +153,7 @@ pub fn scan(
       none => findings.sightings.any(seen => seen.stamp != folder.entries.stamps.get(seen.name))
     }
 
-    if has_news and not is_in_place(top, known, id) { :gone } else { :found(findings) }
+    if has_news and not is_in_place(top, known, id, _ => false) { :gone } else { :found(findings) }
   })
 }
 
@@ -167,7 +167,7 @@ pub fn check(top: Path, known: Tree, id: FolderId, names: [Text], left_out: Left
 
   look_in(top, known.folders[id], opened => {
     findings = examine(opened, names, left_out)
-    if is_in_place(top, known, id) { :found(findings) } else { :gone }
+    if is_in_place(top, known, id, _ => false) { :found(findings) } else { :gone }
   })
 }
 
@@ -189,17 +189,46 @@ fn look_in(top: Path, folder: Folder, find: fn(io.Folder) -> Look fails io.Error
   }
 }
 
-// Whether each folder on the way down to this one is the one that's known there. A folder can be at
-// its old path inside a new one, and what it has gained then belongs under that. This is asked
-// after a look, so that it covers all that the look saw.
-fn is_in_place(top: Path, known: Tree, id: FolderId) -> Bool {
+// The times on files are at most this far behind the clock, unless a disk keeps only whole seconds.
+pub const tick = 20ms
+
+// Whether the folder's path has surely led to it all the time since `asked_at`. A folder that was
+// moved away and back shows it in its own times and in its parent's. So do two that are just busy.
+pub fn has_stayed(
+  top: Path,
+  known: Tree,
+  id: FolderId,
+  asked_at: Moment,
+  settle: Duration,
+) -> Bool {
+  is_in_place(top, known, id, time => {
+    lag = if time.subsecond_nanos == 0 { max(settle, tick) } else { tick }
+    asked_at - lag < time.moment() <= Clock.now() + lag
+  }) catch _ {
+    false
+  }
+}
+
+// Whether each folder on the way down to this one is the one that's known there, with no recent
+// sign of a move. A folder can be at its old path inside a new one, and what it has gained then
+// belongs under that. So a look asks this last, to cover all that it saw.
+fn is_in_place(top: Path, known: Tree, id: FolderId, is_recent: fn(FileTime) -> Bool) -> Bool {
   var opened = io.Folder.open_to_read(top), walked = 0
-  if not is_same(known.folders[tree.top], file_details.metadata_of(opened)) { return false }
+  of_top = file_details.metadata_of(opened)
+  if not is_same(known.folders[tree.top], of_top) { return false }
+
+  // The top's parent is out of reach, but a move sets only one of a folder's two times.
+  if is_recent(of_top.changed) and of_top.changed != of_top.modified { return false }
   for level in known.lineage(id) {
     folder = known.folders[level]
     rest = folder.path[walked..]
     metadata = file_details.metadata_in(opened, rest) else return false
     if not is_same(folder, metadata) { return false }
+    if is_recent(metadata.changed) {
+      is_parent_open = not rest.has('/')
+      if not is_parent_open or is_recent(file_details.metadata_of(opened).changed) { return false }
+    }
+
     if level == id { break }
 
     // A folder that can't be opened may still be passed through.

@@ -5,7 +5,8 @@
 // A folder that loses its watch is polled again at once.
 //
 // A pinned folder doesn't wait for a scan to get its watch. It's then both watched and polled,
-// until a scan has seen all of it.
+// until a scan has seen all of it. So is a folder whose watch may have landed on another, because
+// its path was changing when that was asked for.
 import tasks
 import ./areas { Areas, Coverage }
 import ./disk { Findings, LeftOut, Look }
@@ -61,12 +62,19 @@ const audit_period = 1m
 // How often a pin's own folder is checked, while it could be removed unheard.
 const pin_check_period = 200ms
 
+// A watch that's in doubt is asked for again after this long, and then after twice as long each
+// time.
+const first_retry = 100ms
+
+type Retry { at: MonotonicTime, wait: Duration }
+
 type Status {
   // Every change in the folder before this time has been noticed. While the folder is watched, this
   // isn't kept up to date (see `Monitor.known_until`).
   known_until: MonotonicTime,
   scan_time: Duration = 0s,  // how long its last scan took
   is_unreadable: Bool = false,
+  retry: Retry? = none,  // while the kernel's last answer about its watch is in doubt
 }
 
 pub type Monitor {
@@ -101,6 +109,8 @@ pub fn Monitor.start(top: Path, settings: Settings) -> Monitor {
   // The state is only saved over once it has been read, or found to be empty.
   claim before Stream.catch_up(_, _) { settings.state is none or Journal.load returned _ }
 
+  // Otherwise a tree that has only just been made would look as if it were being moved.
+  if settings.watches > 0 { _ = tasks.sleep(disk.tick) }
   now = Clock.monotonic()
   identity = disk.identify(top)
   var left_out = LeftOut { names: settings.skip }
@@ -201,7 +211,11 @@ fn take_inventory(
     // A pinned folder is watched from here on, so it needs no scan out of the allowance.
     is_pinned = is_under_pin(survey.known.folders[id], settings, survey.scores)
     if is_pinned {
-      _ = watches.add(id, disk.path_of(top, survey.known.folders[id]))
+      asked_at = Clock.now()
+      if watches.add(id, disk.path_of(top, survey.known.folders[id]))
+          and not disk.has_stayed(top, survey.known, id, asked_at, settings.settle) {
+        watches.remove(id)
+      }
     }
 
     began = Clock.monotonic()
@@ -542,12 +556,14 @@ fn Monitor.scan(edit self, id: FolderId) {
       and last Watches.has(_, id) returned true
   }
 
-  // A watch that a polled folder already had isn't relied on.
+  // A watch that a polled folder already had isn't relied on, and nor is one that's in doubt.
   claim before Schedule.stop_polling(_, _) {
-    not (old @schedule).is_polled(id) or Watches.add(_, id, _) returned true
+    not (old @schedule).is_polled(id)
+      or (Watches.add(_, id, _) returned true and disk.has_stayed(_, _, id, _, _) returned true)
   }
 
-  @watch_for_scan(id)
+  last_retry = @statuses[id].retry.take()
+  is_sure = @watch_for_scan(id)
   began = Clock.monotonic()
   look = disk.scan(@top, @tree, id, @left_out)
   @absorb(id, look)
@@ -556,23 +572,46 @@ fn Monitor.scan(edit self, id: FolderId) {
     @statuses[id] = Status { known_until: began, scan_time }
     @disk_speed.note(scan_time, sightings.size)
     @scores.mark_scanned(id)
-    if @watches.has(id) { return @schedule.stop_polling(id) }
-    if @watches.was_refused(id) { return }
+    if is_sure and @watches.has(id) { return @schedule.stop_polling(id) }
+    if is_sure and @watches.was_refused(id) { return }
   }
 
+  if not is_sure and @tree.folders.has(id) { @plan_retry(id, last_retry) }
   @await_watch(id)
 }
 
-// A watch that came early is taken afresh, since its path may then have led to another folder.
-fn Monitor.watch_for_scan(edit self, id: FolderId) {
+// The watch, or the refusal, may have been another folder's.
+fn Monitor.plan_retry(edit self, id: FolderId, last_retry: Retry?) {
+  wait = if last_retry is some(retry) { retry.wait * 2 } else { first_retry }
+  @statuses[id].retry = Retry { at: Clock.monotonic() + wait, wait }
+  @schedule.set_trial(id, @next_trial_scan(id))
+  @watches.forget_refusal(id)
+}
+
+// A watch that came early or is in doubt is taken afresh, since its path may then have led to
+// another folder. Returns false if that may be so this time too.
+fn Monitor.watch_for_scan(edit self, id: FolderId) -> Bool {
   claim identical(@tree, old @tree)
   claim before Watches.add(_, watched, _) { watched == id }
-  claim if (old @schedule).is_polled(id) and @watches.has(id) {
-    Watches.add(_, id, _) returned true
+  claim if result and (old @schedule).is_polled(id) and @watches.has(id) {
+    Watches.add(_, id, _) returned true and disk.has_stayed(_, _, id, _, _) returned true
   }
 
-  if @schedule.is_polled(id) { @unwatch(id) }
-  if @deserves_watch(id) { @watch(id) }
+  // The path is vouched for from before the watch was asked for until after.
+  claim before Watches.add(_, _, _) { Clock.now called and disk.has_stayed never called }
+  claim before disk.has_stayed(_, _, _, time, _) {
+    every Clock.now returned now { time == now }
+  }
+
+  if @schedule.is_polled(id) and @watches.has(id) {
+    @watches.remove(id)
+    @scores.mark_unwatched(id)
+  }
+
+  if not @deserves_watch(id) { return true }
+  asked_at = Clock.now()
+  @watch(id)
+  disk.has_stayed(@top, @tree, id, asked_at, @settings.settle)
 }
 
 // Has `watch_pinned` try a folder, if it's pinned and has no watch. A refusal may only have meant
@@ -769,6 +808,7 @@ fn Monitor.record(edit self, id: FolderId, findings: Findings) {
 }
 
 fn Monitor.next_trial_scan(self, id: FolderId) -> MonotonicTime? {
+  if @statuses[id].retry is some(retry) { return retry.at }
   if not @could_watch(id) { return none }
   @scores.next_look(id, Clock.monotonic(), extra_spacing(@statuses[id].scan_time))
 }

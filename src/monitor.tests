@@ -1015,7 +1015,8 @@ fn Monitor.tell(edit self, edit follower: Reader, edit witness: Witness) -> Bool
   for id, folder in @tree.folders {
     is_pinned = @settings.pins.any(pin => pin == "" or "{folder.path}/".starts_with("{pin}/"))
     expect @scores.is_pinned(id) == is_pinned
-    expect @watches.has(id) != @schedule.is_polled(id) or (is_pinned and @watches.has(id))
+    may_be_both = is_pinned or @statuses[id].retry is not none
+    expect @watches.has(id) != @schedule.is_polled(id) or (may_be_both and @watches.has(id))
   }
 
   expect Set.of(@statuses.keys()) == Set.of(@tree.folders.keys())
@@ -2003,6 +2004,7 @@ test "whatever is away while a watch is asked for, each folder then gets a watch
   pins: List<Text> = [each("none", "", "a/b/c", "twin")]
   var monitor = with Watch = edit meddler { start(watches: 99, top: "m", pins: pins) }
   with Watch = edit meddler { monitor.pass(5s) }
+  monitor.pass(2s)  // The meddling may have gone on until now.
   expect monitor.delays_now().all((_, area) => area.polled == 0 and area.worst_delay_ms < 100)
   _ = take_lines()
   for folder in folders {
@@ -2027,4 +2029,24 @@ test "a watch that's asked for during a swap isn't relied on, when it's the only
 
   make_with_files("m", ["a/b/c"])
   expect monitor.told_within(100ms) == "~a/b/c/f"
+}
+
+test "a watch below folders that never rest costs few scans, and is relied on once they do" {
+  sim.set_max_delay(0ms)
+  make_with_files("m", ["a/b"])
+  var monitor = start(watches: 9, polls: 1000, top: "m", pins: [each("none", "a")])
+  monitor.pass(3s)
+  io.make_folders("m/a/b/new")
+  listings = Fs.list.calls.size
+  for count in 0..500 {
+    for folder in ["a", "a/b"] { io.Folder.open_to_edit("m").save("{folder}/f", "{count}") }
+    monitor.pass(10ms)
+  }
+
+  expect monitor.is_watching("a/b/new") and Fs.list.calls.size - listings <= 10
+  _ = monitor.told_within(100ms)
+  make_with_files("m", ["a/b/new"])
+  expect monitor.told_within(100ms) == "+a/b/new/f"
+  monitor.pass(1s)
+  expect monitor.delays_now()["a"] is areas.Area { watched: 3, worst_delay_ms: 0..100, .. }
 }
