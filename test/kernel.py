@@ -66,6 +66,7 @@ class Run:
             event, path = line["event"], line.get("path")
             if event == "delays":
                 self.reports.append(line)
+            if event in ("delays", "caught_up"):
                 continue
             if event == "unreadable" or (path in self.known) == (event == "created"):
                 self.faults.append(line)
