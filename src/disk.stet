@@ -105,8 +105,8 @@ pub fn path_of(top: Path, folder: Folder) -> Path {
   top.inside(folder.path) else panic("a folder's path is made of names from listings")
 }
 
-// Looks at every name in a folder, apart from those that are left out. An inventory gives a time
-// `since` which the folders above have all been looked at.
+// Looks at every name in a folder, apart from those that are left out. An inventory, to which
+// every name is new, gives the time when it began: only a folder that has changed `since` has news.
 pub fn scan(
   top: Path,
   known: Tree,
@@ -132,29 +132,51 @@ pub fn scan(
     }
 
   folder = known.folders[id]
-  look_in(top, folder, opened => {
-    var names = Set.of(opened.list_names().filter(name => not left_out.names.has(name)))
-    unlisted = folder.entries.stamps.keys().filter(name => not names.has(name))
-
-    // A listing may leave out a name that's being replaced, so such names are examined too.
-    var findings = examine(opened, unlisted + names.keys(), left_out)
-
-    // But on a disk that ignores case, a file still answers to the name that it was renamed from.
-    if findings.sightings.any(seen => seen.stamp is not none and not names.has(seen.name)) {
-      names.extend(opened.list_names())
-      for edit seen in findings.sightings {
-        if not names.has(seen.name) { seen.stamp = none }
-      }
-    }
-
-    // Most scans have nothing new to place, and are spared the walk.
+  var has_news = false
+  look = look_in(top, folder, opened => {
+    findings = examine_all(opened, folder, left_out)
     has_news = match since {
       some(time) => file_details.metadata_of(opened).changed.moment() >= time
       none => findings.sightings.any(seen => seen.stamp != folder.entries.stamps.get(seen.name))
     }
 
-    if has_news and not is_in_place(top, known, id, _ => false) { :gone } else { :found(findings) }
+    findings
   })
+
+  // Most scans find nothing new, and are spared the walk from the top.
+  if has_news { confirm(top, known, id, look) } else { look }
+}
+
+fn examine_all(opened: io.Folder, folder: Folder, left_out: LeftOut) -> Findings {
+  claim if succeeds {
+    has_no_name_twice(result.sightings) and result.leaves_out(left_out)
+  }
+
+  claim if succeeds {
+    every name, _ in folder.entries.stamps { result.covers(name) }
+  }
+
+  claim if succeeds {
+    any io.Folder.list_names(_, _) returned listed {
+      every name in listed { left_out.names.has(name) or result.covers(name) }
+    }
+  }
+
+  var names = Set.of(opened.list_names().filter(name => not left_out.names.has(name)))
+  unlisted = folder.entries.stamps.keys().filter(name => not names.has(name))
+
+  // A listing may leave out a name that's being replaced, so such names are examined too.
+  var findings = examine(opened, unlisted + names.keys(), left_out)
+
+  // But on a disk that ignores case, a file still answers to the name that it was renamed from.
+  if findings.sightings.any(seen => seen.stamp is not none and not names.has(seen.name)) {
+    names.extend(opened.list_names())
+    for edit seen in findings.sightings {
+      if not names.has(seen.name) { seen.stamp = none }
+    }
+  }
+
+  findings
 }
 
 // Looks at just these names.
@@ -165,15 +187,13 @@ pub fn check(top: Path, known: Tree, id: FolderId, names: [Text], left_out: Left
   claim result.leaves_out(left_out)
   claim every name in names { result.covers(name) }
 
-  look_in(top, known.folders[id], opened => {
-    findings = examine(opened, names, left_out)
-    if is_in_place(top, known, id, _ => false) { :found(findings) } else { :gone }
-  })
+  look = look_in(top, known.folders[id], opened => examine(opened, names, left_out))
+  if look is :gone { look } else { confirm(top, known, id, look) }
 }
 
 // The top is opened again each time. A handle that was kept would follow it if it moved, and would
 // stop its disk from being unmounted.
-fn look_in(top: Path, folder: Folder, find: fn(io.Folder) -> Look fails io.Error) -> Look {
+fn look_in(top: Path, folder: Folder, find: fn(io.Folder) -> Findings fails io.Error) -> Look {
   {
     opened_top = io.Folder.open_to_read(top)
     opened = if folder.path.is_empty() { opened_top } else { opened_top.subfolder(folder.path) }
@@ -182,11 +202,26 @@ fn look_in(top: Path, folder: Folder, find: fn(io.Folder) -> Look fails io.Error
 
     // A removed folder can still be opened as ".". It has no links, but some disks never count any.
     if metadata.links == 0 and has_no_path(top) { return :gone }
-    find(opened)
+    :found(find(opened))
   } catch e {
-    if e.reason is :missing | :not_folder | :link { return :gone }
-    :found(Findings { problem: e.reason })
+    failed_look(e.reason)
   }
+}
+
+fn failed_look(reason: FsError) -> Look {
+  if reason is :missing | :not_folder | :link { return :gone }
+  :found(Findings { problem: reason })
+}
+
+// A folder can be at its old path inside a new one, and what it has gained then belongs under that.
+// So the folders above it are checked, and after the look, to cover all that it saw.
+fn confirm(top: Path, known: Tree, id: FolderId, take look: Look) -> Look {
+  claim identical(result, look)
+    or result is :gone
+    or (result is :found(Findings { sightings, problem: some(_) }) and sightings.is_empty())
+
+  is_there = is_in_place(top, known, id, _ => false) catch e { return failed_look(e.reason) }
+  if is_there { look } else { :gone }
 }
 
 // The times on files are at most this far behind the clock, unless a disk keeps only whole seconds.
@@ -210,8 +245,7 @@ pub fn has_stayed(
 }
 
 // Whether each folder on the way down to this one is the one that's known there, with no recent
-// sign of a move. A folder can be at its old path inside a new one, and what it has gained then
-// belongs under that. So a look asks this last, to cover all that it saw.
+// sign of a move.
 fn is_in_place(top: Path, known: Tree, id: FolderId, is_recent: fn(FileTime) -> Bool) -> Bool {
   var opened = io.Folder.open_to_read(top), walked = 0
   of_top = file_details.metadata_of(opened)

@@ -550,10 +550,9 @@ fn Monitor.scan(edit self, id: FolderId) {
   claim before Watches.add(_, watched, _) { watched == id and disk.scan never called }
 
   // Polling stops only for a watched folder, and only once all of it has been seen.
+  claim never uses Schedule.stop_polling except [Monitor.rely_on_watch]
   claim before Schedule.stop_polling(_, left) {
-    left == id
-      and last disk.scan returned :found(Findings { problem: none, .. })
-      and last Watches.has(_, id) returned true
+    left == id and last disk.scan returned :found(Findings { problem: none, .. })
   }
 
   // A watch that a polled folder already had isn't relied on, and nor is one that's in doubt.
@@ -562,30 +561,26 @@ fn Monitor.scan(edit self, id: FolderId) {
       or (Watches.add(_, id, _) returned true and disk.has_stayed(_, _, id, _, _) returned true)
   }
 
-  last_retry = @statuses[id].retry.take()
   is_sure = @watch_for_scan(id)
   began = Clock.monotonic()
   look = disk.scan(@top, @tree, id, @left_out)
   @absorb(id, look)
   if look is :found(Findings { problem: none, sightings }) {
     scan_time = Clock.monotonic() - began
-    @statuses[id] = Status { known_until: began, scan_time }
+    @statuses[id] = Status { known_until: began, scan_time, retry: @statuses[id].retry }
     @disk_speed.note(scan_time, sightings.size)
     @scores.mark_scanned(id)
-    if is_sure and @watches.has(id) { return @schedule.stop_polling(id) }
-    if is_sure and @watches.was_refused(id) { return }
+    if is_sure and @watches.has(id) { return @rely_on_watch(id) }
+    if @watches.was_refused(id) { return }
   }
 
-  if not is_sure and @tree.folders.has(id) { @plan_retry(id, last_retry) }
   @await_watch(id)
 }
 
-// The watch, or the refusal, may have been another folder's.
-fn Monitor.plan_retry(edit self, id: FolderId, last_retry: Retry?) {
-  wait = if last_retry is some(retry) { retry.wait * 2 } else { first_retry }
-  @statuses[id].retry = Retry { at: Clock.monotonic() + wait, wait }
-  @schedule.set_trial(id, @next_trial_scan(id))
-  @watches.forget_refusal(id)
+fn Monitor.rely_on_watch(edit self, id: FolderId) {
+  proved require @watches.has(id)
+
+  @schedule.stop_polling(id)
 }
 
 // A watch that came early or is in doubt is taken afresh, since its path may then have led to
@@ -608,10 +603,19 @@ fn Monitor.watch_for_scan(edit self, id: FolderId) -> Bool {
     @scores.mark_unwatched(id)
   }
 
+  last_retry = @statuses[id].retry.take()
   if not @deserves_watch(id) { return true }
   asked_at = Clock.now()
   @watch(id)
-  disk.has_stayed(@top, @tree, id, asked_at, @settings.settle)
+  if disk.has_stayed(@top, @tree, id, asked_at, @settings.settle) { return true }
+
+  // The watch, or the refusal, may be another folder's.
+  wait = if last_retry is some(retry) { retry.wait * 2 } else { first_retry }
+  at = Clock.monotonic() + wait
+  @statuses[id].retry = Retry { at, wait }
+  @schedule.set_trial(id, at)
+  @watches.forget_refusal(id)
+  false
 }
 
 // Has `watch_pinned` try a folder, if it's pinned and has no watch. A refusal may only have meant
