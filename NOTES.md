@@ -12,9 +12,9 @@ None.
 5. Every unwatched folder gets one turn in each round, however many others are busy, and however busy.
 6. The watches follow my work: a busy folder gets one, and an idle folder gives its own up. A folder
    that I keep working in takes the watch of a much quieter one, even if a round outlasts the half-life.
-   It gets its watch as quickly whether or not it was moved.
-   But when a folder can't be scanned often enough to win a watch, the rounds keep their share. And
-   pins come first: a pinned folder needn't earn its watch, and the others compete for what's left.
+   It gets its watch as quickly whether or not it was moved. But when a folder can't be scanned often
+   enough to win a watch, the rounds keep their share. And pins come first: a pinned folder needn't earn
+   a watch that no other pinned one has, and the others compete for what's left.
 7. A report forecasts how long a change that I made before it will take to reach me, for each area, from
    the work seen so far. The change comes within that delay, unless a sudden flood outruns it, or it's
    in a new folder that hasn't been found yet. The delays cover any time spent on saving.
@@ -60,15 +60,16 @@ None.
 - A pinned folder gets its watch in the inventory, or when it's found, without waiting for a scan. It
   takes a free one, or else that of the lowest-scoring folder that isn't pinned. If it has to wait, it
   gets the next that comes free. While it can't be read, or the system refuses it, it's polled.
-- With more pinned folders than watches, the allowance wins and the rest are polled. At `ready` the
-  watches are shared out by the scores. After that, one takes another's watch only if it has earned three
-  points since its first scan of the run, and has over twice its score. A scan that fails isn't the first.
+- With more pinned folders than watches, they're shared out by the starting scores before `ready`. The
+  three seconds that one then needs to take another's watch are three points, earned at any time after
+  its first whole scan of the run.
 - If a mount gives a folder two paths, just one has the watch, and that's a pinned one if either is.
 - A pinned folder that has its watch but hasn't had its scan counts as watched, with the delay of a
   polled folder.
 - A folder earns a point for each second in which it's seen to change. At the start it has one point,
   dated by its newest file. A new folder has one point.
 - A polled folder takes a free watch, or the lowest-scoring folder's if its own score is over twice that.
+  A folder that has been moved counts as new.
 - A polled folder that's seen to change goes on trial for a watch. It has an extra scan a second after
   each point, and then after 2 s, 4 s and so on. The trial ends when the folder has been quiet for too
   long to win, which is at most a half-life, or a second if that's more. With no watch that it
@@ -92,9 +93,9 @@ None.
 - A delay counts from when a change was made, so it grows while the program is held up or behind.
 - An area with a watch has at least the delay of each folder between it and the top, since its
   watches aren't told when one of those is moved.
-- A watch isn't told when its folder is removed while in use. So an empty watched folder has at least
-  the delay of the folder above it. One that `--pin` names is checked about four times a second while
-  that folder is polled, which isn't a scan, and directly below the top it has the delay of those checks.
+- A watch isn't told when its folder is removed while in use. So an empty watched folder in a polled one
+  has at least that one's delay. If `--pin` names it, it's checked about four times a second, which isn't
+  a scan, and directly below the top its delay allows for those checks in place of the top's turn.
 - A delay leaves out unreadable folders, which are counted apart, and what's in a new folder that
   hasn't been found yet, since each level waits for its own scan. A watched folder's delay also
   leaves out what the kernel doesn't report or drops.

@@ -44,9 +44,16 @@ changes that it has found, however long the reader takes, and ends by that signa
 to stop waiting.
 
 On one machine, 300,000 folders with 1.2 million files took 7 s to list and 380 MB to hold, and
-polling them at the default rate took 5% of a core. It has two limits:
+polling them at the default rate took 5% of a core. It has these limits:
 
-- A write through another hard link may take about a minute to be told in a watched folder.
+- A write through a memory map or another hard link may take about a minute to be told in a watched
+  folder.
+- A folder that's huge or slow to list holds up all the others, even pinned ones, and a change may then
+  miss its forecast.
+- A kill can leave half a line in a full pipe, so each run should get a fresh pipe.
+- A folder that's moved away and back just as a watch is asked for is noticed by its times. That can
+  fail on a disk with a clock of its own, and for the top or a folder above it. Changes below it may
+  then take about a minute.
 - A tree thousands of levels deep is slow. A chain of 3,000 folders took 83 s to list.
 
 ## Pinning where you work
@@ -65,8 +72,10 @@ remember pins.
   pinned, and one that's moved away no longer is. The folders above it aren't pinned, so it may take a
   round to find that it has appeared, or that one of those was moved.
 - **Pins count toward `--watches`.** If there are more pinned folders than watches, they take all the
-  watches and compete for them by their scores, and the rest are polled. `delays` then shows polled
-  folders in a pinned area, so raise `--watches` or pin less.
+  watches, and the rest are polled. `delays` then shows polled folders in a pinned area, so raise
+  `--watches` or pin less.
+- **An install doesn't take your sources' watches.** One pinned folder takes another's only if it has been
+  seen to change in three different seconds since its first scan, and has over twice the other's score.
 - **What a watch missed waits for a scan,** which counts toward `--polls`. That's what was already in a
   new folder, and what the kernel dropped in a flood.
 
@@ -103,7 +112,9 @@ it (src/entries.stet). A kernel event just says where to look, so it doesn't mat
 or a scan gets there first. A folder gets its watch just before a scan, and rejoins the rotation as
 soon as it loses it. A polled folder that changes has extra scans while it keeps changing, so that it
 can earn a watch (src/trials.stet). A pinned folder may get its watch sooner, or keep it through an
-overflow, and is then polled as well until it's scanned. src/monitor.stet has the loop that ties this
+overflow, and is then polled as well until it's scanned. So is any folder whose path may have been
+changing when its watch was asked for, until that has been asked for again. A look that has news checks
+that no folder above it was replaced (src/disk.stet). src/monitor.stet has the loop that ties this
 together.
 
 With `--state`, a change is added to a journal before its line is written, and marked as told afterward
@@ -121,19 +132,20 @@ The inventory is the first pass over the tree, before `ready`. That it finds eve
 - **Scans.** After the inventory, no more than `--polls` scans begin in any second, and nothing else
   lists a folder. A scan lists its one folder at most twice.
 - **Coverage.** Every folder that has been found, and not reported as removed, has a watch or is polled.
-  No other folder does. That its watch is on the right folder isn't proved, and a rare race breaks it:
-  changes there then take up to a minute (see REVIEWS.md).
+  No other folder does. That its watch is on the right folder is only tested.
 - **Rounds.** A round begins with every polled folder in it. Each gets one turn, and is scanned then if
   it's still polled. Other work can add at most a third to a round's number of scans. Once a round is
   over and a second old, the next scan begins another. That the scans keep coming is only tested.
 - **Switching.** After the inventory, a folder stops being polled only if it got a watch just before a
-  scan, and that scan didn't fail. A watch is given up once it's known to have ended, or its folder is
-  found to be unreadable. When it hears that the kernel's queue has overflowed, every folder is polled
-  again. A name that a watch mentions is kept until it's looked at, unless it's skipped. That the look
-  comes, and that the kernel's events are read rightly, is only tested.
-- **Pins.** The step that gives a watch to a folder that isn't pinned takes none from a pinned one. Nor
-  does the step that handles an overflow. That the right folders are pinned, get their watches and keep
-  them at all other times is only tested.
+  scan, a check of its path then found no sign of a move, and that scan didn't fail. A watch is given up
+  once it's known to have ended, or its folder is found to be unreadable. When it hears that the kernel's
+  queue has overflowed, every folder is polled again. A name that a watch mentions is kept until it's
+  looked at, unless it's skipped. That the look comes, that the check sees a move, and that the kernel's
+  events are read rightly, is only tested.
+- **Pins.** The step that gives a folder a watch takes one from a pinned folder only if that was found
+  to have left its path, or the taker is pinned too and has three busy seconds counted. The step that
+  handles an overflow takes none. That those seconds are counted rightly, and that the right folders are
+  pinned, get their watches and keep them at all other times, is only tested.
 - **Changes.** A scan passes over no name that was known or listed, unless it's left out, the scan fails
   or the folder has gone. What it finds is compared with what was last reported, and is remembered. Each
   difference gets a line with the right path, action and kind, and so does all that was below a folder
@@ -158,6 +170,9 @@ The inventory is the first pass over the tree, before `ready`. That it finds eve
   other tests cut the power at each write and damage each byte of a small state. test/state.py tries
   100 real kills under churn, a paused reader, and 100,000 folders. The refusals, the size of DIR and
   new device numbers are only tested too, the last on the fake disk alone.
+- That no removal is told that didn't happen, and that a folder gets a watch that hears it after a move
+  or a swap. Other tests remove each folder while it's in use. test/moves.py tries those on the real
+  kernel, and an install in a pin.
 - Leaving the log and DIR out. That a look sees nothing of what it's told to leave out is proved, but
   not that these are the right files.
 - That a signal waits for a slow reader, and stops waiting if it leaves or at a further Ctrl-C.

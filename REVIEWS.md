@@ -47,7 +47,7 @@ beside a pin, resuming with 800,400 changes, removing 100,000 pinned folders, an
 Not tried: mounts, NFS, a power cut and the system's own watch limit.
 
 ### Bugs
-It has one, which is open. It takes a narrow race, and the changes are late and not lost.
+It had one, which has since been mended. It took a narrow race, and the changes were late and not lost.
 
 1. **A watch can land on the wrong folder and stay there, while `delays` promises 87 ms.**
    - **Input.** Make the folders `t/a/0` to `t/a/199` and `other/0` to `other/199`, and run
@@ -63,7 +63,8 @@ It has one, which is open. It takes a narrow race, and the changes are late and 
      churn left two new folders untold for the 12 s that it waited, which is probably the same bug.
 
 ### For the owner to decide
-README.md or NOTES.md allows or names most of these.
+README.md or NOTES.md allows or names most of these. The owner has since had 1 and 2 mended, and let
+the rest stand.
 
 1. **An install inside a pin takes the watches from the sources.** With `--pin app` and the defaults, in
    a tree of 20,000 folders, 3,000 folders were made in `app/node_modules`. Edits in `app/src`, idle for
@@ -94,10 +95,11 @@ names, 15 ways to change a file, a moved working folder, paths of 10,000 bytes, 
 eight runs started at once on one DIR, and output to a terminal, a socket, a non-blocking pipe and a
 full or closed file. Five minutes of churn gave 885,000 lines in 4 MB of memory. None of these lost a
 change. The system's watch limit was imitated by refusing the call, and pins and recovery were right.
-Not tried: making or removing a mount, NFS and a power cut. The first review's bug is still open.
+Not tried: making or removing a mount, NFS and a power cut.
 
 ### Bugs, worst first
-Both are open. In each, the changes are late and not lost.
+In each, the changes are late and not lost. The first has since been mended, as has the first review's.
+The owner has let the second stand, with the findings below, and README.md gives it as a limit.
 
 1. **Moving the folder that I'm working in costs it its watch for a minute or more, however busy it is.**
    - **Input.** `t` has 100,000 folders with an old file in each, and the new files `new/x` and
