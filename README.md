@@ -142,10 +142,10 @@ The inventory is the first pass over the tree, before `ready`. That it finds eve
   queue has overflowed, every folder is polled again. A name that a watch mentions is kept until it's
   looked at, unless it's skipped. That the look comes, that the check sees a move, and that the kernel's
   events are read rightly, is only tested.
-- **Pins.** The step that gives a folder a watch takes one from a pinned folder only if that was found
-  to have left its path, or the taker is pinned too and has three busy seconds counted. The step that
-  handles an overflow takes none. That those seconds are counted rightly, and that the right folders are
-  pinned, get their watches and keep them at all other times, is only tested.
+- **Pins.** After `ready`, the step that gives a folder a watch takes one from a pinned folder only if that
+  was found to have left its path, or the taker is pinned too and has three busy seconds counted. The
+  step that handles an overflow takes none. That those seconds are counted rightly, and that the right
+  folders are pinned, get their watches and keep them at all other times, is only tested.
 - **Changes.** A scan passes over no name that was known or listed, unless it's left out, the scan fails
   or the folder has gone. What it finds is compared with what was last reported, and is remembered. Each
   difference gets a line with the right path, action and kind, and so does all that was below a folder

@@ -163,14 +163,14 @@ pub fn Monitor.start(top: Path, settings: Settings) -> Monitor {
   monitor
 }
 
-// The inventory gives pinned folders their watches in the order that it finds them. If there were
-// too few, those that were written last take them now, while nobody has been told `ready`.
+// The inventory gives pinned folders their watches in the order that it finds them, and keeps none
+// that's in doubt. The rest get theirs now, while nobody has been told `ready`. If there are too
+// few, those that were written last win.
 fn Monitor.share_out(edit self, ranked: [FolderId]) {
   for id in ranked {
-    if @watches.has_room() or not @scores.is_pinned(id) { return }
+    if not @scores.is_pinned(id) { return }
     if not @could_watch(id) { continue }
-    weakest = @scores.outscored_by(id) else return
-    @unwatch(weakest)
+    if not @watches.has_room() { @unwatch(@scores.outscored_by(id) else return) }
     @watch_early(id)
   }
 }

@@ -2050,3 +2050,14 @@ test "a watch below folders that never rest costs few scans, and is relied on on
   monitor.pass(1s)
   expect monitor.delays_now()["a"] is areas.Area { watched: 3, worst_delay_ms: 0..100, .. }
 }
+
+test "a pinned folder whose watch is in doubt in the inventory still has one at ready" {
+  var monitor = with Watch = SwappingWatch { folder: "t/a", other: "t/c", calls: [1] } {
+    start(watches: 9, pins: ["a"])
+  }
+
+  expect monitor.watched() == "a a/deep"
+  monitor.pass(1s)
+  io.make_folders("t/a/new")
+  expect monitor.told_within(100ms) == "+a/new"
+}
