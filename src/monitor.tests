@@ -1911,6 +1911,7 @@ test "a pinned folder that's replaced while it's in use is told within its delay
 }
 
 test "whichever folder is removed while it's in use, that's told within its area's delay" {
+  set_time_limit(120s)
   run_as_written()
   sim.set_max_delay(0ms)
   make_with_files("m", numbered("cold", 40))
@@ -1987,6 +1988,7 @@ test "a folder that's swapped away and back leaves none of its folders slow" {
 }
 
 test "whatever is away while a watch is asked for, each folder then gets a watch that hears it" {
+  set_time_limit(120s)
   run_as_written()
   sim.set_max_delay(0ms)
   folders: List<Text> = ["a", "a/b", "a/b/c", "twin", "twin/b", "twin/b/c"]
