@@ -2063,3 +2063,17 @@ test "a pinned folder whose watch is in doubt in the inventory still has one at 
   io.make_folders("t/a/new")
   expect monitor.told_within(100ms) == "+a/new"
 }
+
+test "on a disk that ignores case, two quick renames don't leave the first name behind" {
+  Fs.ignores_case = true
+  io.save("t/b/née", "")
+  var monitor = start(watches: each(3, 99)), follower = LateReader()
+  monitor.pass(1s)
+  io.rename("t/b/née", "t/b/other")
+  monitor.pass(1ms * each(15..35))
+  sleep(each(0s, 10ms))
+  io.rename("t/b/other", "t/b/Née")
+  monitor.pass(3s)
+  follower.follow(take_lines())
+  follower.expect_up_to_date()
+}
