@@ -2,7 +2,6 @@
 import file_details
 import io
 import system { FileTime, FsError }
-import unicode
 import unix { Metadata }
 import ./entries { Identity, Stamp }
 import ./tree { Folder, FolderId, Sighting, Tree, has_no_name_twice }
@@ -21,14 +20,6 @@ pub data Findings { sightings: List<Sighting> = [], problem: FsError? = none }
 // `gone` means that the folder's path now leads to something else or to nothing, or that a folder
 // on the way has been replaced.
 pub type Look = found(Findings) | gone
-
-// Whether one entry answered to two spellings. Only a listing can tell which of them it has now.
-pub fn Look.has_aliases(self) -> Bool {
-  :found(findings) = self else return false
-  keys =
-    findings.sightings.filter_map(seen => ((try seen.stamp).identity, unicode.lower(seen.name)))
-  Set.of(keys).size < keys.size
-}
 
 pub spec fn Look.has_no_name_twice(self) -> Bool {
   if self is :found(findings) { has_no_name_twice(findings.sightings) }

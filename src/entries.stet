@@ -5,6 +5,7 @@
 // the first look reports the change, and the second finds no difference.
 import bytes { Bytes }
 import system { FileKind, FileTime }
+import unicode
 
 // Tells a file or a folder from another that has taken its name. A reboot may renumber the disks,
 // so what comes from an earlier run has no device until it's seen again.
@@ -35,6 +36,13 @@ pub type Difference =
 pub type Entries { pub readonly stamps: Map<Text, Stamp> = Map() }
 
 pub fn Entries.new() -> Entries { Entries {} }
+
+// Whether one entry has answered to two of these spellings. Only a listing can tell which it has
+// now.
+pub fn Entries.has_aliases(self, names: Set<Text>) -> Bool {
+  keys = names.filter_map(name => ((try @stamps.get(name)).identity, unicode.lower(name)))
+  Set.of(keys).size < keys.size
+}
 
 // Editors save by renaming a new file over the old one, so that counts as the same entry. Another
 // folder under the same name doesn't, because nothing below it is known.

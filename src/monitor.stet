@@ -74,7 +74,8 @@ type Status {
   known_until: MonotonicTime,
   scan_time: Duration = 0s,  // how long its last scan took
   is_unreadable: Bool = false,
-  retry: Retry? = none,  // while the kernel's last answer about its watch is in doubt
+  last_hints: List<Text> = [],  // the names that were last looked at, since its last scan
+  retry: Retry? = none,         // while the kernel's last answer about its watch is in doubt
 }
 
 pub type Monitor {
@@ -508,8 +509,15 @@ fn Monitor.follow(edit self, id: FolderId, names: [Text]) {
   began = Clock.monotonic()
   look = disk.check(@top, @tree, id, names, @left_out)
   @absorb(id, look)
-  if look.has_aliases() { @distrust(id) }
+  if look is :found(_) { @check_spellings(id, names) }
   @disk_speed.note(Clock.monotonic() - began, names.size)
+}
+
+// A look may come between a rename and its hints, so two spellings may be in two looks.
+fn Monitor.check_spellings(edit self, id: FolderId, names: [Text]) {
+  var recent = Set.of(replace(edit @statuses[id].last_hints, copy names))
+  recent.extend(names)
+  if @tree.folders[id].entries.has_aliases(recent) { @distrust(id) }
 }
 
 fn Monitor.scan_some(edit self) {
