@@ -11,17 +11,65 @@ import server/scenarios {
   CommandResult, DiskFault, HostProcess, main_host, run_command, start_command, write_file,
 }
 
-fn with_tool(scene: fn()) {
-  scenarios.run(main, autostart: false, files: [("t/a/one", "1")], scene)
+const one_file: List<Text> = ["t/a/one"]
+const two_files: List<Text> = ["t/a/f", "t/b/g"]
+
+// Plays a scene on a machine that starts with these empty files.
+fn with_files(paths: [Text], scene: fn()) {
+  scenarios.run(main, autostart: false, () => {
+    for path in paths { write_file(path, "") }
+    scene()
+  })
 }
 
-fn changes(process: HostProcess) -> List<Text> {
-  process.stdout().lines().filter(line => line.contains(`"path"`)).map(line => copy line)
+fn do_nothing() {}
+
+fn make_folder(path: Path) {
+  main_host()
+    .edit_disk(disk => with Fs = edit disk { expect Fs.mkdir(:path(path), :default) is :done })
 }
+
+fn rename(from: Path, to: Path) {
+  main_host()
+    .edit_disk(disk => with Fs = edit disk { expect Fs.rename(:path(from), :path(to)) is :done })
+}
+
+// The changes are all the lines that name a path, and the reports are the `delays` lines.
+type Wanted = changes | reports | all_but_reports
+
+fn lines_of(process: HostProcess, wanted: Wanted) -> List<Text> {
+  process.stdout().lines().map(line => copy line).filter(line => match wanted {
+    :changes => line.contains(`"path"`)
+    :reports => line.contains(`"delays"`)
+    :all_but_reports => not line.contains(`"delays"`)
+  })
+}
+
+fn latest_report(process: HostProcess) -> Text {
+  lines_of(process, :reports).last() else panic("it has begun")
+}
+
+fn latest_area(process: HostProcess, name: Str) -> Area {
+  :delays(delays) = json.decode<Line>(latest_report(process)) else panic("it's a report")
+  delays.areas.first_where(area => area.area == name) else panic("it's an area")
+}
+
+// The delay that the latest report gives for an area.
+fn promised(process: HostProcess, name: Str) -> Duration {
+  Duration.from_ms(latest_area(process, name).worst_delay_ms)
+}
+
+// How many of an area's folders are watched, and how many are polled.
+fn coverage(process: HostProcess, name: Str) -> (Int, Int) {
+  area = latest_area(process, name)
+  (area.watched, area.polled)
+}
+
+// Changes, options and exits
 
 test "it reports changes until a signal stops it" with scenarios {
   sim.set_max_delay(0ms)  // The delays include the time that scans take.
-  with_tool(() => {
+  with_files(one_file, () => {
     process = start_command("t")
     _ = tasks.sleep(1s)
     write_file("t/a/two", "2")
@@ -41,26 +89,26 @@ test "it reports changes until a signal stops it" with scenarios {
 test "each signal leaves time to write what was found, and no line is written early"
     with scenarios {
   (signal, exit_code) = each((SignalKind.int, 130), (SignalKind.term, 143), (SignalKind.hup, 129))
-  with_tool(() => {
+  with_files(one_file, () => {
     process = start_command("t --watches 0 --settle 10s")
     _ = tasks.sleep(15s)
     write_file("t/a/two", "2")
     _ = tasks.sleep(2s)
     process.signal(signal)
     _ = tasks.sleep(7s)
-    expect changes(process).is_empty()
+    expect lines_of(process, :changes).is_empty()
     expect process.wait_for_exit(4s) == exit_code
-    expect changes(process) == [`{"event":"created","path":"a/two","kind":"file"}`]
+    expect lines_of(process, :changes) == [`{"event":"created","path":"a/two","kind":"file"}`]
   })
 }
 
 test "a name that's skipped is never reported, watched or not" with scenarios {
-  with_tool(() => {
+  with_files(one_file, () => {
     process = start_command("t --skip a --skip log --watches {each(0, 9)}")
     _ = tasks.sleep(1s)
     for name in ["a/two", "log", "seen"] { write_file("t/{name}", "2") }
     _ = tasks.sleep(2s)
-    expect process.stdout().lines().filter(line => not line.contains("delays")) == [
+    expect lines_of(process, :all_but_reports) == [
       `{"event":"ready","folders":1,"entries":0}`,
       `{"event":"created","path":"seen","kind":"file"}`,
     ]
@@ -68,17 +116,17 @@ test "a name that's skipped is never reported, watched or not" with scenarios {
 }
 
 test "the options for areas and reports take effect" with scenarios {
-  with_tool(() => {
+  with_files(one_file, () => {
     process = start_command("t --area-depth 0 --report-every 1s")
     _ = tasks.sleep(3500ms)
-    reports = process.stdout().lines().filter(line => line.contains("delays"))
+    reports = lines_of(process, :reports)
     expect reports.size == 4 and reports.all(line => line.count(`"area":`) == 1)
   })
 }
 
 test "a short half-life lets the watch move on sooner" with scenarios {
   (half_life, has_moved) = each(("100ms", true), ("1h", false))
-  with_tool(() => {
+  with_files(one_file, () => {
     write_file("t/b/work", "")
     process = start_command("t --watches 1 --half-life {half_life} --report-every 1s")
     for count in 0..15 {
@@ -86,19 +134,17 @@ test "a short half-life lets the watch move on sooner" with scenarios {
       _ = tasks.sleep(1s)
     }
 
-    report = process.stdout().lines().last_where(line => line.contains("delays")) else ""
-    expect report.ends_with(`"watched":1,"polled":0,"unreadable":0}]}`) == has_moved
+    expect latest_report(process).ends_with(`"watched":1,"polled":0,"unreadable":0}]}`) == has_moved
   })
 }
 
 test "when the top goes, it reports what was in it and exits with 1" with scenarios {
-  with_tool(() => {
+  with_files(one_file, () => {
     process = start_command("t")
     _ = tasks.sleep(1s)
-    main_host()
-      .edit_disk(disk => with Fs = edit disk { expect Fs.rename(:path("t"), :path("u")) is :done })
+    rename("t", "u")
     expect process.wait_for_exit(2s) == 1
-    expect changes(process) == [
+    expect lines_of(process, :changes) == [
       `{"event":"removed","path":"a/one","kind":"file"}`,
       `{"event":"removed","path":"a","kind":"folder"}`,
     ]
@@ -106,7 +152,7 @@ test "when the top goes, it reports what was in it and exits with 1" with scenar
 }
 
 test "it refuses a bad folder or option" with scenarios {
-  with_tool(() => {
+  with_files(one_file, () => {
     expect run_command("x")
       == CommandResult { exit_code: 2, stderr: "watchbudget: \"x\": no such file or folder\n" }
     for arguments in [
@@ -118,7 +164,7 @@ test "it refuses a bad folder or option" with scenarios {
 }
 
 test "a reader that goes away ends it with 141" with scenarios {
-  with_tool(() => {
+  with_files(one_file, () => {
     process = start_command("t")
     process.close_output()
     expect process.wait_for_exit(1m) == 141
@@ -155,15 +201,7 @@ test "after any signal, what was found is written, however long the reader takes
   expect Signals.exit_signal == signal
 }
 
-// The rest are the tests of `--state`.
-
-fn with_state(scene: fn()) {
-  scenarios.run(main, autostart: false, files: [("t/a/f", ""), ("t/b/g", "")], scene)
-}
-
-fn lines_of(process: HostProcess) -> List<Text> {
-  process.stdout().lines().filter(line => not line.contains(`"delays"`)).map(line => copy line)
-}
+// Going on from the last run, with `--state`
 
 // Lets a run catch up, acts, and stops it 3 s later. Returns its lines, apart from the delays.
 fn stopped_run(arguments: Str = "t --state s", act: fn() = do_nothing) -> List<Text> {
@@ -174,14 +212,7 @@ fn stopped_run(arguments: Str = "t --state s", act: fn() = do_nothing) -> List<T
   process.signal(:term)
   expect process.wait_for_exit(1s) == 143
   expect process.stdout().cut_text(`"delays"`) is (before, some(_)) and before.contains("caught_up")
-  lines_of(process)
-}
-
-fn do_nothing() {}
-
-fn rename(from: Path, to: Path) {
-  main_host()
-    .edit_disk(disk => with Fs = edit disk { expect Fs.rename(:path(from), :path(to)) is :done })
+  lines_of(process, :all_but_reports)
 }
 
 fn ready(folders: Int, entries: Int, resumed: Bool) -> Text {
@@ -195,7 +226,7 @@ fn told(seq: Int, event: Str, kind: Str, path: Str) -> Text {
 fn caught_up(seq: Int) -> Text { "\{\"event\":\"caught_up\",\"seq\":{seq}}" }
 
 test "the numbers go on from run to run, and what changed meanwhile is told" with scenarios {
-  with_state(() => {
+  with_files(two_files, () => {
     expect stopped_run("t --state s", () => write_file("t/a/f", "1")) == [
       `{"event":"ready","folders":3,"entries":4,"resumed":false}`,
       `{"event":"caught_up","seq":0}`,
@@ -219,7 +250,7 @@ test "the numbers go on from run to run, and what changed meanwhile is told" wit
 }
 
 test "a name that's newly skipped is removed, and created once it isn't" with scenarios {
-  with_state(() => {
+  with_files(two_files, () => {
     _ = stopped_run()
     expect stopped_run("t --state s --skip b") == [
       ready(2, 2, true),
@@ -239,7 +270,7 @@ test "a name that's newly skipped is removed, and created once it isn't" with sc
 
 test "a state folder in the tree is left out" with scenarios {
   arguments = "t --state t/.state --watches {each(0, 9)}"
-  with_state(() => {
+  with_files(two_files, () => {
     expect stopped_run(arguments, () => write_file("t/a/f", "1"))
       == [ready(3, 4, false), caught_up(0), told(1, "modified", "file", "a/f")]
     expect stopped_run(arguments) == [ready(3, 4, true), caught_up(1)]
@@ -252,8 +283,7 @@ test "changes that a stopped run hadn't reached are told by the next, whatever -
   sim.set_max_delay(0ms)  // Or else the inventory takes 2 ms for each call to the disk.
   arguments = "t --state s --watches 0 --polls 1"
   paths = List.filled_by(1000, number => "{number}/f")
-  scenarios.run(main, autostart: false, () => {
-    for path in paths { write_file("t/{path}", "") }
+  with_files(paths.map(path => "t/{path}"), () => {
     first = stopped_run(arguments, () => for path in paths { write_file("t/{path}", "1") })
     second = stopped_run(arguments)
     expect second.last() == caught_up(1000)
@@ -266,23 +296,23 @@ test "changes that a stopped run hadn't reached are told by the next, whatever -
 
 test "a file that was told just before a kill, and removed after it, is told as removed"
     with scenarios {
-  with_state(() => {
+  with_files(two_files, () => {
     process = start_command("t --state s")
     _ = tasks.sleep(1s)
     write_file("t/a/new", "")
-    while changes(process).is_empty() { _ = tasks.sleep(1ms) }
+    while lines_of(process, :changes).is_empty() { _ = tasks.sleep(1ms) }
     process.signal(:kill)
-    expect changes(process) == [told(1, "created", "file", "a/new")]
+    expect lines_of(process, :changes) == [told(1, "created", "file", "a/new")]
     scenarios.remove_file("t/a/new")
     var lines = stopped_run()
-    if lines[1] == changes(process)[0] { _ = lines.remove(1) }  // It may be repeated.
+    if lines[1] == lines_of(process, :changes)[0] { _ = lines.remove(1) }  // It may be repeated.
     expect lines == [ready(3, 4, true), told(2, "removed", "file", "a/new"), caught_up(2)]
   })
 }
 
 test "a line that the reader left before is told by the next run, even if it was undone"
     with scenarios {
-  with_state(() => {
+  with_files(two_files, () => {
     process = start_command("t --state s")
     _ = tasks.sleep(1s)
     process.close_output()
@@ -301,11 +331,11 @@ test "a line that the reader left before is told by the next run, even if it was
 test "after exit 1 nothing is repeated, even if the state folder was moved with the top"
     with scenarios {
   arguments = "t --state {each("s", "t/.state")}"
-  with_state(() => {
+  with_files(two_files, () => {
     process = start_command(arguments)
     _ = tasks.sleep(1s)
     rename("t", "away")
-    expect process.wait_for_exit(2s) == 1 and changes(process).size == 4
+    expect process.wait_for_exit(2s) == 1 and lines_of(process, :changes).size == 4
     rename("away", "t")
     lines = stopped_run(arguments)
     expect lines.size == 6 and lines[5] == caught_up(8)
@@ -316,14 +346,14 @@ test "after exit 1 nothing is repeated, even if the state folder was moved with 
 test "if a save fails it exits with 3, even after a signal, and the next run loses nothing"
     with scenarios {
   is_signaled = each(false, true)
-  with_state(() => {
+  with_files(two_files, () => {
     process = start_command("t --state s --watches 0 --settle 3s")
     _ = tasks.sleep(4s)
     write_file("t/a/f", "1")
     scenarios.set_disk_fault(each(DiskFault.full, DiskFault.error))
     _ = tasks.sleep(2s)
     if is_signaled { process.signal(:term) }
-    expect process.wait_for_exit(5s) == 3 and changes(process).is_empty()
+    expect process.wait_for_exit(5s) == 3 and lines_of(process, :changes).is_empty()
     expect process.stderr().starts_with(`watchbudget: "s/`)
     scenarios.set_disk_fault(:ok)
     expect stopped_run() == [ready(3, 4, true), told(1, "modified", "file", "a/f"), caught_up(1)]
@@ -340,7 +370,7 @@ fn expect_refusal(arguments: Str, message: Str) {
 }
 
 test "a second run is refused, and the first goes on unharmed" with scenarios {
-  with_state(() => {
+  with_files(two_files, () => {
     lines = stopped_run("t --state s", () => {
       expect_refusal("t --state s", "s: it's in use by another run")
       write_file("t/a/f", "1")
@@ -351,7 +381,7 @@ test "a second run is refused, and the first goes on unharmed" with scenarios {
 }
 
 test "a state that can't be used is refused, and left as it was" with scenarios {
-  with_state(() => {
+  with_files(two_files, () => {
     _ = stopped_run()
     expect_refusal("t/a --state s", "s: it belongs to another top folder")
     expect_refusal("s --state s", "s: it's the top folder itself")
@@ -363,18 +393,6 @@ test "a state that can't be used is refused, and left as it was" with scenarios 
     write_file(state_file, "junk")
     expect_refusal("t --state s", "s: the state is damaged")
   })
-}
-
-fn latest_area(process: HostProcess, name: Str) -> Area {
-  output = process.stdout()
-  report = output.lines().last_where(line => line.contains(`"delays"`)) else panic("it has begun")
-  :delays(delays) = json.decode<Line>(report) else panic("it's a report")
-  delays.areas.first_where(area => area.area == name) else panic("it's an area")
-}
-
-// The delay that the latest report gives for an area.
-fn promised(process: HostProcess, name: Str) -> Duration {
-  Duration.from_ms(latest_area(process, name).worst_delay_ms)
 }
 
 // Keeps t/a busy, and with it the saves, until the condition holds.
@@ -390,7 +408,7 @@ test "on a disk that's slow to save, a change comes within its delay, and the ro
   set_time_limit(120s)
   sim.set_max_delay(0ms)
   (watches, lead_in) = (each(1, 999), each(0s, 700ms))
-  with_state(() => {
+  with_files(two_files, () => {
     for number in 0..100 { write_file("t/b/{number}/f", "") }
     _ = tasks.sleep(1h)
     write_file("t/a/f", "newest")
@@ -408,13 +426,12 @@ test "on a disk that's slow to save, a change comes within its delay, and the ro
   })
 }
 
-// The rest are the tests of `--pin`.
+// Pinning, with `--pin`
 
 // The folders work and workshop have been idle for a year, and the 500 in cold are new.
 fn with_cold_folders(scene: fn()) {
   sim.set_max_delay(0ms)  // Or else the inventory takes 2 ms for each call to the disk.
-  scenarios.run(main, autostart: false, () => {
-    for path in ["work/a/f", "work/b/g", "workshop/h"] { write_file("t/{path}", "") }
+  with_files(["t/work/a/f", "t/work/b/g", "t/workshop/h"], () => {
     _ = tasks.sleep(8760h)
     for number in 0..500 { write_file("t/cold/{number}/f", "") }
     scene()
@@ -430,20 +447,9 @@ fn pinned_run(options: Str, polls: Int = 20) -> HostProcess {
   process
 }
 
-// How many of an area's folders are watched, and how many are polled.
-fn coverage(process: HostProcess, name: Str) -> (Int, Int) {
-  area = latest_area(process, name)
-  (area.watched, area.polled)
-}
-
-fn make_folder(path: Path) {
-  main_host()
-    .edit_disk(disk => with Fs = edit disk { expect Fs.mkdir(:path(path), :default) is :done })
-}
-
-// The changes outside cold, each as its event and its path.
-fn news(process: HostProcess) -> List<Text> {
-  changes(process).filter(line => not line.contains("cold/")).map(line => {
+// Leaves out the changes in cold, and gives each of the others as its event and its path.
+fn outside_cold(changes: [Text]) -> List<Text> {
+  changes.filter(line => not line.contains("cold/")).map(line => {
     parts = line.split('"').list()
     "{parts[3]} {parts[7]}"
   })
@@ -462,12 +468,12 @@ test "a pinned folder and those below it are watched, however long they've been 
     with scenarios {
   with_cold_folders(() => {
     process = pinned_run("--pin work")
-    expect lines_of(process) == [`{"event":"ready","folders":506,"entries":1008}`]
+    expect lines_of(process, :all_but_reports) == [`{"event":"ready","folders":506,"entries":1008}`]
     expect coverage(process, "work") == (3, 0) and promised(process, "work") < 1s
     expect coverage(process, "workshop") == (0, 1)
     write_file("t/work/a/f", "1")
     _ = tasks.sleep(1s)
-    expect news(process) == ["modified work/a/f"]
+    expect outside_cold(lines_of(process, :changes)) == ["modified work/a/f"]
   })
 }
 
@@ -477,7 +483,8 @@ test "pinned folders keep their watches while others are busy" with scenarios {
     keep_cold_busy(5s, () => { expect coverage(process, "work") == (3, 0) })
     write_file("t/work/b/g", "1")
     keep_cold_busy(1s, () => { expect coverage(process, "work") == (3, 0) })
-    expect news(process) == ["modified work/b/g"] and coverage(process, "cold").0 == 7
+    expect outside_cold(lines_of(process, :changes)) == ["modified work/b/g"]
+      and coverage(process, "cold").0 == 7
   })
 }
 
@@ -487,12 +494,12 @@ test "folders that are made in a pinned one are pinned too" with scenarios {
     make_folder("t/work/c")
     make_folder("t/work/c/d")
     _ = tasks.sleep(3s)
-    expect news(process) == ["created work/c", "created work/c/d"]
+    expect outside_cold(lines_of(process, :changes)) == ["created work/c", "created work/c/d"]
     _ = tasks.sleep(2s)
     expect coverage(process, "work") == (5, 0)
     write_file("t/work/c/d/new", "")
     _ = tasks.sleep(1s)
-    expect news(process)[2..] == ["created work/c/d/new"]
+    expect outside_cold(lines_of(process, :changes))[2..] == ["created work/c/d/new"]
   })
 }
 
@@ -507,7 +514,7 @@ test "pins may overlap, and one on a file or on what's skipped does nothing" wit
 
   with_cold_folders(() => {
     process = pinned_run(options)
-    expect lines_of(process) == [`{"event":"ready","folders":` + counts + "}"]
+    expect lines_of(process, :all_but_reports) == [`{"event":"ready","folders":` + counts + "}"]
     expect coverage(process, "work") == work and coverage(process, "workshop") == workshop
   })
 }
@@ -523,18 +530,18 @@ test "a pin stays with its path, which needn't exist yet" with scenarios {
     rename("t/work", "t/later")
     keep_cold_busy(8s)
     expect coverage(process, "later") == (3, 0)
-    expect news(process).sorted()
+    expect outside_cold(lines_of(process, :changes)).sorted()
       == all_of_work("created", "later") + all_of_work("removed", "work")
     rename("t/later", "t/work")
     keep_cold_busy(8s)
     expect coverage(process, "work") == (0, 3)
-    expect news(process)[10..].sorted()
+    expect outside_cold(lines_of(process, :changes))[10..].sorted()
       == all_of_work("created", "work") + all_of_work("removed", "later")
   })
 }
 
 test "a pin that's empty or absolute, or has .. in it, is refused" with scenarios {
-  with_tool(() => {
+  with_files(one_file, () => {
     for path in [`""`, "/work", "work/../cold"] {
       refusal = run_command("t --pin {path}")
       expect refusal.exit_code == 2 and refusal.stdout == "" and refusal.stderr.contains("--pin")
@@ -549,7 +556,7 @@ test "the state doesn't remember pins" with scenarios {
     first.signal(:term)
     expect first.wait_for_exit(1s) == 143 and coverage(first, "work") == (3, 0)
     second = pinned_run("--state s")
-    expect lines_of(second) == [ready(506, 1008, true), caught_up(0)]
+    expect lines_of(second, :all_but_reports) == [ready(506, 1008, true), caught_up(0)]
     expect coverage(second, "work") == (0, 3)
   })
 }
