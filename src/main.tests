@@ -1,4 +1,5 @@
 // These tests run the real main on a simulated machine.
+import file_details
 import json
 import sim
 import sockets { FakeSignals }
@@ -6,7 +7,7 @@ import system { Disks, FakeDisk, FakeEnv, FakeStdout }
 import tasks
 import unix { FakeWatch, SignalKind }
 import ./areas { Area }
-import ./stream { Line }
+import ./stream { Delays, Line }
 import server/scenarios {
   CommandResult, DiskFault, HostProcess, main_host, run_command, start_command, write_file,
 }
@@ -34,6 +35,12 @@ fn rename(from: Path, to: Path) {
     .edit_disk(disk => with Fs = edit disk { expect Fs.rename(:path(from), :path(to)) is :done })
 }
 
+fn make_link(target: Path, at: Path) {
+  main_host().edit_disk(disk => with Fs, Disk, FileInfo, FileControl = edit disk {
+    expect file_details.make_symlink(target, at) succeeds
+  })
+}
+
 // The changes are all the lines that name a path, and the reports are the `delays` lines.
 type Wanted = changes | reports | all_but_reports
 
@@ -49,9 +56,14 @@ fn latest_report(process: HostProcess) -> Text {
   lines_of(process, :reports).last() else panic("it has begun")
 }
 
+fn delays_in(report: Str) -> Delays {
+  :delays(delays) = json.decode<Line>(report) else panic("it's a report")
+  delays
+}
+
 fn latest_area(process: HostProcess, name: Str) -> Area {
-  :delays(delays) = json.decode<Line>(latest_report(process)) else panic("it's a report")
-  delays.areas.first_where(area => area.area == name) else panic("it's an area")
+  areas = delays_in(latest_report(process)).areas
+  areas.first_where(area => area.area == name) else panic("it's an area")
 }
 
 // The delay that the latest report gives for an area.
@@ -63,6 +75,14 @@ fn promised(process: HostProcess, name: Str) -> Duration {
 fn coverage(process: HostProcess, name: Str) -> (Int, Int) {
   area = latest_area(process, name)
   (area.watched, area.polled)
+}
+
+// Acts, and returns the changes that are told in the next 3 s.
+fn told_after(process: HostProcess, act: fn()) -> List<Text> {
+  before = lines_of(process, :changes).size
+  act()
+  _ = tasks.sleep(3s)
+  copy lines_of(process, :changes)[before..]
 }
 
 // Changes, options and exits
@@ -112,6 +132,41 @@ test "a name that's skipped is never reported, watched or not" with scenarios {
       `{"event":"ready","folders":1,"entries":0}`,
       `{"event":"created","path":"seen","kind":"file"}`,
     ]
+  })
+}
+
+test "a folder that's renamed to a skipped name is removed, and created when it's renamed back"
+    with scenarios {
+  with_files(["t/a/x/f"], () => {
+    process = start_command("t --skip .git {each("", "--watches 0")}")
+    _ = tasks.sleep(1s)
+    expect told_after(process, () => rename("t/a/x", "t/a/.git")) == [
+      `{"event":"removed","path":"a/x/f","kind":"file"}`,
+      `{"event":"removed","path":"a/x","kind":"folder"}`,
+    ]
+
+    expect told_after(process, () => write_file("t/a/.git/g", "")).is_empty()
+    back = told_after(process, () => rename("t/a/.git", "t/a/x"))
+    expect back[0] == `{"event":"created","path":"a/x","kind":"folder"}`
+    expect back[1..].sorted() == [
+      `{"event":"created","path":"a/x/f","kind":"file"}`,
+      `{"event":"created","path":"a/x/g","kind":"file"}`,
+    ]
+  })
+}
+
+test "a link is told when it's made or switched, and what it leads to never is" with scenarios {
+  with_files([], () => {
+    for folder in ["t", "one", "two"] { make_folder("./{folder}") }
+    process = start_command("t {each("", "--watches 0")}")
+    _ = tasks.sleep(1s)
+    expect told_after(process, () => make_link("../one", "t/way"))
+      == [`{"event":"created","path":"way","kind":"link"}`]
+    expect told_after(process, () => write_file("one/f", "")).is_empty()
+    make_link("../two", "next")
+    expect told_after(process, () => rename("next", "t/way"))
+      == [`{"event":"modified","path":"way","kind":"link"}`]
+    expect told_after(process, do_nothing).is_empty()
   })
 }
 
@@ -537,6 +592,24 @@ test "a pin stays with its path, which needn't exist yet" with scenarios {
     expect coverage(process, "work") == (0, 3)
     expect outside_cold(lines_of(process, :changes))[10..].sorted()
       == all_of_work("created", "work") + all_of_work("removed", "later")
+  })
+}
+
+test "with no watches, pinned folders are polled like the others" with scenarios {
+  with_files(["t/a/b/c/f", "t/a/d/f", "t/e/f"], () => {
+    process = start_command("t --watches 0 --pin a --area-depth 2 --report-every 1s")
+    _ = tasks.sleep(1s)
+    expect lines_of(process, :all_but_reports) == [`{"event":"ready","folders":6,"entries":8}`]
+    expect told_after(process, () => write_file("t/a/b/c/g", ""))
+      == [`{"event":"created","path":"a/b/c/g","kind":"file"}`]
+
+    reports = lines_of(process, :reports).map(report => delays_in(report))
+    expect reports.size >= 3
+    for report in reports {
+      expect report.watches == 0 and report.areas.all(area => area.watched == 0)
+      expect report.areas.map(area => "{area.area} {area.polled}")
+        == [". 1", "a 1", "a/b 2", "a/d 1", "e 1"]
+    }
   })
 }
 
