@@ -6,55 +6,42 @@ import os
 import shutil
 import time
 
-from kernel import Run, wait_until, write
-from pins import expect_told_soon, is_watching_all, make_folders
-
-
-def numbered(parent, count):
-    return [f"{parent}/{number}" for number in range(count)]
+from helpers import FollowedRun, files_in, make_files, numbered, wait_until, write
 
 
 def area_of(report, name):
     return next((area for area in report["areas"] if area["area"] == name), None)
 
 
-def work_until_watched(run, folder, seconds):
-    def work():
-        write(f"{folder}/f")
-        return run.is_watching(folder)
-
-    wait_until(f"a watch on {folder}", work, seconds)
-
-
 def test_moved_with_its_watch():
-    make_folders(numbered("moved/cold", 2000))
+    make_files(files_in(numbered("moved/cold", 2000)))
     time.sleep(0.05)
-    make_folders(["moved/new", "moved/old/pkg/src"])
-    with Run("moved", 10, "--polls", "50", "--half-life", "10ms") as run:
-        wait_until("the watches", lambda: is_watching_all(run, ["moved/new", "moved/old/pkg/src"]))
+    make_files(files_in(["moved/new", "moved/old/pkg/src"]))
+    with FollowedRun("moved", 10, "--polls", "50", "--half-life", "10ms") as run:
+        wait_until("the watches", lambda: run.is_watching_all(["moved/new", "moved/old/pkg/src"]))
         os.rename("moved/old/pkg", "moved/new/pkg")
         wait_until("the move", lambda: len(run.changes) == 6, 10)
         for _ in range(3):
-            expect_told_soon(run, "moved/new/pkg/src")
+            run.expect_told_soon("moved/new/pkg/src")
         assert run.is_watching("moved/new/pkg/src")
 
 
 def test_install_in_a_pin():
     sources = numbered("install/app/src", 5)
-    make_folders(sources + numbered("install/cold", 500))
-    with Run("install", 10, "--pin", "app", "--polls", "100", "--half-life", "100ms") as run:
+    make_files(files_in(sources + numbered("install/cold", 500)))
+    with FollowedRun("install", 10, "--pin", "app", "--polls", "100", "--half-life", "100ms") as run:
         time.sleep(1)
         installed = numbered("install/app/deps", 30)
-        make_folders(installed)
+        make_files(files_in(installed))
         run.catch_up()
         assert len(run.changes) == 61
-        assert is_watching_all(run, sources + ["install/app", "install/app/src"])
-        work_until_watched(run, next(f for f in installed if not run.is_watching(f)), 20)
+        assert run.is_watching_all(sources + ["install/app", "install/app/src"])
+        run.work_until_watched(next(f for f in installed if not run.is_watching(f)), 20)
 
 
 def test_replaced_above(top, watches, *options):
-    make_folders([f"{top}/app/data"])
-    with Run(top, watches, *options) as run:
+    make_files([f"{top}/app/data/f"])
+    with FollowedRun(top, watches, *options) as run:
         time.sleep(0.4)
         os.rename(f"{top}/app", f"{top}.was")
         os.mkdir(f"{top}/app")
@@ -68,8 +55,8 @@ def test_replaced_above(top, watches, *options):
 
 
 def test_replaced_in_use():
-    make_folders(["in_use/work/a"] + numbered("in_use/cold", 500))
-    with Run("in_use", 10, "--pin", "work", "--polls", "20") as run:
+    make_files(files_in(["in_use/work/a"] + numbered("in_use/cold", 500)))
+    with FollowedRun("in_use", 10, "--pin", "work", "--polls", "20") as run:
         wait_until("a report", lambda: run.reports)
         assert area_of(run.reports[-1], "work")["worst_delay_ms"] < 1000
         handle = os.open("in_use/work", os.O_RDONLY)
@@ -78,7 +65,7 @@ def test_replaced_in_use():
 
         # The removal comes long before the top's turn. A check may fall between it and the creation.
         os.rmdir("in_use/work")
-        make_folders(["in_use/work"])
+        make_files(["in_use/work/f"])
         wait_until("the removal", lambda: ("removed", "work") in run.changes, 5)
         run.catch_up()
         assert run.changes[2:] == [("removed", "work"), ("created", "work"), ("created", "work/f")]
@@ -95,7 +82,7 @@ def test_swapped_and_back(top, *options):
     folders = numbered(f"{top}/a", 200)
     for folder in folders + numbered(f"{top}.other", 200):
         os.makedirs(folder)
-    with Run(top, 1000, *options) as run:
+    with FollowedRun(top, 1000, *options) as run:
         for _ in range(300):
             swap()
             back_at = time.perf_counter() + 30e-6
@@ -105,7 +92,7 @@ def test_swapped_and_back(top, *options):
             time.sleep(0.0005)
 
         # A wrong watch would last far longer than this waits.
-        wait_until("the right watches", lambda: is_watching_all(run, folders), 20)
+        wait_until("the right watches", lambda: run.is_watching_all(folders), 20)
         for folder in folders:
             write(f"{folder}/f", "")
         run.catch_up()

@@ -7,7 +7,7 @@ import signal
 import subprocess
 import time
 
-from kernel import wait_until, write
+from helpers import make_files, numbered, wait_until, write
 
 
 @contextlib.contextmanager
@@ -30,10 +30,8 @@ def stopped_with_paused_reader():
 def test_stop_with_paused_reader():
     # If this script was started with SIGINT ignored, the program would inherit that.
     signal.signal(signal.SIGINT, signal.default_int_handler)
-    os.makedirs("paused/a")
-    files = [f"a/{number}" for number in range(50_000)]
-    for path in files:
-        write(f"paused/{path}", "")
+    files = numbered("a", 50_000)
+    make_files(f"paused/{path}" for path in files)
 
     with stopped_with_paused_reader() as process:
         time.sleep(8)

@@ -1,74 +1,22 @@
 #!/usr/bin/env python3
 """Tries --state in the built program, $PROGRAM, with real kills. It runs in an empty folder."""
-import contextlib
-import json
 import os
 import random
 import resource
 import shutil
 import signal
-import subprocess
 import threading
 import time
 
-from kernel import listing, write
-
-
-class Run:
-    """A run whose whole lines are noted in `heard` by number, which may be shared with others."""
-
-    def __init__(self, heard, *options, top="t", state="s", **settings):
-        command = [os.environ["PROGRAM"], top, "--state", state, *options]
-        pipe = subprocess.PIPE
-        self.process = subprocess.Popen(command, stdout=pipe, stderr=pipe, **settings)
-        self.heard, self.lines = heard, []
-
-    def __enter__(self):
-        return self
-
-    def __exit__(self, *_):
-        self.process.kill()
-        self.process.communicate()
-
-    def read(self):
-        """Returns the next line, or None at the end. A line that's cut off is dropped."""
-        text = self.process.stdout.readline()
-        if not text.endswith(b"\n"):
-            return None
-        line = json.loads(text)
-        if line["event"] in ["created", "modified", "removed"]:
-            if line["seq"] > len(self.heard):
-                self.heard.append(line)
-            assert self.heard[line["seq"] - 1] == line
-        if line["event"] != "delays":
-            self.lines.append(line)
-        return line
-
-    def read_until(self, event):
-        while (line := self.read())["event"] != event:
-            pass
-        return line
-
-    def end(self, by=None):
-        if by:
-            self.process.send_signal(by)
-        while self.read():
-            pass
-        return self.process.wait(20)
+from helpers import NumberedRun, churn_step, listing, make_files, numbered
 
 
 def catch_up(heard, **settings):
     """Returns the lines of a run that's stopped as soon as it has caught up."""
-    with Run(heard, **settings) as run:
+    with NumberedRun(heard, **settings) as run:
         assert run.read_until("caught_up")["seq"] == len(heard)
         assert run.end(signal.SIGTERM) == -signal.SIGTERM
     return run.lines
-
-
-def make_files(paths):
-    for path in paths:
-        os.makedirs(os.path.dirname(path), exist_ok=True)
-        write(path, "")
 
 
 def contents(folder):
@@ -78,13 +26,13 @@ def contents(folder):
 def test_spellings_and_refusals():
     def expect_refusal(reason, **settings):
         before = contents("s")
-        with Run([], **settings) as run:
+        with NumberedRun([], **settings) as run:
             assert run.process.wait(20) == 2 and run.process.stdout.read() == b""
             assert run.process.stderr.read().decode() == f"watchbudget: {reason}\n"
         assert contents("s") == before
 
     make_files(["t/a/f", "t/b/g"])
-    with Run([]) as first:
+    with NumberedRun([]) as first:
         first.read_until("caught_up")
         expect_refusal("s: it's in use by another run")
         os.utime("t/a/f")
@@ -106,7 +54,7 @@ def test_spellings_and_refusals():
 
 def test_state_in_the_tree():
     make_files(["t/a/f", "t/b/g"])
-    with Run([], state="t/a/new/.state") as run:
+    with NumberedRun([], state="t/a/new/.state") as run:
         assert run.read()["entries"] == 5
         os.rename("t", "moved")
         assert run.end() == 1 and len(run.heard) == 5
@@ -115,10 +63,10 @@ def test_state_in_the_tree():
 def test_state_that_cannot_be_written():
     make_files(["t/a/f"])
     no_writes = (resource.RLIMIT_FSIZE, (0, 0))
-    with Run([], preexec_fn=lambda: resource.setrlimit(*no_writes)) as run:
+    with NumberedRun([], preexec_fn=lambda: resource.setrlimit(*no_writes)) as run:
         assert run.end() == 2 and run.lines == [] and not os.path.exists("s")
 
-    with Run([]) as run:
+    with NumberedRun([]) as run:
         run.read_until("caught_up")
         resource.prlimit(run.process.pid, *no_writes)
         os.utime("t/a/f")
@@ -127,11 +75,11 @@ def test_state_that_cannot_be_written():
 
 
 def test_kills_with_a_paused_reader():
-    files = [f"a/{number}" for number in range(50_000)]
+    files = numbered("a", 50_000)
     make_files(f"t/{path}" for path in files)
     for is_killed_twice in [False, True]:
         heard = []
-        with Run(heard) as run:
+        with NumberedRun(heard) as run:
             run.read_until("caught_up")
             time.sleep(2)
             os.rename("t/a", "a")
@@ -139,7 +87,7 @@ def test_kills_with_a_paused_reader():
             run.end(signal.SIGKILL)
         assert 0 < len(heard) < 50_000
         if is_killed_twice:
-            with Run(heard) as run:
+            with NumberedRun(heard) as run:
                 for _ in range(1000):
                     run.read()
                 run.end(signal.SIGKILL)
@@ -155,25 +103,14 @@ def test_kills_in_churn():
     heard, rng, done = [], random.Random(1), threading.Event()
     catch_up(heard)
 
-    def place():
-        return os.path.join("t", *rng.choices("abcd", k=rng.randint(1, 4)))
-
     def churn():
-        steps = [
-            lambda: os.makedirs(place()),
-            lambda: write(place() + ".txt"),
-            lambda: os.remove(place() + ".txt"),
-            lambda: os.rename(place(), place()),
-            lambda: rng.random() < 0.2 and shutil.rmtree(place()),
-        ]
         while not done.wait(0.0005):
-            with contextlib.suppress(OSError):
-                rng.choice(steps)()
+            churn_step("t", rng)
 
     churner = threading.Thread(target=churn, daemon=True)
     churner.start()
     for number in range(100):
-        with Run(heard, "--settle", "5ms") as run:
+        with NumberedRun(heard, "--settle", "5ms") as run:
             time.sleep(0.002 * number)
             assert run.end(signal.SIGKILL) == -signal.SIGKILL
     done.set()
@@ -198,7 +135,7 @@ def test_large_tree():
             os.mknod(f"t/{folder}/{name}")
     edited = [f"{folder}/x" for folder in random.Random(2).sample(folders, 300)]
     heard = []
-    with Run(heard) as run:
+    with NumberedRun(heard) as run:
         run.read_until("caught_up")
         for path in edited:
             os.utime(f"t/{path}")
