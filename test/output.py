@@ -11,20 +11,30 @@ from helpers import make_files, numbered, wait_until, write
 
 
 @contextlib.contextmanager
-def stopped_with_paused_reader():
-    """Yields the program just after a SIGTERM, with the removal of paused/a still to be read."""
+def stopped_with_paused_reader(top, after_seconds=0):
+    """Yields the program just after a SIGTERM, with the removal of the folder a still to be read."""
     pipe = subprocess.PIPE
-    with subprocess.Popen([os.environ["PROGRAM"], "paused"], stdout=pipe, stderr=pipe) as process:
+    with subprocess.Popen([os.environ["PROGRAM"], top], stdout=pipe, stderr=pipe) as process:
         try:
             assert json.loads(process.stdout.readline())["event"] == "ready"
             assert json.loads(process.stdout.readline())["event"] == "delays"
-            os.rename("paused/a", "moved")
+            os.rename(f"{top}/a", "moved")
             assert process.stdout.peek().startswith(b'{"event":"removed"')
+            time.sleep(after_seconds)
             process.terminate()
             yield process
         finally:
             process.kill()
-    os.rename("moved", "paused/a")
+    os.rename("moved", f"{top}/a")
+
+
+def expect_removals_and_end(process, files):
+    """Reads on, and expects whole lines for these files and their folder, and an end by SIGTERM."""
+    output = process.stdout.read()
+    assert output.count(b'"removed"') == len(files) + 1 and output.endswith(b"\n")
+    removed = [line["path"] for line in map(json.loads, output.splitlines()) if "path" in line]
+    assert sorted(removed[:-1]) == sorted(files) and removed[-1] == "a"
+    assert process.stderr.read() == b"" and process.wait(20) == -signal.SIGTERM
 
 
 def test_stop_with_paused_reader():
@@ -33,24 +43,32 @@ def test_stop_with_paused_reader():
     files = numbered("a", 50_000)
     make_files(f"paused/{path}" for path in files)
 
-    with stopped_with_paused_reader() as process:
+    with stopped_with_paused_reader("paused") as process:
         time.sleep(8)
-        output = process.stdout.read()
-        assert output.count(b'"removed"') == 50_001 and output.endswith(b"\n")
-        removed = [line["path"] for line in map(json.loads, output.splitlines()) if "path" in line]
-        assert sorted(removed[:-1]) == sorted(files) and removed[-1] == "a"
-        assert process.stderr.read() == b"" and process.wait(20) == -signal.SIGTERM
+        expect_removals_and_end(process, files)
 
-    with stopped_with_paused_reader() as process:
+    with stopped_with_paused_reader("paused") as process:
         time.sleep(2)
         process.send_signal(signal.SIGINT)
         assert process.wait(1) == -signal.SIGINT
 
-    with stopped_with_paused_reader() as process:
+    with stopped_with_paused_reader("paused") as process:
         time.sleep(2)
         assert process.poll() is None
         process.stdout.close()
         assert process.wait(1) == -signal.SIGTERM
+
+
+def test_further_signals_keep_waiting():
+    files = numbered("a", 5000)
+    make_files(f"patient/{path}" for path in files)
+    with stopped_with_paused_reader("patient", after_seconds=2) as process:
+        for further in [signal.SIGTERM, signal.SIGHUP]:
+            time.sleep(1)
+            process.send_signal(further)
+        time.sleep(1)
+        assert process.poll() is None
+        expect_removals_and_end(process, files)
 
 
 def check_log_in_the_tree(top, *options):
@@ -92,4 +110,5 @@ def test_log_in_the_tree():
 
 if __name__ == "__main__":
     test_stop_with_paused_reader()
+    test_further_signals_keep_waiting()
     test_log_in_the_tree()

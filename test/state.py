@@ -1,14 +1,17 @@
 #!/usr/bin/env python3
 """Tries --state in the built program, $PROGRAM, with real kills. It runs in an empty folder."""
+import json
 import os
 import random
 import resource
 import shutil
 import signal
+import stat
+import subprocess
 import threading
 import time
 
-from helpers import NumberedRun, churn_step, listing, make_files, numbered
+from helpers import NumberedRun, churn_step, held_still, listing, make_files, numbered, wait_until
 
 
 def catch_up(heard, **settings):
@@ -23,14 +26,15 @@ def contents(folder):
     return {name: open(f"{folder}/{name}", "rb").read() for name in os.listdir(folder)}
 
 
-def test_spellings_and_refusals():
-    def expect_refusal(reason, **settings):
-        before = contents("s")
-        with NumberedRun([], **settings) as run:
-            assert run.process.wait(20) == 2 and run.process.stdout.read() == b""
-            assert run.process.stderr.read().decode() == f"watchbudget: {reason}\n"
-        assert contents("s") == before
+def expect_refusal(reason, state="s", **settings):
+    before = contents(state)
+    with NumberedRun([], state=state, **settings) as run:
+        assert run.process.wait(20) == 2 and run.process.stdout.read() == b""
+        assert run.process.stderr.read().decode() == f"watchbudget: {reason}\n"
+    assert contents(state) == before
 
+
+def test_spellings_and_refusals():
     make_files(["t/a/f", "t/b/g"])
     with NumberedRun([]) as first:
         first.read_until("caught_up")
@@ -52,12 +56,70 @@ def test_spellings_and_refusals():
     expect_refusal("s: the state is damaged")
 
 
+def test_top_named_by_a_link():
+    make_files(["one/f", "two/f"])
+    os.symlink("one", "t")
+    catch_up([], state="x/y/s")
+    assert stat.S_IMODE(os.stat("x/y/s/watchbudget.state").st_mode) == 0o600
+
+    os.remove("t")
+    os.symlink("two", "t")
+    expect_refusal("x/y/s: it belongs to another top folder", state="x/y/s")
+    assert catch_up([], top="one", state="x/y/s") == [
+        {"event": "ready", "folders": 1, "entries": 1, "resumed": True},
+        {"event": "caught_up", "seq": 0},
+    ]
+
+
+def test_file_that_is_the_log_for_one_run():
+    def catch_up_into(path):
+        with open(path, "a") as output, open(path) as log:
+            process = subprocess.Popen([os.environ["PROGRAM"], "t", "--state", "s"], stdout=output)
+
+            def told():
+                log.seek(0)
+                return log.read()
+
+            try:
+                wait_until("caught_up", lambda: "caught_up" in told())
+            finally:
+                process.terminate()
+            assert process.wait(20) == -signal.SIGTERM
+            return [line for line in map(json.loads, told().splitlines()) if line["event"] != "delays"]
+
+    make_files(["t/log"])
+    assert catch_up_into("first") == [
+        {"event": "ready", "folders": 1, "entries": 1, "resumed": False},
+        {"event": "caught_up", "seq": 0},
+    ]
+    assert catch_up_into("t/log") == [
+        {"event": "ready", "folders": 1, "entries": 0, "resumed": True},
+        {"event": "removed", "path": "log", "kind": "file", "seq": 1},
+        {"event": "caught_up", "seq": 1},
+    ]
+    assert catch_up_into("third") == [
+        {"event": "ready", "folders": 1, "entries": 1, "resumed": True},
+        {"event": "created", "path": "log", "kind": "file", "seq": 2},
+        {"event": "caught_up", "seq": 2},
+    ]
+
+
 def test_state_in_the_tree():
     make_files(["t/a/f", "t/b/g"])
     with NumberedRun([], state="t/a/new/.state") as run:
         assert run.read()["entries"] == 5
         os.rename("t", "moved")
         assert run.end() == 1 and len(run.heard) == 5
+
+
+def test_state_removed_with_the_top():
+    make_files(["t/f"])
+    with NumberedRun([], state="t/.state") as run:
+        run.read_until("caught_up")
+        with held_still(run.process):
+            shutil.rmtree("t")
+        assert run.end() == 3 and run.heard == []
+        assert b"t/.state/watchbudget.state" in run.process.stderr.read()
 
 
 def test_state_that_cannot_be_written():
@@ -152,7 +214,10 @@ def test_large_tree():
 if __name__ == "__main__":
     for test in [
         test_spellings_and_refusals,
+        test_top_named_by_a_link,
+        test_file_that_is_the_log_for_one_run,
         test_state_in_the_tree,
+        test_state_removed_with_the_top,
         test_state_that_cannot_be_written,
         test_kills_with_a_paused_reader,
         test_kills_in_churn,
