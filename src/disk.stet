@@ -96,15 +96,8 @@ pub fn path_of(top: Path, folder: Folder) -> Path {
   top.inside(folder.path) else panic("a folder's path is made of names from listings")
 }
 
-// Looks at every name in a folder, apart from those that are left out. An inventory, to which
-// every name is new, gives the time when it began: only a folder that has changed `since` has news.
-pub fn scan(
-  top: Path,
-  known: Tree,
-  id: FolderId,
-  left_out: LeftOut,
-  since: Moment? = none,
-) -> Look {
+// Looks at every name in a folder, apart from those that are left out.
+pub fn scan(top: Path, known: Tree, id: FolderId, left_out: LeftOut) -> Look {
   claim result.has_no_name_twice()
   claim result.leaves_out(left_out)
 
@@ -123,19 +116,49 @@ pub fn scan(
     }
 
   folder = known.folders[id]
-  var has_news = false
-  look = look_in(top, folder, opened => {
-    findings = examine_all(opened, folder, left_out)
-    has_news = match since {
-      some(time) => file_details.metadata_of(opened).changed.moment() >= time
-      none => findings.sightings.any(seen => seen.stamp != folder.entries.stamps.get(seen.name))
-    }
-
-    findings
-  })
+  findings = {
+    opened = open(top, folder) else return :gone
+    examine_all(opened, folder, left_out)
+  } catch e {
+    return failed_look(e.reason)
+  }
 
   // Most scans find nothing new, and are spared the walk from the top.
-  if has_news { confirm(top, known, id, look) } else { look }
+  has_news = findings.sightings.any(seen => seen.stamp != folder.entries.stamps.get(seen.name))
+  if has_news { confirm(top, known, id, :found(findings)) } else { :found(findings) }
+}
+
+// Scans a folder for the inventory, to which every name may be new. So it's the folder's own time
+// that says whether it has changed since the inventory `began`, and needs the walk from the top.
+pub fn survey(top: Path, known: Tree, id: FolderId, left_out: LeftOut, began: Moment) -> Look {
+  // It lists and sees just as `scan` does.
+  claim result.has_no_name_twice()
+  claim result.leaves_out(left_out)
+  claim never uses Fs.list except [io.Folder.list_names]
+  claim io.Folder.list_names.calls.size <= 2
+  claim before io.Folder.list_names(opened, below) {
+    below == "" and every io.Folder.list_names(first, _) returned _ { first.name == opened.name }
+  }
+
+  claim every name, _ in known.folders[id].entries.stamps { result.covers(name) }
+  claim result is :gone | :found(Findings { problem: some(_), .. })
+    or any io.Folder.list_names(_, _) returned listed {
+      every name in listed { left_out.names.has(name) or result.covers(name) }
+    }
+
+  folder = known.folders[id]
+  (findings, changed) = {
+    opened = open(top, folder) else return :gone
+    (examine_all(opened, folder, left_out), file_details.metadata_of(opened).changed)
+  } catch e {
+    return failed_look(e.reason)
+  }
+
+  if changed.moment() >= began {
+    confirm(top, known, id, :found(findings))
+  } else {
+    :found(findings)
+  }
 }
 
 fn examine_all(opened: io.Folder, folder: Folder, left_out: LeftOut) -> Findings {
@@ -178,30 +201,39 @@ pub fn check(top: Path, known: Tree, id: FolderId, names: [Text], left_out: Left
   claim result.leaves_out(left_out)
   claim every name in names { result.covers(name) }
 
-  look = look_in(top, known.folders[id], opened => examine(opened, names, left_out))
-  if look is :gone { look } else { confirm(top, known, id, look) }
-}
-
-// The top is opened again each time. A handle that was kept would follow it if it moved, and would
-// stop its disk from being unmounted.
-fn look_in(top: Path, folder: Folder, find: fn(io.Folder) -> Findings fails io.Error) -> Look {
-  {
-    opened_top = io.Folder.open_to_read(top)
-    opened = if folder.path.is_empty() { opened_top } else { opened_top.subfolder(folder.path) }
-    metadata = file_details.metadata_of(opened)
-    if not is_same(folder, metadata) { return :gone }
-
-    // A removed folder can still be opened as ".". It has no links, but some disks never count any.
-    if metadata.links == 0 and has_no_path(top) { return :gone }
-    :found(find(opened))
+  look: Look = {
+    opened = open(top, known.folders[id]) else return :gone
+    :found(examine(opened, names, left_out))
   } catch e {
     failed_look(e.reason)
   }
+
+  if look is :gone { look } else { confirm(top, known, id, look) }
 }
 
+// Whether a look at the folder would find it `gone`. One that can't be read may well be there.
+pub fn has_gone(top: Path, known: Tree, id: FolderId) -> Bool {
+  is_missing = (open(top, known.folders[id]) is none) catch e { means_gone(e.reason) }
+  is_missing or ((not is_in_place(top, known, id)) catch e { means_gone(e.reason) })
+}
+
+// Returns none if the folder's path now leads to another. The top is opened again each time, since
+// a handle that was kept would follow it if it moved, and would stop its disk from being unmounted.
+fn open(top: Path, folder: Folder) -> io.Folder? {
+  opened_top = io.Folder.open_to_read(top)
+  opened = if folder.path.is_empty() { opened_top } else { opened_top.subfolder(folder.path) }
+  metadata = file_details.metadata_of(opened)
+  if not is_same(folder, metadata) { return none }
+
+  // A removed folder can still be opened as ".". It has no links, but some disks never count any.
+  if metadata.links == 0 and has_no_path(top) { return none }
+  opened
+}
+
+fn means_gone(reason: FsError) -> Bool { reason is :missing | :not_folder | :link }
+
 fn failed_look(reason: FsError) -> Look {
-  if reason is :missing | :not_folder | :link { return :gone }
-  :found(Findings { problem: reason })
+  if means_gone(reason) { :gone } else { :found(Findings { problem: reason }) }
 }
 
 // A folder can be at its old path inside a new one, and what it has gained then belongs under that.
@@ -211,8 +243,20 @@ fn confirm(top: Path, known: Tree, id: FolderId, take look: Look) -> Look {
     or result is :gone
     or (result is :found(Findings { sightings, problem: some(_) }) and sightings.is_empty())
 
-  is_there = is_in_place(top, known, id, _ => false) catch e { return failed_look(e.reason) }
+  is_there = is_in_place(top, known, id) catch e { return failed_look(e.reason) }
   if is_there { look } else { :gone }
+}
+
+// Whether each folder on the way down to this one is the one that's known there.
+fn is_in_place(top: Path, known: Tree, id: FolderId) -> Bool {
+  var descent = Descent(top)
+  if descent.find(known.folders[tree.top]) is none { return false }
+  for level in known.lineage(id) {
+    if descent.find(known.folders[level]) is none { return false }
+    if level != id { descent.enter(known.folders[level]) }
+  }
+
+  true
 }
 
 // The times on files are at most this far behind the clock, unless a disk keeps only whole seconds.
@@ -227,41 +271,67 @@ pub fn has_stayed(
   asked_at: Moment,
   settle: Duration,
 ) -> Bool {
-  is_in_place(top, known, id, time => {
-    lag = if time.subsecond_nanos == 0 { max(settle, tick) } else { tick }
-    asked_at - lag < time.moment() <= Clock.now() + lag
-  }) catch _ {
+  {
+    var descent = Descent(top)
+    of_top = descent.find(known.folders[tree.top]) else return false
+
+    // The top's parent is out of reach, but a move sets only one of a folder's two times.
+    if may_be_since(of_top.changed, asked_at, settle) and of_top.changed != of_top.modified {
+      return false
+    }
+
+    for level in known.lineage(id) {
+      folder = known.folders[level]
+      metadata = descent.find(folder) else return false
+      if may_be_since(metadata.changed, asked_at, settle) {
+        of_parent = descent.parent_of(folder) else return false
+        if may_be_since(of_parent.changed, asked_at, settle) { return false }
+      }
+
+      if level != id { descent.enter(folder) }
+    }
+
+    true
+  } catch _ {
     false
   }
 }
 
-// Whether each folder on the way down to this one is the one that's known there, with no recent
-// sign of a move.
-fn is_in_place(top: Path, known: Tree, id: FolderId, is_recent: fn(FileTime) -> Bool) -> Bool {
-  var opened = io.Folder.open_to_read(top), walked = 0
-  of_top = file_details.metadata_of(opened)
-  if not is_same(known.folders[tree.top], of_top) { return false }
+// Whether a file's time may have been set between `since` and now.
+fn may_be_since(time: FileTime, since: Moment, settle: Duration) -> Bool {
+  lag = if time.subsecond_nanos == 0 { max(settle, tick) } else { tick }
+  since - lag < time.moment() <= Clock.now() + lag
+}
 
-  // The top's parent is out of reach, but a move sets only one of a folder's two times.
-  if is_recent(of_top.changed) and of_top.changed != of_top.modified { return false }
-  for level in known.lineage(id) {
-    folder = known.folders[level]
-    rest = folder.path[walked..]
-    metadata = file_details.metadata_in(opened, rest) else return false
-    if not is_same(folder, metadata) { return false }
-    if is_recent(metadata.changed) {
-      is_parent_open = not rest.has('/')
-      if not is_parent_open or is_recent(file_details.metadata_of(opened).changed) { return false }
-    }
+// A walk down from the top, a level at a time. `opened` is the last folder that it could enter, and
+// `walked` is how much of a path below that one leads to it.
+type Descent { opened: io.Folder, walked: Int = 0 }
 
-    if level == id { break }
+fn Descent.new(top: Path) -> Descent { Descent { opened: io.Folder.open_to_read(top) } }
 
-    // A folder that can't be opened may still be passed through.
-    opened = opened.subfolder(rest) catch io.Error { reason: :denied, .. } { continue }
-    walked = folder.path.size + 1
+// Returns none unless what's at the folder's path is the folder that's known there.
+fn Descent.find(self, folder: Folder) -> Metadata? {
+  found = if folder.path.is_empty() {
+    file_details.metadata_of(@opened)
+  } else {
+    try file_details.metadata_in(@opened, folder.path[@walked..])
   }
 
-  true
+  if is_same(folder, found) { found } else { none }
+}
+
+// Examines the folder's parent afresh. Returns none if that couldn't be entered.
+fn Descent.parent_of(self, folder: Folder) -> Metadata? {
+  if folder.path[@walked..].has('/') { none } else { file_details.metadata_of(@opened) }
+}
+
+// A folder that can't be opened may still be passed through.
+fn Descent.enter(edit self, folder: Folder) {
+  @opened = @opened.subfolder(folder.path[@walked..]) catch io.Error { reason: :denied, .. } {
+    return
+  }
+
+  @walked = folder.path.size + 1
 }
 
 fn is_same(folder: Folder, found: Metadata) -> Bool { folder.identity.could_be(identity_of(found)) }

@@ -45,7 +45,7 @@ test "a folder is gone if anything else has its name, even a link to it" {
     else => file_details.make_symlink("b", "t/a")
   }
 
-  expect scan("t", known, id, LeftOut {}).summary() == "gone"
+  expect scan("t", known, id, LeftOut {}).summary() == "gone" and has_gone("t", known, id)
 }
 
 test "a name that one listing leaves out isn't taken for missing" {
@@ -66,7 +66,7 @@ test "what can't be examined isn't taken for missing" {
   Fs.denied = ["t/a/one"]
   expect scan("t", known, id, LeftOut {}).summary() == "file two, denied"
   file_details.chmod("t/a", 0)
-  expect scan("t", known, id, LeftOut {}).summary() == "denied"
+  expect scan("t", known, id, LeftOut {}).summary() == "denied" and not has_gone("t", known, id)
 }
 
 test "a known name that's left out is seen as missing, even if it can't be examined" {
@@ -83,7 +83,7 @@ test "a known name that's left out is seen as missing, even if it can't be exami
 
 test "what a folder has gained isn't found under a folder above it that has been replaced" {
   io.make_folders("t/a/b/c")
-  since: Moment? = each(none, some(Clock.now()))
+  began = Clock.now()
   (known, id) = known_tree()
   here = io.Folder.open_to_edit(".")
   (above, child) = each(("t", "a"), ("t/a", "b"), ("t/a/b", "c"))
@@ -91,8 +91,10 @@ test "what a folder has gained isn't found under a folder above it that has been
   here.make_folders(above)
   here.rename("was/{child}", "{above}/{child}")
   here.save("t/a/b/c/new", "")
-  expect scan("t", known, id, LeftOut {}, since).summary() == "gone"
+  expect scan("t", known, id, LeftOut {}).summary() == "gone"
+  expect survey("t", known, id, LeftOut {}, began).summary() == "gone"
   expect check("t", known, id, ["new"], LeftOut {}).summary() == "gone"
+  expect has_gone("t", known, id)
 }
 
 test "a folder is still looked at below one that can only be passed through" {

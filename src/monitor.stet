@@ -220,7 +220,7 @@ fn take_inventory(
     }
 
     began = Clock.monotonic()
-    look = disk.scan(top, survey.known, id, left_out, since)
+    look = disk.survey(top, survey.known, id, left_out, since)
     is_whole = look is :found(Findings { problem: none, .. })
     if not is_whole { watches.remove(id) }
     findings = match take look {
@@ -345,7 +345,7 @@ fn Monitor.step(edit self) {
 // moved or a link is switched, and nor of a removal while the folder is in use. Below the top, the
 // parent finds those.
 fn Monitor.check_top(edit self) {
-  if @has_gone(tree.top) { @trace_loss(tree.top) }
+  if disk.has_gone(@top, @tree, tree.top) { @trace_loss(tree.top) }
 }
 
 // The folder above a pin needn't be watched, so a pin's own folder may need checking as the top
@@ -354,7 +354,7 @@ fn Monitor.check_pins(edit self) {
   @next_pin_check_at = Clock.monotonic() + pin_check_period
   for pin in @settings.pins.keys() {
     id = @tree.find(pin) else continue
-    if @may_go_unheard(id) and @has_gone(id) { @trace_loss(id) }
+    if @may_go_unheard(id) and disk.has_gone(@top, @tree, id) { @trace_loss(id) }
   }
 }
 
@@ -523,7 +523,7 @@ fn Monitor.check_spellings(edit self, id: FolderId, names: [Text]) {
 fn Monitor.scan_some(edit self) {
   // Each scan has been paid for, at the time when it was begun.
   claim before Monitor.scan(_, _) { Pacer.spend.calls.size == Monitor.scan.calls.size + 1 }
-  claim before disk.scan(_, _, _, _, _) { Pacer.spend.calls.size == disk.scan.calls.size + 1 }
+  claim before disk.scan(_, _, _, _) { Pacer.spend.calls.size == disk.scan.calls.size + 1 }
   claim before Pacer.spend(_, time) { last Clock.monotonic returned now and time == now }
 
   // The folder whose turn it is gets scanned.
@@ -548,11 +548,11 @@ fn Monitor.scan_some(edit self) {
 
 fn Monitor.scan(edit self, id: FolderId) {
   claim disk.scan.calls.size == 1
-  claim before disk.scan(top, known, folder, _, since) {
-    top == old @top and identical(known, old @tree) and folder == id and since is none
+  claim before disk.scan(top, known, folder, _) {
+    top == old @top and identical(known, old @tree) and folder == id
   }
 
-  claim after disk.scan(_, _, _, _, _) returned look { Monitor.absorb(_, id, look) called }
+  claim after disk.scan(_, _, _, _) returned look { Monitor.absorb(_, id, look) called }
 
   // The watch comes first, so that no change can fall between the scan and the watch.
   claim before Watches.add(_, watched, _) { watched == id and disk.scan never called }
@@ -675,7 +675,7 @@ fn Monitor.watch(edit self, id: FolderId) {
   spec may_take = (old @scores).is_pinned(id) and (old @scores).has_been_busy(id)
   claim every other: FolderId {
     if (old @scores).is_pinned(other) and other != id and not may_take {
-      @watches.has(other) == (old @watches).has(other) or Monitor.has_gone(_, other) returned true
+      @watches.has(other) == (old @watches).has(other) or disk.has_gone(_, _, other) returned true
     }
   }
 
@@ -696,11 +696,7 @@ fn Monitor.watch(edit self, id: FolderId) {
 // A folder that's moved may bring a watch that's still held under its old path. But a mount can
 // give a folder two paths at once, and then the first keeps it, unless only the second is pinned.
 fn Monitor.takes_over(self, id: FolderId, holder: FolderId) -> Bool {
-  (@scores.is_pinned(id) and not @scores.is_pinned(holder)) or @has_gone(holder)
-}
-
-fn Monitor.has_gone(self, id: FolderId) -> Bool {
-  disk.check(@top, @tree, id, [], @left_out) is :gone
+  (@scores.is_pinned(id) and not @scores.is_pinned(holder)) or disk.has_gone(@top, @tree, holder)
 }
 
 // The folder is scanned soon, since events that are still in the kernel's queue will be dropped.
