@@ -1,6 +1,13 @@
 // Decides which folder is scanned next: the one whose turn it is, or now and then one that
 // shouldn't wait, such as a folder that has just appeared.
+//
+// At each of these choices the first kind goes first, and the second has a Share of one in four:
+// - a round's turns, or extra scans
+// - of the extra scans, those for hurried folders and trials, or audits
+// - of the former, hurried folders, or trials
+// - of the hurried folders, pinned ones, or the others
 import ./rounds { Rounds }
+import ./share { Share, most_ahead }
 import ./tree { FolderId }
 import ./trials { Trials }
 
@@ -8,34 +15,20 @@ import ./trials { Trials }
 // large.
 const shortest_round = 1s
 
-// While a round is under way, it gets this many scans for each one that's made out of turn, and
-// this many times as long as that one took.
-const turns_per_extra = 3
-
-// While audits are waiting, other folders get this many extra scans for each of them.
-const extras_per_audit = 3
-
-// While both are waiting, hurried folders get this many scans for each one of a folder on trial.
-const hurries_per_trial = 3
-
-// While both are hurried, pinned folders get this many scans for each one of another folder.
-const pinned_per_other = 3
-
-type Streak = Int where 0 <= it <= turns_per_extra
-
 pub type Schedule {
   pub readonly rounds: Rounds = Rounds(),
   next_round_at: MonotonicTime = MonotonicTime.distant_past(),
-  streak: Streak = 0,  // turns since the last extra scan
   next_extra_at: MonotonicTime = MonotonicTime.distant_past(),
+  was_extra: Bool = false,  // whether the last scan was an extra one
   hurried: Deque<FolderId> = Deque(),
   hurried_pinned: Deque<FolderId> = Deque(),
   in_hurried: Set<FolderId> = Set(),  // what's in either of those
-  pinned_streak: Int = 0,             // scans of hurried pinned folders since the last of another
   audits: Set<FolderId> = Set(),
-  overtakes: Int = 0,  // extra scans that have gone ahead of the next audit
   trials: Trials = Trials(),
-  hurries: Int = 0,  // scans of hurried folders since the last one for a trial
+  extra_share: Share = Share(),
+  audit_share: Share = Share(),
+  trial_share: Share = Share(),
+  unpinned_share: Share = Share(),
 }
   // Nothing but `next` takes a turn, begins a round or puts the next one off.
   claim every method except [next, take_extra] {
@@ -108,7 +101,11 @@ pub fn Schedule.forget(edit self, id: FolderId) {
 // The most scans that can be made before this round is over. Nothing makes it grow during a round,
 // and every scan makes it shrink, so no amount of other work can hold a round up.
 spec fn Schedule.scans_left(self) -> Int {
-  if @rounds.due.is_empty() { 0 } else { @rounds.due.size + (@rounds.due.size + @streak) / 3 }
+  // Other work may add a third to the turns, counting those since the last extra scan. That promise
+  // is written out here, and not taken from `most_ahead`, so that the proof holds the code to it.
+  turns_per_extra = 3
+  turns = @rounds.due.size
+  if @rounds.due.is_empty() { 0 } else { turns + (turns + @extra_share.ahead) / turns_per_extra }
 }
 
 // The earliest time at which `next` may have a folder.
@@ -152,12 +149,11 @@ pub fn Schedule.next(edit self, now: MonotonicTime) -> FolderId? {
     @next_extra_at = now  // A stall in an extra scan isn't paid for beyond its round.
   }
 
-  if @streak == turns_per_extra and now >= @next_extra_at and @take_extra(now) is some(id) {
-    return id
-  }
+  if @extra_share.is_due() and now >= @next_extra_at and @take_extra(now) is some(id) { return id }
 
   id = @rounds.take_turn() else return @take_extra(now)
-  @streak = min(@streak + 1, turns_per_extra)
+  @extra_share.give_way()
+  @was_extra = false
   id
 }
 
@@ -165,50 +161,60 @@ pub fn Schedule.next(edit self, now: MonotonicTime) -> FolderId? {
 pub fn Schedule.note_scan(edit self, began: MonotonicTime, ended: MonotonicTime) {
   claim identical(@rounds, old @rounds) and @scans_left() == (old self).scans_left()
 
-  was_extra = @streak == 0
-  if was_extra { @next_extra_at = began + extra_spacing(ended - began) }
+  if @was_extra { @next_extra_at = began + extra_spacing(ended - began) }
 }
 
-// How far apart a round keeps extra scans that each take this long.
-pub fn extra_spacing(scan_time: Duration) -> Duration { scan_time * (1 + turns_per_extra) }
+// How far apart a round keeps extra scans that each take this long. So they have the same share of
+// its time as of its scans.
+pub fn extra_spacing(scan_time: Duration) -> Duration { scan_time * (1 + most_ahead) }
 
 fn Schedule.take_extra(edit self, now: MonotonicTime) -> FolderId? {
   claim identical(@rounds, old @rounds) and @next_round_at == old @next_round_at
-  claim @streak == if result is none { old @streak } else { 0 }
+  claim @extra_share.ahead == if result is none { old @extra_share.ahead } else { 0 }
 
-  is_audit_due = @overtakes >= extras_per_audit and not @audits.is_empty()
-  if not is_audit_due and @take_hurried_or_trial(now) is some(id) {
-    if not @audits.is_empty() { @overtakes += 1 }
-    @streak = 0
+  id = try @take_audit_or_other(now)
+  @extra_share.use()
+  @was_extra = true
+  id
+}
+
+fn Schedule.take_audit_or_other(edit self, now: MonotonicTime) -> FolderId? {
+  // Audits come in lots, and a new lot isn't owed for the time when there was none.
+  if @audits.is_empty() { return @take_hurried_or_trial(now) }
+  if not @audit_share.is_due() and @take_hurried_or_trial(now) is some(id) {
+    @audit_share.give_way()
     return id
   }
 
-  if @audits.is_empty() { return none }
   id = @audits.key_at(@audits.size - 1)
   @audits.swap_remove(id)
-  @overtakes = 0
-  @streak = 0
+  @audit_share.use()
   id
 }
 
 fn Schedule.take_hurried_or_trial(edit self, now: MonotonicTime) -> FolderId? {
-  is_trial_due = @hurries >= hurries_per_trial and @trials.ready_at() <= now
-  while not is_trial_due {
-    is_pinned =
-      not @hurried_pinned.is_empty() and (@pinned_streak < pinned_per_other or @hurried.is_empty())
-    edit queue = if is_pinned { @hurried_pinned } else { @hurried }
-    id = queue.pop_front() else break
-    @in_hurried.swap_remove(id)
-    if @is_polled(id) {
-      @hurries += 1
-      @pinned_streak = if is_pinned { @pinned_streak + 1 } else { 0 }
-      return id
-    }
+  is_trial_due = @trial_share.is_due() and @trials.ready_at() <= now
+  if not is_trial_due and @take_hurried() is some(id) {
+    @trial_share.give_way()
+    return id
   }
 
   id = try @trials.take_due(now)
-  @hurries = 0
+  @trial_share.use()
   id
+}
+
+fn Schedule.take_hurried(edit self) -> FolderId? {
+  loop {
+    is_unpinned_due = @unpinned_share.is_due() and not @hurried.is_empty()
+    is_pinned = not is_unpinned_due and not @hurried_pinned.is_empty()
+    edit queue = if is_pinned { @hurried_pinned } else { @hurried }
+    id = try queue.pop_front()
+    @in_hurried.swap_remove(id)
+    if not @is_polled(id) { continue }
+    if is_pinned { @unpinned_share.give_way() } else { @unpinned_share.use() }
+    return id
+  }
 }
 
 // Tells `note` the longest that each polled folder may have to wait for its turn to be over. That's
@@ -227,7 +233,7 @@ pub fn Schedule.forecast(
     for id in round {
       // A folder that has left may be back in time for its turn.
       turn = if @is_polled(id) { max(interval, cost(id)) } else { interval }
-      wait += turn + turn / turns_per_extra
+      wait += turn + turn / most_ahead
       if @is_polled(id) { note(id, wait) }
     }
   }
