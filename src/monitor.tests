@@ -17,6 +17,33 @@ with Fs, Disk, Disks, FileInfo, FileControl = sample_disk(),
   Watch = FakeWatch.new(),
   Stdout, Console = FakeStdout.new()
 
+fn sleep(time: Duration) { _ = tasks.sleep(time) }
+
+fn below(top: Path, path: Str) -> Path { top.inside(path) else panic("it's a relative path") }
+
+fn numbered(parent: Str, count: Int) -> List<Text> {
+  List.filled_by(count, number => "{parent}/{number}")
+}
+
+fn make_empty(top: Path, folders: [Text]) {
+  for folder in folders { io.make_folders(below(top, folder)) }
+}
+
+// Makes folders with a file f in each, or writes to those files again.
+fn make_with_files(top: Path, folders: [Text]) {
+  for folder in folders {
+    io.make_folders(below(top, folder))
+    _ = Fs.write("{below(top, folder)}/f", "")
+  }
+}
+
+fn write_files(top: Path, files: [Text]) {
+  for file in files { _ = Fs.write(below(top, file), "") }
+}
+
+// Has the kernel say that it has dropped some events.
+fn overflow_queue() { Watch.emit(-1, :events_lost, false, 0, []) }
+
 fn start(
   watches: Size,
   polls: PerSecond = 100,
@@ -41,6 +68,22 @@ fn start(
 fn Monitor.watched(self) -> Text {
   @watches.folders().map(id => copy @tree.folders[id].shown_path()).sorted().join(" ")
 }
+
+fn Monitor.is_watching(self, folder: Str) -> Bool { @watched().words().has(folder) }
+
+fn Monitor.id_of(self, path: Str) -> FolderId { @tree.find(path) else panic("it's known") }
+
+fn Monitor.delays_now(self) -> Map<Text, areas.Area> {
+  Map.of(@delays(Clock.monotonic()).areas, area => (area.area, area))
+}
+
+// The delay that a report would now give for an area.
+fn Monitor.promised(self, area: Str) -> Duration {
+  Duration.from_ms(@delays_now()[area].worst_delay_ms)
+}
+
+// An audit could cover up a loss.
+fn Monitor.skip_audits(edit self) { @next_audit_at = MonotonicTime.distant_future() }
 
 // Takes the lines that have been written since the last call.
 fn take_lines() -> List<Line> {
@@ -118,7 +161,7 @@ test "a change that a watch points to is still reported if the first look at it 
 }
 
 test "no change is lost or repeated, whichever call to the disk fails" {
-  var monitor = start(watches: each(0, 2, 99))
+  var monitor = start(watches: each(0, 2, 99), pins: [each("none", "", "b")])
   monitor.pass(3s)
   io.make_folders("t/b/x")
   io.save("t/b/x/y", "")
@@ -130,7 +173,7 @@ test "no change is lost or repeated, whichever call to the disk fails" {
 }
 
 test "a change of mode alone is reported, at once if the folder itself is watched" {
-  _ = tasks.sleep(1h)
+  sleep(1h)
   io.save("t/b/three", "newest")
   var monitor = start(watches: 1)
   monitor.pass(2500ms)
@@ -160,7 +203,7 @@ test "when the inotify handle fails, the changes that were found are still writt
   var monitor = start(watches: 99)
   io.save("t/b/new", "")
   while not monitor.tree.folders.any((_, folder) => folder.entries.stamps.has("new")) {
-    _ = tasks.sleep(10ms)
+    sleep(10ms)
     monitor.scan_some()
   }
 
@@ -171,7 +214,7 @@ test "when the inotify handle fails, the changes that were found are still writt
 
 test "the watches start in the folders that were written last" {
   for folder in ["c", "a", "b"] {
-    _ = tasks.sleep(1h)
+    sleep(1h)
     io.save("t/{folder}/new", "")
   }
 
@@ -199,17 +242,14 @@ test "the watch follows the work, and changes then come at once" {
 // Writes in a folder every second, for this many seconds.
 fn Monitor.work_in(edit self, folder: Str, seconds: Int) {
   for count in 0..seconds {
-    io.save("t/{folder}/work", "{count}")
+    io.save("{below("t", folder)}/work", "{count}")
     @pass(1s)
   }
 }
 
 test "the watches still follow the work after a watched folder is removed" {
   var monitor = start(watches: 1)
-  for count in 0..10 {
-    io.save("t/a/deep/work", "{count}")
-    monitor.pass(1s)
-  }
+  monitor.work_in("a/deep", 10)
 
   // The watch hears nothing of this.
   expect monitor.watched() == "a/deep"
@@ -230,8 +270,8 @@ test "a file dated far in the future doesn't keep a watch for ever" {
 
 // Returns a monitor whose rounds take 20 s, and whose one watch is on a folder that's long idle.
 fn with_long_rounds() -> Monitor {
-  for number in 0..195 { io.make_folders("t/c/{number}") }
-  _ = tasks.sleep(1h)
+  make_empty("t", numbered("c", 195))
+  sleep(1h)
   var monitor = start(watches: 1, polls: 10)
   monitor.pass(30s)
   monitor
@@ -256,7 +296,7 @@ test "a folder that loses its watch is scanned without waiting for the next roun
   var monitor = with_long_rounds()
   folder = monitor.watched()
   Fs.files["t/{folder}/unheard"] = []
-  Watch.emit(-1, :events_lost, false, 0, [])
+  overflow_queue()
   expect monitor.told_within(1s) == "+{folder}/unheard"
 }
 
@@ -281,9 +321,8 @@ fn Workload.new(pace: Pace = :usual) -> Workload {
   sim.set_max_delay(0ms)  // The scores depend on when a change is seen.
   for number in 0..97 { io.make_folders("w/{number}") }
   for folder in ["src", "log"] {
-    _ = tasks.sleep(1h)
-    io.make_folders("w/{folder}")
-    io.save("w/{folder}/f", "")
+    sleep(1h)
+    make_with_files("w", [folder])
   }
 
   var load = Workload { monitor: start(1, pace.polls, pace.half_life, top: "w") }
@@ -372,7 +411,7 @@ test "at any pace, a much busier folder wins the watch, even in a crowd of mildl
 test "a folder that's too slow to scan for a trial doesn't keep another from winning the watch"
     with FileInfo = SlowDisk {} {
   io.make_folders("w/0")
-  for number in 0..500 { _ = Fs.write("w/0/{number}", "") }
+  write_files("w", numbered("0", 500))
   var load = Workload()
   load.add_writer("0", 250ms)
   load.pass(10s)
@@ -416,7 +455,7 @@ test "when 50 folders are busy, one wins the watch, and the allowances and the r
 }
 
 test "a new folder takes the watch of an idle one" {
-  _ = tasks.sleep(1h)
+  sleep(1h)
   var monitor = start(watches: 2)
   monitor.pass(3s)
   io.make_folders("t/b/new")
@@ -499,15 +538,15 @@ fn Monitor.withstand_meddling(edit self) {
 test "a change at any moment of a switch to watching is reported once" {
   var monitor = start(watches: each(1, 99))
   monitor.withstand_meddling()
-  expect monitor.watched().words().has("b")
+  expect monitor.is_watching("b")
 }
 
 test "a change at any moment of a switch to polling and back is reported once" {
   var monitor = start(watches: 99)
   monitor.pass(3s)
-  Watch.emit(-1, :events_lost, false, 0, [])
+  overflow_queue()
   monitor.withstand_meddling()
-  expect Watch.remove.calls.size == 5 and monitor.watched().words().has("b")
+  expect Watch.remove.calls.size == 5 and monitor.is_watching("b")
 }
 
 test "a change that the kernel dropped is still reported" {
@@ -515,7 +554,7 @@ test "a change that the kernel dropped is still reported" {
   monitor.pass(3s)
   Fs.files["t/b/unheard"] = []
   match each(0..2) {
-    0 => Watch.emit(-1, :events_lost, false, 0, [])
+    0 => overflow_queue()
     else => Watch.read.answer_next(:malformed)
   }
 
@@ -565,14 +604,10 @@ test "a request to stop doesn't make a folder look unreadable" {
   expect monitor.told_within(3s) == ""
 }
 
-fn Monitor.delays_now(self) -> Map<Text, areas.Area> {
-  Map.of(@delays(Clock.monotonic()).areas, area => (area.area, area))
-}
-
 test "a watched area's delay is short, and a polled one's is about a round" {
   sim.set_max_delay(0ms)  // The delays include the time that scans take.
-  for number in 0..95 { io.make_folders("t/c/{number}") }
-  _ = tasks.sleep(1h)
+  make_empty("t", numbered("c", 95))
+  sleep(1h)
   io.save("t/b/three", "newest")
   var monitor = start(watches: 1, polls: 10)
   monitor.pass(25s)
@@ -589,13 +624,13 @@ test "a change comes within its area's delay, however busy the other areas are" 
   target: u8,
 ) {
   sim.set_max_delay(0ms)  // The forecast goes by how long scans have taken.
-  for number in 0..20 { io.make_folders("t/c/{number}") }
+  make_empty("t", numbered("c", 20))
   var monitor = start(allowance, polls: 20)
   monitor.pass(10ms * Int(lead_in))
 
   // After the report, new folders flood in and take every extra scan.
   io.save("t/c/{target % 20}/quiet", "")
-  promised = Duration.from_ms(monitor.delays_now()["c"].worst_delay_ms)
+  promised = monitor.promised("c")
   deadline = Clock.monotonic() + promised
   var count = 0
   while Clock.monotonic() < deadline {
@@ -633,40 +668,37 @@ SlowDisk is FileInfo {
   }
 }
 
-// Makes a file in t/b or below it, and lets the monitor stall. Then it asks for b's delay every
-// millisecond until the change is found. Returns the shortest of those, and how long it really
-// took.
-fn Monitor.promised_and_taken(
-  edit self,
-  stall: Duration,
-  path: Str = "b/quiet",
-) -> (Duration, Duration) {
+// How long a new file's line took, the shortest delay that was given for it, and all that was told.
+data Wait { taken: Duration, promised: Duration, told: Text }
+
+// Makes a file, and lets the monitor stall. Then it asks for the delay of the file's area every
+// millisecond until the change is found.
+fn Monitor.time_new_file(edit self, path: Str, stall: Duration = 0s) -> Wait {
+  (area, _) = path.cut('/')
+  (folder, some(name)) = path.cut_last('/') else panic("it's in a folder")
   made_at = Clock.monotonic()
-  top: Path = "t"
-  _ = Fs.write(top.inside(path) else panic("it's a relative path"), "")
-  _ = tasks.sleep(stall)
-  var promised = forever
-  while not summary(take_lines()).words().has("+{path}") {
+  _ = Fs.write(below(@top, path), "")
+  sleep(stall)
+  var promised = forever, told = summary(take_lines())
+  while not told.words().has("+{path}") {
     // A report covers the folders that are known, and comes after the lines that have been found.
-    if @tree.folders.any(
-      (_, folder) => path == "{folder.path}/quiet" and not folder.entries.stamps.has("quiet")
-    ) {
-      promised = min(promised, Duration.from_ms(@delays_now()["b"].worst_delay_ms))
+    if @tree.find(folder) is some(id) and not @tree.folders[id].entries.stamps.has(name) {
+      promised = min(promised, @promised(area))
     }
 
-    @pass(1ms)
+    told = "{told} {@told_within(1ms)}".trim()
   }
 
   expect promised != forever
-  (promised, Clock.monotonic() - made_at)
+  Wait { taken: Clock.monotonic() - made_at, promised, told }
 }
 
 test "a polled area's delay holds in every report until the change is found" {
   sim.set_max_delay(0ms)
   var monitor = start(watches: 0, polls: each(2, 100))
   monitor.pass(3s + 300ms * each(0..4))
-  (promised, taken) = monitor.promised_and_taken(stall: each(0s, 5s))
-  expect taken <= promised
+  wait = monitor.time_new_file("b/quiet", stall: each(0s, 5s))
+  expect wait.taken <= wait.promised
 }
 
 test "the time that a change has waited still counts when its folder is new, or loses its watch" {
@@ -677,11 +709,11 @@ test "the time that a change has waited still counts when its folder is new, or 
   if is_new {
     for name in ["first", "new"] { io.make_folders("t/b/{name}") }
   } else {
-    Watch.emit(-1, :events_lost, false, 0, [])
+    overflow_queue()
   }
 
-  (promised, taken) = monitor.promised_and_taken(5s, if is_new { "b/new/quiet" } else { "b/quiet" })
-  expect taken <= promised
+  wait = monitor.time_new_file(if is_new { "b/new/quiet" } else { "b/quiet" }, stall: 5s)
+  expect wait.taken <= wait.promised
 }
 
 test "a folder that loses its watch isn't counted as unseen for the time that it had it" {
@@ -697,45 +729,42 @@ test "the delays allow for large folders on a slow disk" with FileInfo = SlowDis
   for number in 0..300 { _ = Fs.write("t/{["a", "b", "c"][number % 3]}/{number}", "") }
   var monitor = start(watches: 0)
   monitor.pass(3s + 250ms * each(0..4))
-  (promised, taken) = monitor.promised_and_taken(stall: 0s)
-  expect taken <= promised
+  wait = monitor.time_new_file("b/quiet")
+  expect wait.taken <= wait.promised
 }
 
 test "a watched area's delay allows for a long scan of another" with FileInfo = SlowDisk {} {
   sim.set_max_delay(0ms)
-  for number in 0..200 { _ = Fs.write("t/c/{number}", "") }
+  write_files("t", numbered("c", 200))
   var monitor = start(watches: 99)
   monitor.pass(3s)
   monitor.begin_audit()
-  (promised, taken) = monitor.promised_and_taken(stall: 0s)
-  expect 400ms <= taken <= promised
+  wait = monitor.time_new_file("b/quiet")
+  expect 400ms <= wait.taken <= wait.promised
 }
 
 test "a watched area's delay allows for a move of the polled folder above it" {
   sim.set_max_delay(0ms)
-  _ = tasks.sleep(1h)
+  sleep(1h)
   io.save("t/a/deep/two", "newest")
   var monitor = start(watches: 1, area_depth: 2)
   monitor.pass(3500ms)
   expect monitor.watched() == "a/deep"
   io.rename("t/a", "away")
-  promised = Duration.from_ms(monitor.delays_now()["a/deep"].worst_delay_ms)
+  promised = monitor.promised("a/deep")
   expect monitor.told_within(promised).words().has("-a/deep/two")
 }
 
 // A line of folders, each in the one before. The second is the top.
 const chain: List<Text> = ["p", "p/t", "p/t/a", "p/t/a/b", "p/t/a/b/c"]
 
-fn in_chain(level: Int) -> Path {
-  base: Path = "chain"
-  base.inside(chain[level]) else panic("it's a relative path")
-}
+fn in_chain(level: Int) -> Path { below("chain", chain[level]) }
 
 test "whichever folder on a file's path is moved, its removal comes within its area's delay" {
   sim.set_max_delay(0ms)
   io.make_folders(in_chain(4))
   io.save("{in_chain(4)}/file", "")
-  _ = tasks.sleep(1h)
+  sleep(1h)
   io.save("{in_chain(each(1..5))}/newest", "")
   area_depth = each(0..4)
   var monitor = start(watches: each(0..5), area_depth: area_depth, top: "chain/p/t")
@@ -750,31 +779,31 @@ test "a watched area's delay covers the time that the program was held up" {
   sim.set_max_delay(0ms)
   var monitor = start(watches: 99)
   monitor.pass(3s)
-  (promised, taken) = monitor.promised_and_taken(stall: 5s)
-  expect taken <= promised <= taken + 100ms
+  wait = monitor.time_new_file("b/quiet", stall: 5s)
+  expect wait.taken <= wait.promised <= wait.taken + 100ms
 }
 
 test "a watched area's delay covers the hints that are ahead of a change"
     with FileInfo = SlowDisk {} {
   sim.set_max_delay(0ms)
-  for number in 0..20 { io.make_folders("t/c/{number}") }
+  make_empty("t", numbered("c", 20))
   var monitor = start(watches: 99)
   monitor.pass(3s)
   for number in 0..200 { _ = Fs.write("t/c/{number % 20}/{number}", "") }
   monitor.pass(1ms)
-  (promised, taken) = monitor.promised_and_taken(stall: 0s)
-  expect 400ms <= taken <= promised
+  wait = monitor.time_new_file("b/quiet")
+  expect 400ms <= wait.taken <= wait.promised
 }
 
 test "a watched area's delay grows when the disk slows down" {
   sim.set_max_delay(0ms)
-  for number in 0..20 { io.make_folders("t/c/{number}") }
+  make_empty("t", numbered("c", 20))
   var monitor = start(watches: 99)
   monitor.pass(3s)
   for number in 0..400 { _ = Fs.write("t/c/{number % 20}/{number}", "") }
   with FileInfo = SlowDisk {} {
     monitor.pass(200ms)
-    promised = Duration.from_ms(monitor.delays_now()["c"].worst_delay_ms)
+    promised = monitor.promised("c")
     monitor.pass(promised - 200ms)
   }
 
@@ -787,7 +816,7 @@ test "a watched area's delay stays short when it's idle, and when events never s
   monitor.pass(9s)
   for number in 0..100 {
     _ = Fs.write("t/b/three", "{number}")
-    _ = tasks.sleep(10ms)
+    sleep(10ms)
     monitor.step()
     expect monitor.delays_now()["b"].worst_delay_ms <= 250
   }
@@ -804,7 +833,7 @@ test "an event that ends a long wait isn't taken for an old one" {
 
 test "a backlog of hints holds up neither the rounds nor the output" with FileInfo = SlowDisk {} {
   sim.set_max_delay(0ms)
-  for number in 0..200 { io.make_folders("t/c/{number}") }
+  make_empty("t", numbered("c", 200))
   var monitor = start(watches: 999, polls: 1000)
   monitor.pass(3s)
   for number in 0..2000 { _ = Fs.write("t/c/{number % 200}/{number}", "") }
@@ -822,7 +851,7 @@ test "a backlog of hints holds up neither the rounds nor the output" with FileIn
 // Returns a monitor that has its one watch on t/a, which is large, and polls 100 folders in t/b.
 fn with_large_folder() -> Monitor {
   for number in 0..100 { io.make_folders("t/b/{number / 10}/{number}") }
-  _ = tasks.sleep(1h)
+  sleep(1h)
   rewrite_large_folder()
   var monitor = start(watches: 1, polls: 50)
   monitor.pass(3s)
@@ -830,16 +859,14 @@ fn with_large_folder() -> Monitor {
   monitor
 }
 
-fn rewrite_large_folder() {
-  for number in 0..100 { _ = Fs.write("t/a/{number}", "") }
-}
+fn rewrite_large_folder() { write_files("t", numbered("a", 100)) }
 
 test "a large folder that's always being rewritten doesn't make a polled area late"
     with FileInfo = SlowDisk {} {
   sim.set_max_delay(0ms)
   var monitor = with_large_folder()
   for number in 0..100 { _ = Fs.write("t/b/{number / 10}/{number}/quiet", "") }
-  deadline = Clock.monotonic() + Duration.from_ms(monitor.delays_now()["b"].worst_delay_ms)
+  deadline = Clock.monotonic() + monitor.promised("b")
   while Clock.monotonic() < deadline {
     rewrite_large_folder()
     monitor.pass(50ms)
@@ -855,7 +882,7 @@ type Flood = hints | overflows | audits | new_folders | moves
 fn Monitor.withstand(edit self, flood: Flood, time: Duration) {
   if flood is :moves {
     io.make_folders("t/a/moved0")
-    for number in 0..100 { _ = Fs.write("t/a/moved0/{number}", "") }
+    write_files("t", numbered("a/moved0", 100))
   }
 
   deadline = Clock.monotonic() + time
@@ -863,7 +890,7 @@ fn Monitor.withstand(edit self, flood: Flood, time: Duration) {
   while Clock.monotonic() < deadline {
     match flood {
       :hints => rewrite_large_folder()
-      :overflows => Watch.emit(-1, :events_lost, false, 0, [])
+      :overflows => overflow_queue()
       :audits => @begin_audit()
       :new_folders => io.make_folders("t/a/new{count}")
       :moves => io.rename("t/a/moved{count}", "t/a/moved{count + 1}")
@@ -879,14 +906,14 @@ test "whatever work a busy folder makes, every polled folder is scanned within i
   sim.set_max_delay(0ms)
   var monitor = with_large_folder()
   for number in 0..100 { _ = Fs.write("t/b/{number / 10}/{number}/quiet", "") }
-  monitor.withstand(each(Flood.all), Duration.from_ms(monitor.delays_now()["b"].worst_delay_ms))
+  monitor.withstand(each(Flood.all), monitor.promised("b"))
   expect summary(take_lines()).count("/quiet") == 100
 }
 
 test "the trials of large folders don't make a polled area late" with FileInfo = SlowDisk {} {
   var load = Workload()
   for folder in 0..5 {
-    for number in 0..100 { _ = Fs.write("w/{folder}/{number}", "") }
+    write_files("w", numbered("{folder}", 100))
     load.add_writer("{folder}", 250ms)
   }
 
@@ -911,7 +938,7 @@ test "under a flood, each quiet folder is scanned once a round, and the allowanc
   var turns = List<(Int, FolderId)>(), scan_times = List<MonotonicTime>(), count = 0
   while monitor.schedule.rounds.number <= 4 {
     count += 1
-    _ = tasks.sleep(10ms)
+    sleep(10ms)
     io.save("t/b/busy", "{count}")
     if count % 10 == 0 { io.make_folders("t/a/new{count}") }
 
@@ -937,14 +964,14 @@ test "under a flood, each quiet folder is scanned once a round, and the allowanc
 
 test "the disk sees as many listings as are allowed and no more, whatever calls for them" {
   sim.set_max_delay(0ms)
-  for number in 0..30 { io.make_folders("t/c/{number}") }
+  make_empty("t", numbered("c", 30))
   var monitor = start(watches: each(0, 3, 99), polls: 10)
   var counts: List<Int> = [Fs.list.calls.size]
   for number in 0..50 {
     io.make_folders("t/a/new{number}/inner")
     io.save("t/b/busy", "{number}")
     if number == 20 { monitor.begin_audit() }
-    if number == 30 { Watch.emit(-1, :events_lost, false, 0, []) }
+    if number == 30 { overflow_queue() }
     monitor.pass(100ms)
     counts.push(Fs.list.calls.size)
   }
@@ -982,10 +1009,7 @@ type Step =
   | overflow
   | pause(Pause)
 
-fn Place.on_disk(self) -> Path {
-  top: Path = "t"
-  top.inside(@path) else panic("it's a relative path")
-}
+fn Place.on_disk(self) -> Path { below("t", @path) }
 
 // A step that the disk refuses, such as a write to a folder, just changes nothing.
 fn perform<E>(step: Step, number: Int, wait: fn(Duration) fails E) {
@@ -997,7 +1021,7 @@ fn perform<E>(step: Step, number: Int, wait: fn(Duration) fails E) {
     :remove(place) => io.remove_tree(place.on_disk()) catch _ {}
     :move(from, to) => io.rename(from.on_disk(), to.on_disk()) catch _ {}
     :renew(place) => renew(place.on_disk(), "was{number}") catch _ {}
-    :overflow => Watch.emit(-1, :events_lost, false, 0, [])
+    :overflow => overflow_queue()
     :pause(pause) => wait(pause.length)
   }
 }
@@ -1036,7 +1060,7 @@ fn expect_each_change_once(allowance: Allowance, is_slow: Bool, steps: [Step], p
   var follower = Reader(), witness = Witness()
   Fs.max_watches = allowance
   monitor.stream.finish()
-  monitor.next_audit_at = MonotonicTime.distant_future()  // An audit could cover up a loss.
+  monitor.skip_audits()
   for number, step in steps {
     perform(step, number, time => monitor.pass(time))
     _ = monitor.tell(edit follower, edit witness)
@@ -1092,9 +1116,9 @@ test "wherever the log's names go, a reader hears of every change but the log's"
 }
 
 test "the log isn't counted, and earns its folder no points, at the start or later" {
-  _ = tasks.sleep(1h)
+  sleep(1h)
   io.save("t/c/four", "newest but for the log")
-  _ = tasks.sleep(1h)
+  sleep(1h)
   redirect_output("t/b/three")
   _ = Fs.write("output", "")
   var monitor = start(watches: 1)
@@ -1122,9 +1146,9 @@ SlowListings is Fs {
     remove
 
   fn list(self, at: At) -> Fs.list {
-    _ = tasks.sleep(20ms)
+    sleep(20ms)
     names = Fs.list(at)
-    _ = tasks.sleep(20ms)
+    sleep(20ms)
     names
   }
 }
@@ -1132,9 +1156,9 @@ SlowListings is Fs {
 fn perform_and_follow(steps: [Step]) -> LateReader {
   var follower = LateReader()
   for number, step in steps {
-    _ = tasks.sleep(15ms)
+    sleep(15ms)
     follower.follow(take_lines())
-    perform(step, number, time => { _ = tasks.sleep(time) })
+    perform(step, number, sleep)
   }
 
   follower
@@ -1142,7 +1166,7 @@ fn perform_and_follow(steps: [Step]) -> LateReader {
 
 fn expect_none_lost_in_scans(allowance: Allowance, steps: [Step], pins: [Text] = []) {
   var monitor = start(allowance, half_life: 100ms, pins: pins)
-  monitor.next_audit_at = MonotonicTime.distant_future()  // An audit could cover up a loss.
+  monitor.skip_audits()
   pauses = steps.sum(step => if step is :pause(pause) { pause.length.ms() } else { 0 })
   var follower = tasks.all(
     () => with Fs = SlowListings {} { monitor.pass(1ms * pauses + 15ms * steps.size) },
@@ -1177,7 +1201,7 @@ test "on a disk that ignores case, a reader ends up with each name as it's now s
   var name = Spelling.lower
   if is_folder { io.make_folders("t/b/{name.text}/in") } else { io.save("t/b/{name.text}", "") }
   var monitor = start(allowance), follower = LateReader()
-  monitor.next_audit_at = MonotonicTime.distant_future()  // An audit could cover up a loss.
+  monitor.skip_audits()
   monitor.pass(1s)
   for (next, pause) in renames {
     io.rename("t/b/{name.text}", "t/b/{next.text}")
@@ -1218,8 +1242,6 @@ fn catch_up() -> List<Line> {
   monitor.stream.finish()
   take_lines()
 }
-
-fn sleep(time: Duration) { _ = tasks.sleep(time) }
 
 test "whatever happens in runs and between them, a reader hears of each lasting change once" (
   runs: List<(Allowance, List<Step>, List<Step>)>,
@@ -1337,7 +1359,7 @@ test "a power cut at any moment of a run loses no change, and gives no number a 
 }
 
 test "of a long burst, only the lines around the one that was cut off are repeated" {
-  for number in 0..3000 { _ = Fs.write("t/b/{number}", "") }
+  write_files("t", numbered("b", 3000))
   _ = catch_up()
   io.rename("t/b", "away")
   var monitor = start_with_state()
@@ -1441,7 +1463,7 @@ test "the state doesn't grow with the number of changes, and a rewrite loses and
 }
 
 test "the state shrinks with the tree, in a run or between two" {
-  for number in 0..1000 { _ = Fs.write("t/b/{number}", "") }
+  write_files("t", numbered("b", 1000))
   is_running = each(true, false)
   if not is_running { _ = catch_up() }
   if not is_running { io.rename("t/b", "away") }
@@ -1455,7 +1477,7 @@ test "the state shrinks with the tree, in a run or between two" {
 
 test "pinned folders are watched from the start, however few scans are allowed" {
   sim.set_max_delay(0ms)
-  for number in 0..50 { io.make_folders("t/c/{number}") }
+  make_empty("t", numbered("c", 50))
   var monitor = start(watches: 60, polls: 1, pins: ["c"])
   expect Fs.list.calls.size == 55
   expect monitor.delays_now()["c"] == areas.Area { area: "c", worst_delay_ms: 85, watched: 51 }
@@ -1485,7 +1507,7 @@ test "a pinned folder that the inventory can't all read is polled" {
 }
 
 test "with too few watches for the pinned folders, they follow the work among those alone" {
-  _ = tasks.sleep(1h)
+  sleep(1h)
   var monitor = start(watches: 1, pins: ["a", "b"])
   for (folder, watched) in [("a", "a"), ("c", "a"), ("b", "b")] {
     monitor.work_in(folder, 30)
@@ -1497,10 +1519,10 @@ test "with too few watches for the pinned folders, they follow the work among th
 // Returns a monitor whose rounds take 100 s or so, and in which t/b is pinned and watched.
 fn with_pin_and_long_rounds(watches: Size, pins: [Text] = ["b"]) -> Monitor {
   sim.set_max_delay(0ms)
-  for number in 0..95 { io.make_folders("t/c/{number}") }
+  make_empty("t", numbered("c", 95))
   var monitor = start(watches, polls: 1, pins: pins)
   monitor.pass(10s)
-  expect monitor.watched().words().has("b")
+  expect monitor.is_watching("b")
   monitor
 }
 
@@ -1517,8 +1539,8 @@ test "a pinned folder is watched as soon as it's found, even if the system's lim
 test "what was in a pinned folder before its watch is reported within its delay" {
   var monitor = with_pin_and_long_rounds(watches: 9)
   for name in ["first", "new"] { io.make_folders("t/b/{name}") }
-  (promised, taken) = monitor.promised_and_taken(0s, "b/new/quiet")
-  expect 1s < taken <= promised
+  wait = monitor.time_new_file("b/new/quiet")
+  expect 1s < wait.taken <= wait.promised
 }
 
 test "a watch that comes free goes to a pinned folder that's waiting" {
@@ -1535,7 +1557,7 @@ test "a pinned folder that was away for a moment gets its watch back at its scan
   monitor.pass(1ms)
   expect Watch.add.calls.last()?.result is some(:failed(:missing))
   io.rename("away", "t/b")
-  expect monitor.told_within(5s) == "" and monitor.watched().words().has("b")
+  expect monitor.told_within(5s) == "" and monitor.is_watching("b")
 }
 
 test "a pinned folder is watched as soon as it's found to be readable" {
@@ -1565,7 +1587,7 @@ test "an early watch on the wrong folder doesn't hide the right one's changes" {
   io.rename("t/a", "away")
   io.make_folders("t/a/new")
   monitor.watch_pinned(Clock.monotonic())
-  expect monitor.watched().words().has("a/new")
+  expect monitor.is_watching("a/new")
   io.rename("t/a", "wrong")
   io.rename("away", "t/a")
   expect monitor.told_within(20s) == "+a/new"
@@ -1573,12 +1595,10 @@ test "an early watch on the wrong folder doesn't hide the right one's changes" {
   expect monitor.told_within(100ms) == "+a/new/inner"
 }
 
-fn Monitor.id_of(self, path: Str) -> FolderId { @tree.find(path) else panic("it's known") }
-
 test "when the queue overflows, a pinned folder keeps its watch, and what was dropped is found" {
   var monitor = with_pin_and_long_rounds(watches: 2)
   Fs.files["t/b/unheard"] = []
-  Watch.emit(-1, :events_lost, false, 0, [])
+  overflow_queue()
   monitor.pass(1ms)
   expect monitor.watched() == "b" and monitor.delays_now()["b"].worst_delay_ms > 1000
   io.make_folders("t/b/heard")
@@ -1591,7 +1611,7 @@ test "a pinned folder is watched afresh if the end of its watch was dropped" {
   io.remove_tree("t/b")
   io.make_folders("t/b")
   _ = monitor.watches.read(1s)
-  Watch.emit(-1, :events_lost, false, 0, [])
+  overflow_queue()
   expect monitor.told_within(20s) == "-b/three"
   io.make_folders("t/b/new")
   expect monitor.told_within(100ms) == "+b/new"
@@ -1600,9 +1620,9 @@ test "a pinned folder is watched afresh if the end of its watch was dropped" {
 test "a change at any moment of a pinned folder's scan after an overflow is reported once" {
   var monitor = start(watches: each(1, 99), pins: ["b"])
   monitor.pass(3s)
-  Watch.emit(-1, :events_lost, false, 0, [])
+  overflow_queue()
   monitor.withstand_meddling()
-  expect monitor.watched().words().has("b")
+  expect monitor.is_watching("b")
 }
 
 test "whatever work a busy folder makes, the pinned ones keep their watches" {
@@ -1611,7 +1631,7 @@ test "whatever work a busy folder makes, the pinned ones keep their watches" {
   for number in 0..60 {
     io.make_folders("t/a/new{number}")
     monitor.withstand(flood, 50ms)
-    expect ["b", "c"].all(folder => monitor.watched().words().has(folder))
+    expect ["b", "c"].all(folder => monitor.is_watching(folder))
   }
 }
 
@@ -1619,7 +1639,7 @@ test "a new pinned folder's scan doesn't wait behind a crowd of other new folder
   sim.set_max_delay(0ms)
   var monitor = start(watches: 9, polls: 20, pins: ["b"])
   monitor.pass(3s)
-  for number in 0..200 { io.make_folders("t/c/{number}") }
+  make_empty("t", numbered("c", 200))
   monitor.pass(2s)
   io.make_folders("t/b/x/y/z")
   expect monitor.told_within(1s).ends_with("+b/x +b/x/y +b/x/y/z")
@@ -1627,10 +1647,10 @@ test "a new pinned folder's scan doesn't wait behind a crowd of other new folder
 
 test "a folder that's moved to a pinned path gets the watch that its old path still has" {
   sim.set_max_delay(0ms)
-  for number in 0..95 { io.make_folders("t/c/{number}") }
-  _ = tasks.sleep(1h)
+  make_empty("t", numbered("c", 95))
+  sleep(1h)
   for folder in ["0", "1"] { io.save("t/c/{folder}/new", "") }
-  _ = tasks.sleep(1s)
+  sleep(1s)
   io.save("t/a/deep/two", "newest")
   var monitor = start(watches: 4, polls: 1, pins: ["b", each("b", "a/deep")])
   monitor.pass(10s)
@@ -1677,18 +1697,6 @@ test "whatever is pinned, no change is lost in the middle of a scan" (
   expect_none_lost_in_scans(allowance, steps, paths_of([pins.0, pins.1]))
 }
 
-test "with pins, no change is lost or repeated, whichever call to the disk fails" {
-  var monitor = start(watches: each(2, 99), pins: [each("", "b")])
-  monitor.pass(3s)
-  io.make_folders("t/b/x")
-  io.save("t/b/x/y", "")
-  io.remove_tree("t/a/deep")
-  Fs.failing_calls = [each(0..40)]
-  told = monitor.told_within(5s)
-  expect told.words().filter(word => not word.starts_with("?")).sorted().join(" ")
-    == "+b/x +b/x/y -a/deep -a/deep/two"
-}
-
 test "whatever work a pinned folder makes, every polled folder is scanned within its delay"
     with FileInfo = SlowDisk {} {
   sim.set_max_delay(0ms)
@@ -1697,26 +1705,11 @@ test "whatever work a pinned folder makes, every polled folder is scanned within
   var monitor = start(watches: each(1, 9), polls: 50, pins: ["a"])
   monitor.pass(3s)
   for number in 0..100 { _ = Fs.write("t/b/{number / 10}/{number}/quiet", "") }
-  monitor.withstand(each(Flood.all), Duration.from_ms(monitor.delays_now()["b"].worst_delay_ms))
+  monitor.withstand(each(Flood.all), monitor.promised("b"))
   expect summary(take_lines()).count("/quiet") == 100
 }
 
 // The rest are the tests of folders that are moved, installed or replaced.
-
-// Makes folders with a file f in each.
-fn make_with_files(top: Path, folders: [Text]) {
-  for folder in folders {
-    path = top.inside(folder) else panic("it's a relative path")
-    io.make_folders(path)
-    _ = Fs.write("{path}/f", "")
-  }
-}
-
-fn numbered(parent: Str, count: Int) -> List<Text> {
-  List.filled_by(count, number => "{parent}/{number}")
-}
-
-fn Monitor.is_watching(self, folder: Str) -> Bool { @watched().words().has(folder) }
 
 test "writes are told at once in a folder that was moved with its watch" {
   set_time_limit(120s)
@@ -1825,7 +1818,7 @@ test "a pinned folder takes another's watch after changes in three seconds, and 
     :made_full => make_with_files("t", numbered("b/it", 9))
     :moved_in => io.rename("outside", "t/b/it")
     :moved_within => io.rename("t/b/other", "t/b/it")
-    :filled => for number in 0..99 { _ = Fs.write("t/b/it/{number}", "") }
+    :filled => write_files("t", numbered("b/it", 99))
     :filled_while_stopped => {}
   }
 
@@ -1873,29 +1866,6 @@ test "a name that's made after a folder above it was replaced is told once" {
   }
 }
 
-// Replaces an empty folder while it's in use, and makes f in the new one. Expects no report to
-// promise less than f then waits, even one that's made just before and written just after.
-fn Monitor.replace_in_use(edit self, folder: Str, area: Str) -> Text {
-  top = io.Folder.open_to_edit("m")
-  in_use = top.subfolder(folder)
-  var promised = Duration.from_ms(@delays_now()[area].worst_delay_ms), told = ""
-  top.remove(folder)
-  make_with_files("m", [folder])
-  made_at = Clock.monotonic()
-  while not told.contains("+{folder}/f") {
-    // Once f has been found, its line comes before any further report.
-    if not @tree.folders[@id_of(folder)].entries.stamps.has("f") {
-      promised = min(promised, Duration.from_ms(@delays_now()[area].worst_delay_ms))
-    }
-
-    told = "{told} {@told_within(20ms)}".trim()
-    expect Clock.monotonic() - made_at <= promised
-  }
-
-  _ = take in_use
-  told
-}
-
 test "a pinned folder that's replaced while it's in use is told within its delay" {
   sim.set_max_delay(0ms)
   make_with_files("m", numbered("cold", 500) + ["work/a"])
@@ -1905,9 +1875,17 @@ test "a pinned folder that's replaced while it's in use is told within its delay
   expect area.watched == 2 and area.polled == 0 and area.worst_delay_ms < 1000
   io.remove_tree("m/work/a")
   expect monitor.told_within(500ms) == "-work/a/f -work/a"
-  began = Clock.monotonic()
-  expect monitor.replace_in_use("work", "work") == "-work +work +work/f"
-  expect Clock.monotonic() - began < 1s
+
+  // Even a report that's made just before the change, and written just after, has to cover it.
+  top = io.Folder.open_to_edit("m")
+  in_use = top.subfolder("work")
+  promised_before = monitor.promised("work")
+  top.remove("work")
+  top.make_folders("work")
+  wait = monitor.time_new_file("work/f")
+  expect wait.told == "-work +work +work/f"
+  expect wait.taken <= min(promised_before, wait.promised) and wait.taken < 1s
+  _ = take in_use
 }
 
 test "whichever folder is removed while it's in use, that's told within its area's delay" {
@@ -1932,7 +1910,7 @@ test "whichever folder is removed while it's in use, that's told within its area
   monitor.pass(each(0s, 500ms))
   top.remove(folder)
   if each(false, true) { top.make_folders(folder) }
-  promised = Duration.from_ms(monitor.delays_now()[names[min(depth, area_depth)]].worst_delay_ms)
+  promised = monitor.promised(names[min(depth, area_depth)])
   expect monitor.told_within(promised).words().has("-{folder}")
   _ = take in_use
 }
@@ -1971,11 +1949,7 @@ fn swap_or_move(from: Str, to: Str) {
 
 test "a folder that's swapped away and back leaves none of its folders slow" {
   sim.set_max_delay(0ms)
-  for number in 0..200 {
-    io.make_folders("m/a/{number}")
-    io.make_folders("other/{number}")
-  }
-
+  make_empty(".", numbered("m/a", 200) + numbered("other", 200))
   var monitor = start(watches: 1000, polls: 1000, top: "m")
   with Watch = SwappingWatch { folder: "m/a", other: "other", calls: [3, 50, 51, 120, 199] } {
     monitor.pass(5s)
@@ -1995,11 +1969,11 @@ test "whatever is away while a watch is asked for, each folder then gets a watch
   make_with_files("m", folders + numbered("cold", 9))
   make_with_files("outside", ["a/b/c"])
   sleep(each(0s, 1h))
-  below = each("", "/b", "/b/c")
+  inner = each("", "/b", "/b/c")
   other = each("outside/a", "m/twin", "nowhere")
   var meddler = SwappingWatch {
-    folder: "m/a{below}",
-    other: if other == "nowhere" { other } else { "{other}{below}" },
+    folder: "m/a{inner}",
+    other: if other == "nowhere" { other } else { "{other}{inner}" },
     calls: List.filled_by(each(1, 6, 30), at => at + 1),
   }
 
