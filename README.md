@@ -111,7 +111,7 @@ A change is only ever a difference between a fresh look at a name and what was l
 it (src/entries.stet). A kernel event just says where to look, so it doesn't matter whether a watch
 or a scan gets there first. A folder gets its watch just before a scan, and rejoins the rotation as
 soon as it loses it. A polled folder that changes has extra scans while it keeps changing, so that it
-can earn a watch (src/trials.stet). A pinned folder may get its watch sooner, or keep it through an
+can earn a watch (src/rescans.stet). A pinned folder may get its watch sooner, or keep it through an
 overflow, and is then polled as well until it's scanned. So is any folder whose path may have been
 changing when its watch was asked for, until that has been asked for again. A look that has news checks
 that no folder above it was replaced (src/disk.stet). src/monitor.stet has the loop that ties this

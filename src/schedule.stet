@@ -3,13 +3,13 @@
 //
 // At each of these choices the first kind goes first, and the second has a Share of one in four:
 // - a round's turns, or extra scans
-// - of the extra scans, those for hurried folders and trials, or audits
-// - of the former, hurried folders, or trials
+// - of the extra scans, those for hurried folders and rescans, or audits
+// - of the former, hurried folders, or rescans
 // - of the hurried folders, pinned ones, or the others
+import ./rescans { Rescans }
 import ./rounds { Rounds }
 import ./share { Share, most_ahead }
 import ./tree { FolderId }
-import ./trials { Trials }
 
 // A few polled folders aren't scanned hundreds of times a second just because the allowance is
 // large.
@@ -24,10 +24,10 @@ pub type Schedule {
   hurried_pinned: Deque<FolderId> = Deque(),
   in_hurried: Set<FolderId> = Set(),  // what's in either of those
   audits: Set<FolderId> = Set(),
-  trials: Trials = Trials(),
+  rescans: Rescans = Rescans(),
   extra_share: Share = Share(),
   audit_share: Share = Share(),
-  trial_share: Share = Share(),
+  rescan_share: Share = Share(),
   unpinned_share: Share = Share(),
 }
   // Nothing but `next` takes a turn, begins a round or puts the next one off.
@@ -58,7 +58,7 @@ pub fn Schedule.stop_polling(edit self, id: FolderId) {
   claim @scans_left() == (old self).scans_left()
 
   @rounds.leave(id)
-  @trials.remove(id)
+  @rescans.remove(id)
 }
 
 // Polls a folder, and asks for an extra scan of it soon.
@@ -78,14 +78,13 @@ pub fn Schedule.audit(edit self, ids: [FolderId]) {
   if @audits.is_empty() { @audits.extend(ids) }
 }
 
-pub fn Schedule.is_on_trial(self, id: FolderId) -> Bool { @trials.has(id) }
+pub fn Schedule.has_rescan(self, id: FolderId) -> Bool { @rescans.has(id) }
 
-// Asks for an extra scan of a folder that may win a watch. With no time, it ends the folder's
-// trial.
-pub fn Schedule.set_trial(edit self, id: FolderId, scan_at: MonotonicTime?) {
+// Asks for an extra scan of a polled folder at that time. With no time, it withdraws the request.
+pub fn Schedule.plan_rescan(edit self, id: FolderId, scan_at: MonotonicTime?) {
   claim identical(@rounds, old @rounds) and @scans_left() == (old self).scans_left()
 
-  if scan_at is some(time) { @trials.plan(id, time) } else { @trials.remove(id) }
+  if scan_at is some(time) { @rescans.plan(id, time) } else { @rescans.remove(id) }
 }
 
 // Makes sure that `next` doesn't return a folder that no longer exists.
@@ -94,7 +93,7 @@ pub fn Schedule.forget(edit self, id: FolderId) {
   claim @scans_left() == (old self).scans_left()
 
   @rounds.leave(id)
-  @trials.remove(id)
+  @rescans.remove(id)
   @audits.swap_remove(id)
 }
 
@@ -116,8 +115,8 @@ pub fn Schedule.ready_at(self) -> MonotonicTime {
 
   is_idle = @rounds.due.is_empty() and @in_hurried.is_empty() and @audits.is_empty()
   if not is_idle { return MonotonicTime.distant_past() }
-  if @rounds.upcoming.is_empty() { return @trials.ready_at() }
-  min(@next_round_at, @trials.ready_at())
+  if @rounds.upcoming.is_empty() { return @rescans.ready_at() }
+  min(@next_round_at, @rescans.ready_at())
 }
 
 // Returns the folder to scan now, which the caller then has to scan.
@@ -180,8 +179,8 @@ fn Schedule.take_extra(edit self, now: MonotonicTime) -> FolderId? {
 
 fn Schedule.take_audit_or_other(edit self, now: MonotonicTime) -> FolderId? {
   // Audits come in lots, and a new lot isn't owed for the time when there was none.
-  if @audits.is_empty() { return @take_hurried_or_trial(now) }
-  if not @audit_share.is_due() and @take_hurried_or_trial(now) is some(id) {
+  if @audits.is_empty() { return @take_hurried_or_rescan(now) }
+  if not @audit_share.is_due() and @take_hurried_or_rescan(now) is some(id) {
     @audit_share.give_way()
     return id
   }
@@ -192,15 +191,15 @@ fn Schedule.take_audit_or_other(edit self, now: MonotonicTime) -> FolderId? {
   id
 }
 
-fn Schedule.take_hurried_or_trial(edit self, now: MonotonicTime) -> FolderId? {
-  is_trial_due = @trial_share.is_due() and @trials.ready_at() <= now
-  if not is_trial_due and @take_hurried() is some(id) {
-    @trial_share.give_way()
+fn Schedule.take_hurried_or_rescan(edit self, now: MonotonicTime) -> FolderId? {
+  is_rescan_due = @rescan_share.is_due() and @rescans.ready_at() <= now
+  if not is_rescan_due and @take_hurried() is some(id) {
+    @rescan_share.give_way()
     return id
   }
 
-  id = try @trials.take_due(now)
-  @trial_share.use()
+  id = try @rescans.take_due(now)
+  @rescan_share.use()
   id
 }
 

@@ -56,7 +56,7 @@ test "no kind of scan waits for ever, whatever is hurried" (polled: u8, hurries:
   var schedule = polling(polled), scanned = List<Int>(), now = Clock.monotonic()
   schedule.hurry(FolderId(1000))
   schedule.audit([FolderId(2000), FolderId(2001)])
-  schedule.set_trial(FolderId(3000), now)
+  schedule.plan_rescan(FolderId(3000), now)
   for count in 0..32 {
     for id in hurries.get(count % max(hurries.size, 1)) else [] { schedule.hurry(FolderId(id)) }
     now += 100ms
@@ -71,7 +71,7 @@ test "however many are on trial, the round, hurried folders and audits keep thei
   var schedule = polling(99)
   expect schedule.run(now, 1) == [0]
   for id in 100..200 { schedule.hurry(FolderId(id)) }
-  for id in 200..300 { schedule.set_trial(FolderId(id), now) }
+  for id in 200..300 { schedule.plan_rescan(FolderId(id), now) }
   schedule.audit(List.filled_by(100, at => FolderId(300 + at)))
   scanned = schedule.run(now, 64)
   expect [0, 1, 2, 3].map(kind => scanned.count(id => id / 100 == kind)) == [48, 9, 3, 4]
@@ -81,7 +81,7 @@ test "a trial's scan is woken for, unless its folder has got a watch or has gone
   now = Clock.monotonic()
   var schedule = polling(3)
   expect schedule.run(now, 99) == [0, 1, 2]
-  for id in 0..3 { schedule.set_trial(FolderId(id), now + 500ms) }
+  for id in 0..3 { schedule.plan_rescan(FolderId(id), now + 500ms) }
   schedule.stop_polling(FolderId(0))
   schedule.forget(FolderId(1))
   expect schedule.ready_at() == now + 500ms and schedule.run(now + 500ms, 99) == [2]

@@ -100,8 +100,8 @@ fn Monitor.record(edit self, id: FolderId, findings: Findings) {
   }
 
   // One point a round may never be enough for a watch, so a change begins a trial.
-  if not changes.is_empty() or @schedule.is_on_trial(id) {
-    @schedule.set_trial(id, @next_trial_scan(id))
+  if not changes.is_empty() or @schedule.has_rescan(id) {
+    @schedule.plan_rescan(id, @next_rescan(id))
   }
 }
 

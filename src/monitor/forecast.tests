@@ -334,7 +334,7 @@ test "the trials of large folders don't make a polled area late" with FileInfo =
   }
 
   load.pass(7s)
-  expect load.monitor.tree.folders.any((id, _) => load.monitor.schedule.is_on_trial(id))
+  expect load.monitor.tree.folders.any((id, _) => load.monitor.schedule.has_rescan(id))
   for folder in 5..97 { _ = Fs.write("w/{folder}/quiet", "") }
   made_at = Clock.monotonic()
   var told = ""

@@ -78,7 +78,7 @@ fn Monitor.watch_for_scan(edit self, id: FolderId) -> Bool {
   wait = if last_retry is some(retry) { retry.wait * 2 } else { first_retry }
   at = Clock.monotonic() + wait
   @statuses[id].retry = Retry { at, wait }
-  @schedule.set_trial(id, at)
+  @schedule.plan_rescan(id, at)
   @watches.forget_refusal(id)
   false
 }
@@ -89,7 +89,8 @@ fn Monitor.rely_on_watch(edit self, id: FolderId) {
   @schedule.stop_polling(id)
 }
 
-fn Monitor.next_trial_scan(self, id: FolderId) -> MonotonicTime? {
+// When to scan a folder out of turn: to settle a doubt about its watch, or else for its trial.
+fn Monitor.next_rescan(self, id: FolderId) -> MonotonicTime? {
   if @statuses[id].retry is some(retry) { return retry.at }
   if not @could_watch(id) { return none }
   @scores.next_look(id, Clock.monotonic(), extra_spacing(@statuses[id].scan_time))
