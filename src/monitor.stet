@@ -1,12 +1,12 @@
-// The event loop, which owns all the state. It takes an inventory, and then keeps it up to date.
-//
-// Each folder is either watched or polled. It gets a watch just before a scan, and leaves the
-// rotation only if that scan succeeds, so the watch hears of whatever the scan came too early for.
-// A folder that loses its watch is polled again at once.
-//
-// A pinned folder doesn't wait for a scan to get its watch. It's then both watched and polled,
-// until a scan has seen all of it. So is a folder whose watch may have landed on another, because
-// its path was changing when that was asked for.
+// The event loop, which owns all the state. Each of its jobs has a part in src/monitor/, with the
+// tests of that subject beside it:
+// - inventory: the first pass over the tree, and going on from the last run
+// - events: hearing the kernel, and looking at the names that it mentions
+// - scans: scanning folders, within the allowance
+// - changes: turning what a look found into lines
+// - watching: which folders have watches, and when one is relied on
+// - pinning: what a pinned folder gets besides
+// - forecast: the delays
 part monitor/inventory, monitor/events, monitor/scans, monitor/changes
 part monitor/watching, monitor/pinning, monitor/forecast
 
@@ -51,13 +51,13 @@ const hint_slice = 5ms
 const longest_wait = 100ms
 
 type Status {
-  // Every change in the folder before this time has been noticed. While the folder is watched, this
-  // isn't kept up to date (see `Monitor.known_until`).
+  // Every change in the folder before this time has been noticed. While its watch is relied on,
+  // this isn't kept up to date (see `Monitor.known_until`).
   known_until: MonotonicTime,
   scan_time: Duration = 0s,  // how long its last scan took
   is_unreadable: Bool = false,
   last_hints: List<Text> = [],  // the names that were last looked at, since its last scan
-  retry: Retry? = none,         // while the kernel's last answer about its watch is in doubt
+  doubt: Doubt? = none,         // while the kernel's last answer about its watch is in doubt
 }
 
 pub type Monitor {
@@ -77,7 +77,7 @@ pub type Monitor {
   next_report_at: MonotonicTime,
   next_pin_check_at: MonotonicTime = MonotonicTime.distant_past(),
   disk_speed: DiskSpeed = DiskSpeed(),
-  awaiting_watch: Set<FolderId> = Set(),  // pinned folders that have none, the latest last
+  early_queue: Set<FolderId> = Set(),  // pinned folders that have no watch, the latest last
 }
   // Every folder is watched or else in the rotation, and nothing is spent on one that has gone.
   claim every id: FolderId {
@@ -100,8 +100,8 @@ pub fn Monitor.run(edit self) {
   claim never uses Schedule.next except [Monitor.scan_some]
   claim never uses Schedule.stop_polling except [Monitor.scan]
   claim never uses Schedule.forget except [Monitor.record]
-  claim never uses Watches.add except [Monitor.scan, Monitor.watch_pinned]
-  claim never uses Watches.add except [Monitor.watch]
+  claim never uses Watches.add except [Monitor.scan, Monitor.give_early_watches]
+  claim never uses Watches.add except [Monitor.give_watch]
   claim never uses Hints.new
   claim never uses Hints.take_ready except [Monitor.follow_hints]
 
@@ -140,7 +140,7 @@ fn Monitor.step(edit self) {
   tasks.uncanceled(forever, () => {
     deadline = Clock.monotonic() + hint_slice
     @follow_hints(deadline)
-    @watch_pinned(deadline)
+    @give_early_watches(deadline)
     @scan_some()
     @check_top()
     if Clock.monotonic() >= @next_pin_check_at { @check_pins() }

@@ -72,7 +72,8 @@ pub fn Watches.forget_refusals(edit self) {
   @refused.clear()
 }
 
-pub fn Watches.forget_refusal(edit self, folder: FolderId) {
+// Takes back a refusal that may only mean that the folder was away or unreadable for a moment.
+pub fn Watches.doubt_refusal(edit self, folder: FolderId) {
   claim identical(self, Watches { ..old self, refused: @refused })
 
   @refused.swap_remove(folder)
@@ -99,6 +100,7 @@ pub fn Watches.add(edit self, folder: FolderId, path: Path) -> Bool {
 
   if not @has_room() { return false }
   watcher = @watcher else return false
+  @refused.swap_remove(folder)  // Only the latest answer counts.
   match Watch.add(watcher, path) {
     :ok(id) if not @holders.has(id) => {
       @holders[id] = folder

@@ -77,7 +77,7 @@ fn Monitor.record(edit self, id: FolderId, findings: Findings) {
     @schedule.forget(folder)
     @scores.remove(folder)
     @watches.remove(folder)
-    @awaiting_watch.swap_remove(folder)
+    @early_queue.swap_remove(folder)
   }
 
   for at, folder in added {
@@ -92,7 +92,7 @@ fn Monitor.record(edit self, id: FolderId, findings: Findings) {
     @schedule.hurry(folder, is_pinned)
   }
 
-  for folder in added { @await_watch(folder) }
+  for folder in added { @queue_for_early_watch(folder) }
   @note_problem(id, findings)
   if not changes.is_empty() {
     @scores.note_change(id, Clock.monotonic())

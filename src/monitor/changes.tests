@@ -141,7 +141,7 @@ fn Monitor.tell(edit self, edit follower: Reader, edit witness: Witness) -> Bool
   for id, folder in @tree.folders {
     is_pinned = @settings.pins.any(pin => pin == "" or "{folder.path}/".starts_with("{pin}/"))
     expect @scores.is_pinned(id) == is_pinned
-    may_be_both = is_pinned or @statuses[id].retry is not none
+    may_be_both = is_pinned or @statuses[id].doubt is not none
     expect @watches.has(id) != @schedule.is_polled(id) or (may_be_both and @watches.has(id))
   }
 

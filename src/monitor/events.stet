@@ -87,7 +87,8 @@ fn Monitor.distrust_all(edit self) {
   }
 }
 
-// Asks for a scan of a folder whose watch may have missed something. Only a pinned one keeps it.
+// Asks for a scan of a folder whose watch may have missed something. Only a pinned one keeps it, as
+// a provisional one.
 fn Monitor.distrust(edit self, id: FolderId) {
   claim @is_distrusted(id) and identical(@scores.pinned, old @scores.pinned)
   claim every other: FolderId {

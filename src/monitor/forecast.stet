@@ -34,7 +34,7 @@ fn Monitor.delays(self, now: MonotonicTime) -> Delays {
   // All the hints may be ahead of a change, and they get one slice for each slice of scans.
   backlog = @disk_speed.time_for(@hints.size()) * ((hint_slice + scan_slice) / hint_slice)
   for id in @watches.folders() {
-    if @schedule.is_polled(id) { continue }  // What came before its watch has to wait for a scan.
+    if @watching(id) is :provisional { continue }  // It has the delay of a polled folder.
     folder = @tree.folders[id]
     var delay = now - @known_until(id) + @stream.with_saving(@settings.settle + backlog + margin)
 
@@ -59,11 +59,8 @@ fn Monitor.delays(self, now: MonotonicTime) -> Delays {
 // A change in a watched folder may still be in the kernel's queue, or among the hints.
 fn Monitor.known_until(self, id: FolderId) -> MonotonicTime {
   scanned = @statuses[id].known_until
-  if @schedule.is_polled(id) {
-    scanned
-  } else {
-    max(scanned, min(@watches.heard_until, @hints.since()))
-  }
+  if @watching(id) is not :relied_on { return scanned }
+  max(scanned, min(@watches.heard_until, @hints.since()))
 }
 
 // Whether this folder could be removed while it's in use, with no watch hearing of that. One that
@@ -73,5 +70,5 @@ fn Monitor.may_go_unheard(self, id: FolderId) -> Bool {
   @watches.has(id)
     and folder.entries.stamps.is_empty()
     and folder.parent is some(parent)
-    and @schedule.is_polled(parent)
+    and @watching(parent) is not :relied_on
 }

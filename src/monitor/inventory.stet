@@ -55,8 +55,8 @@ pub fn Monitor.start(top: Path, settings: Settings) -> Monitor {
   monitor.stream.add(:ready(Inventory { folders: folder_count, entries: entry_count, resumed }))
   monitor.stream.add_changes(changes)
   for (id, findings) in problems { monitor.note_problem(id, findings) }
-  monitor.share_out(ranked)
-  for id in reverse ranked { monitor.await_watch(id) }
+  monitor.give_early_watches_by_score(ranked)
+  for id in reverse ranked { monitor.queue_for_early_watch(id) }
   monitor.stream.catch_up(monitor.tree)
   monitor
 }
@@ -97,9 +97,8 @@ fn take_inventory(
     // A pinned folder is watched from here on, so it needs no scan out of the allowance.
     is_pinned = is_under_pin(survey.known.folders[id], settings, survey.scores)
     if is_pinned {
-      asked_at = Clock.now()
-      if watches.add(id, disk.path_of(top, survey.known.folders[id]))
-          and not disk.has_stayed(top, survey.known, id, asked_at, settings.settle) {
+      answer = ask_for_watch(edit watches, top, survey.known, id)
+      if answer.is_granted and answer.is_in_doubt(top, survey.known, settings.settle) {
         watches.remove(id)
       }
     }

@@ -109,7 +109,7 @@ test "an early watch on the wrong folder doesn't hide the right one's changes" {
   // The watch isn't told when the folder above it is moved.
   io.rename("t/a", "away")
   io.make_folders("t/a/new")
-  monitor.watch_pinned(Clock.monotonic())
+  monitor.give_early_watches(Clock.monotonic())
   expect monitor.is_watching("a/new")
   io.rename("t/a", "wrong")
   io.rename("away", "t/a")

@@ -54,24 +54,23 @@ fn Monitor.scan(edit self, id: FolderId) {
     left == id and last disk.scan returned :found(Findings { problem: none, .. })
   }
 
-  // A watch that a polled folder already had isn't relied on, and nor is one that's in doubt.
+  // A watch that the folder already had isn't enough for that, and nor is one that's in doubt.
   claim before Schedule.stop_polling(_, _) {
-    not (old @schedule).is_polled(id)
-      or (Watches.add(_, id, _) returned true and disk.has_stayed(_, _, id, _, _) returned true)
+    Watches.add(_, id, _) returned true and disk.has_stayed(_, _, id, _, _) returned true
   }
 
-  is_sure = @watch_for_scan(id)
+  has_sure_watch = @give_watch_for_scan(id)
   began = Clock.monotonic()
   look = disk.scan(@top, @tree, id, @left_out)
   @absorb(id, look)
   if look is :found(Findings { problem: none, sightings }) {
     scan_time = Clock.monotonic() - began
-    @statuses[id] = Status { known_until: began, scan_time, retry: @statuses[id].retry }
+    @statuses[id] = Status { known_until: began, scan_time, doubt: @statuses[id].doubt }
     @disk_speed.note(scan_time, sightings.size)
     @scores.mark_scanned(id)
-    if is_sure and @watches.has(id) { return @rely_on_watch(id) }
+    if has_sure_watch and @watches.has(id) { return @rely_on_watch(id) }
     if @watches.was_refused(id) { return }
   }
 
-  @await_watch(id)
+  @queue_for_early_watch(id)
 }
