@@ -43,23 +43,19 @@ pub fn Areas.add(edit self, path: Str, coverage: Coverage) {
   }
 }
 
-pub fn Areas.sorted(self) -> List<Area> {
-  @by_name
-    .map((_, area) => Area { ..area, worst_delay_ms: @delay_with_moves(area) })
-    .sorted_by(area => area.area[..])
-}
-
-// A watch isn't told when a folder above it is moved, so that news has to come from the area above.
-// The top needs no allowance, since the monitor keeps checking it.
-fn Areas.delay_with_moves(self, area: Area) -> Int {
-  var worst = area.worst_delay_ms
-  if area.watched == 0 { return worst }
-  for at, byte in area.area.bytes {
-    if byte == '/' { worst = max(worst, @by_name[area.area[..at]].worst_delay_ms) }
+// The worst delay so far of the areas above this path's, apart from the top's. Each of those is one
+// folder, which has to have been added.
+pub fn Areas.worst_above(self, path: Str) -> Duration {
+  name = area_of(path, @depth)
+  var worst = 0
+  for at, byte in name.bytes {
+    if byte == '/' { worst = max(worst, @by_name[name[..at]].worst_delay_ms) }
   }
 
-  worst
+  Duration.from_ms(worst)
 }
+
+pub fn Areas.sorted(self) -> List<Area> { @by_name.values().sorted_by(area => area.area[..]) }
 
 expect ["", "a", "a/b/c"].map(path => area_of(path, 0)) == [".", ".", "."]
 expect ["", "a", "a/b/c"].map(path => area_of(path, 1)) == [".", "a", "a"]
@@ -74,4 +70,13 @@ test "an area's delay is that of its slowest folder, rounded up" {
     Area { area: "a", unreadable: 1 },
     Area { area: "b", worst_delay_ms: 2, watched: 1, polled: 1 },
   ]
+}
+
+test "the areas above a path are the folders on its way down, without the top" {
+  var areas = Areas(3)
+  for (path, delay) in [("", 9s), ("a", 2s), ("a/b", 1s), ("a/b/c", 8s), ("z", 7s)] {
+    areas.add(path, :polled(delay))
+  }
+
+  expect ["", "a", "a/b", "a/b/c/d"].map(path => areas.worst_above(path)) == [0s, 0s, 2s, 2s]
 }

@@ -17,7 +17,8 @@ fn Monitor.delays(self, now: MonotonicTime) -> Delays {
   for _, status in @statuses { longest_scan = max(longest_scan, status.scan_time) }
   margin = @settings.settle + (scan_slice + hint_slice) * 3 + longest_scan
 
-  var top_delay = 0s
+  // A folder whose watch is provisional has its turn like any other that's polled.
+  var top_delay = 0s, watched = List<(FolderId, Duration)>()
   @schedule.forecast(
     now,
     @pacer.interval(),
@@ -26,34 +27,56 @@ fn Monitor.delays(self, now: MonotonicTime) -> Delays {
       status = @statuses[id]
       delay = now - status.known_until + @stream.with_saving(wait + margin)
       if id == tree.top { top_delay = delay }
-      coverage: Coverage = if @watches.has(id) { :watched(delay) } else { :polled(delay) }
-      summary.add(@tree.folders[id].path, if status.is_unreadable { :unreadable } else { coverage })
+      if @watches.has(id) { return watched.push((id, delay)) }
+      summary.add(
+        @tree.folders[id].path,
+        if status.is_unreadable { :unreadable } else { :polled(delay) },
+      )
     },
   )
 
   // All the hints may be ahead of a change, and they get one slice for each slice of scans.
   backlog = @disk_speed.time_for(@hints.size()) * ((hint_slice + scan_slice) / hint_slice)
+  wait_for_hint = @stream.with_saving(@settings.settle + backlog + margin)
   for id in @watches.folders() {
-    if @watching(id) is :provisional { continue }  // It has the delay of a polled folder.
-    folder = @tree.folders[id]
-    var delay = now - @known_until(id) + @stream.with_saving(@settings.settle + backlog + margin)
+    if @watching(id) is :relied_on { watched.push((id, now - @known_until(id) + wait_for_hint)) }
+  }
 
-    // An area allows for each folder above it but the top. What replaces this one needs a scan too.
-    if folder.parent == tree.top and @may_go_unheard(id) {
-      is_checked = @settings.pins.has(folder.path)
-      delay = if is_checked {
-        delay + pin_check_period + longest_wait
-      } else {
-        max(delay, top_delay)
-      }
-
-      delay += extra_spacing(@pacer.interval())
-    }
-
-    summary.add(folder.path, :watched(delay))
+  // A folder's id is higher than its parent's, so those above it are in the summary by its turn.
+  watched.sort_by_int(((id, _)) => Int(id))
+  for (id, own) in watched {
+    delay = @with_folders_above(id, own, top_delay, summary)
+    summary.add(@tree.folders[id].path, :watched(delay))
   }
 
   Delays { round: @schedule.rounds.number, watches: @watches.holders.size, areas: summary.sorted() }
+}
+
+// Adds what a watched folder's `own` delay owes to the folders above it. Its watch hears neither of
+// a move of one of those, nor of its own removal while it's in use, so that news comes from above.
+fn Monitor.with_folders_above(
+  self,
+  id: FolderId,
+  own: Duration,
+  top_delay: Duration,
+  summary: Areas,
+) -> Duration {
+  // The folders above it that are in its own area count toward that area anyway.
+  folder = @tree.folders[id]
+  if folder.parent != tree.top { return max(own, summary.worst_above(folder.path)) }
+
+  // A move of the top is checked for at every step, so only a removal has to wait for its turn.
+  if not @may_go_unheard(id) or @watching(id) is :provisional { return own }
+
+  // The loop doesn't wake for a pin's check, which can therefore be late by one wait.
+  noticed = if @needs_pin_check(id) {
+    own + pin_check_period + longest_wait
+  } else {
+    max(own, top_delay)
+  }
+
+  // What's in a folder that replaces this one then has to wait for an extra scan.
+  noticed + extra_spacing(@pacer.interval())
 }
 
 // A change in a watched folder may still be in the kernel's queue, or among the hints.

@@ -54,10 +54,14 @@ fn Monitor.give_early_watch(edit self, id: FolderId) {
 
 // The folder above a pin needn't be watched, so a pin's own folder may need checking as the top
 // does.
+fn Monitor.needs_pin_check(self, id: FolderId) -> Bool {
+  @may_go_unheard(id) and @settings.pins.has(@tree.folders[id].path)
+}
+
 fn Monitor.check_pins(edit self) {
   @next_pin_check_at = Clock.monotonic() + pin_check_period
   for pin in @settings.pins.keys() {
     id = @tree.find(pin) else continue
-    if @may_go_unheard(id) and disk.has_gone(@top, @tree, id) { @trace_loss(id) }
+    if @needs_pin_check(id) and disk.has_gone(@top, @tree, id) { @trace_loss(id) }
   }
 }
