@@ -15,6 +15,8 @@ with Fs, Disk, Disks, FileInfo, FileControl = sample_disk(),
   Watch = FakeWatch.new(),
   Stdout, Console = FakeStdout.new()
 
+// Changing the disk
+
 fn sleep(time: Duration) { _ = tasks.sleep(time) }
 
 fn below(top: Path, path: Str) -> Path { top.inside(path) else panic("it's a relative path") }
@@ -41,6 +43,8 @@ fn write_files(top: Path, files: [Text]) {
 
 // Has the kernel say that it has dropped some events.
 fn overflow_queue() { Watch.emit(-1, :events_lost, false, 0, []) }
+
+// Running a monitor, and asking what it has
 
 fn start(
   watches: Size,
@@ -117,6 +121,27 @@ fn Monitor.work_in(edit self, folder: Str, seconds: Int) {
   }
 }
 
+fn start_with_state(watches: Size = 99) -> Monitor { start(watches, half_life: 100ms, state: "s") }
+
+// Returns the lines of a run that stops as soon as it has caught up.
+fn catch_up() -> List<Line> {
+  var monitor = start_with_state()
+  monitor.stream.finish()
+  take_lines()
+}
+
+// Returns a monitor whose rounds take 100 s or so, and in which t/b is pinned and watched.
+fn with_pin_and_long_rounds(watches: Size, pins: [Text] = ["b"]) -> Monitor {
+  sim.set_max_delay(0ms)
+  make_empty("t", numbered("c", 95))
+  var monitor = start(watches, polls: 1, pins: pins)
+  monitor.pass(10s)
+  expect monitor.is_watching("b")
+  monitor
+}
+
+// Steady work, and floods
+
 // The file f in a folder, which is next written `at` that time.
 data Writer { folder: Text, period: Duration, at: MonotonicTime }
 
@@ -136,7 +161,7 @@ table Pace    | polls: PerSecond | half_life: HalfLife | mild: Duration | busy: 
 // The one watch is on `log`, which is mildly busy. The other folders are `src` and 0 to 96.
 fn Workload.new(pace: Pace = :usual) -> Workload {
   sim.set_max_delay(0ms)  // The scores depend on when a change is seen.
-  for number in 0..97 { io.make_folders("w/{number}") }
+  make_empty(".", numbered("w", 97))
   for folder in ["src", "log"] {
     sleep(1h)
     make_with_files("w", [folder])
@@ -185,32 +210,6 @@ fn Workload.expect_watch_for(edit self, time: Duration, folder: Str) {
   expect @monitor.watched() == folder and Watch.remove.calls.size == removals
 }
 
-// A disk on which each name takes 2 ms to examine.
-type SlowDisk {}
-
-SlowDisk is FileInfo {
-  forward stat_of,
-    id_of,
-    open_parent,
-    read_folder,
-    read_names,
-    read_link_in,
-    disk_space,
-    get_attribute,
-    read_attributes,
-    check_access,
-    has_writer_in,
-    real_path_of,
-    take_cause,
-    forget_causes,
-    are_new_files_private
-
-  fn stat(self, at: At, follow: Bool) -> FileInfo.stat {
-    Sim.delay(2)
-    FileInfo.stat(at, follow)
-  }
-}
-
 fn rewrite_large_folder() { write_files("t", numbered("a", 100)) }
 
 // Each way in which a busy folder can ask for work.
@@ -238,6 +237,8 @@ fn Monitor.withstand(edit self, flood: Flood, time: Duration) {
     @pass(50ms)
   }
 }
+
+// The steps of generated histories
 
 // Few places, so that steps often meet. Each can hold a file or a folder.
 table Place  | path: Str {
@@ -296,23 +297,32 @@ fn renew(folder: Path, was: Path) {
 
 type Allowance = Int where 0 <= it <= 6
 
-fn start_with_state(watches: Size = 99) -> Monitor { start(watches, half_life: 100ms, state: "s") }
+// Disks and kernels that are harder to work with
 
-// Returns the lines of a run that stops as soon as it has caught up.
-fn catch_up() -> List<Line> {
-  var monitor = start_with_state()
-  monitor.stream.finish()
-  take_lines()
-}
+// A disk on which each name takes 2 ms to examine.
+type SlowDisk {}
 
-// Returns a monitor whose rounds take 100 s or so, and in which t/b is pinned and watched.
-fn with_pin_and_long_rounds(watches: Size, pins: [Text] = ["b"]) -> Monitor {
-  sim.set_max_delay(0ms)
-  make_empty("t", numbered("c", 95))
-  var monitor = start(watches, polls: 1, pins: pins)
-  monitor.pass(10s)
-  expect monitor.is_watching("b")
-  monitor
+SlowDisk is FileInfo {
+  forward stat_of,
+    id_of,
+    open_parent,
+    read_folder,
+    read_names,
+    read_link_in,
+    disk_space,
+    get_attribute,
+    read_attributes,
+    check_access,
+    has_writer_in,
+    real_path_of,
+    take_cause,
+    forget_causes,
+    are_new_files_private
+
+  fn stat(self, at: At, follow: Bool) -> FileInfo.stat {
+    Sim.delay(2)
+    FileInfo.stat(at, follow)
+  }
 }
 
 // Stands for another program that has a folder somewhere else for just as long as it takes to ask
