@@ -26,7 +26,10 @@ type Answer { id: FolderId, is_granted: Bool, asked_at: Moment }
 
 fn ask_for_watch(edit watches: Watches, top: Path, known: Tree, id: FolderId) -> Answer {
   claim result.id == id
-  claim result.is_granted == watches.has(id)
+  claim every other: FolderId {
+    watches.has(other) == if other == id { result.is_granted } else { (old watches).has(other) }
+  }
+
   claim if result.is_granted { Watches.add(_, id, _) returned true }
   claim before Watches.add(_, watched, _) { watched == id }
 
