@@ -38,21 +38,30 @@ pub fn Areas.add(edit self, path: Str, coverage: Coverage) {
     :unreadable => area.unreadable += 1
   }
 
-  if coverage is :watched(delay) | :polled(delay) {
-    area.worst_delay_ms = max(area.worst_delay_ms, delay.micros().ceil_div(1000))
-  }
+  if coverage is :watched(delay) | :polled(delay) { area.raise(delay) }
 }
 
-// The worst delay so far of the areas above this path's, apart from the top's. Each of those is one
-// folder, which has to have been added.
-pub fn Areas.worst_above(self, path: Str) -> Duration {
-  name = area_of(path, @depth)
-  var worst = 0
-  for at, byte in name.bytes {
-    if byte == '/' { worst = max(worst, @by_name[name[..at]].worst_delay_ms) }
-  }
+// Makes the delay of this path's area at least that long.
+pub fn Areas.raise(edit self, path: Str, delay: Duration) {
+  @by_name[area_of(path, @depth)].raise(delay)
+}
 
-  Duration.from_ms(worst)
+fn Area.raise(edit self, delay: Duration) {
+  @worst_delay_ms = max(@worst_delay_ms, delay.micros().ceil_div(1000))
+}
+
+// Gives each area that has a watch at least the delay of each area between it and the top.
+pub fn Areas.raise_watched_to_areas_above(edit self) {
+  for index in 0..@by_name.size {
+    area = @by_name.value_at(index)
+    if area.watched == 0 { continue }
+    var worst = area.worst_delay_ms
+    for at, byte in area.area.bytes {
+      if byte == '/' { worst = max(worst, @by_name[area.area[..at]].worst_delay_ms) }
+    }
+
+    @by_name.value_at(index).worst_delay_ms = worst
+  }
 }
 
 pub fn Areas.sorted(self) -> List<Area> { @by_name.values().sorted_by(area => area.area[..]) }
@@ -72,11 +81,14 @@ test "an area's delay is that of its slowest folder, rounded up" {
   ]
 }
 
-test "the areas above a path are the folders on its way down, without the top" {
+test "only an area with a watch is raised to the areas above it, and never to the top's" {
   var areas = Areas(3)
-  for (path, delay) in [("", 9s), ("a", 2s), ("a/b", 1s), ("a/b/c", 8s), ("z", 7s)] {
+  for path in ["a/b/watched", "z"] { areas.add(path, :watched(1ms)) }
+  for (path, delay) in [("", 9ms), ("a", 5ms), ("a/b", 3ms), ("a/b/polled", 2ms)] {
     areas.add(path, :polled(delay))
   }
 
-  expect ["", "a", "a/b", "a/b/c/d"].map(path => areas.worst_above(path)) == [0s, 0s, 2s, 2s]
+  areas.raise_watched_to_areas_above()
+  expect areas.sorted().map(area => "{area.area} {area.worst_delay_ms}")
+    == [". 9", "a 5", "a/b 3", "a/b/polled 2", "a/b/watched 5", "z 1"]
 }

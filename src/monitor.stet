@@ -11,7 +11,7 @@ part monitor/inventory, monitor/events, monitor/scans, monitor/changes
 part monitor/watching, monitor/pinning, monitor/forecast
 
 import tasks
-import ./areas { Areas }
+import ./areas { Areas, Coverage }
 import ./disk { Findings, LeftOut, Look }
 import ./disk_speed { DiskSpeed }
 import ./entries { Identity }

@@ -18,7 +18,7 @@ fn Monitor.delays(self, now: MonotonicTime) -> Delays {
   margin = @settings.settle + (scan_slice + hint_slice) * 3 + longest_scan
 
   // A folder whose watch is provisional has its turn like any other that's polled.
-  var top_delay = 0s, watched = List<(FolderId, Duration)>()
+  var top_delay = 0s
   @schedule.forecast(
     now,
     @pacer.interval(),
@@ -27,56 +27,54 @@ fn Monitor.delays(self, now: MonotonicTime) -> Delays {
       status = @statuses[id]
       delay = now - status.known_until + @stream.with_saving(wait + margin)
       if id == tree.top { top_delay = delay }
-      if @watches.has(id) { return watched.push((id, delay)) }
-      summary.add(
-        @tree.folders[id].path,
-        if status.is_unreadable { :unreadable } else { :polled(delay) },
-      )
+      coverage: Coverage = if @watches.has(id) { :watched(delay) } else { :polled(delay) }
+      summary.add(@tree.folders[id].path, if status.is_unreadable { :unreadable } else { coverage })
     },
   )
 
   // All the hints may be ahead of a change, and they get one slice for each slice of scans.
   backlog = @disk_speed.time_for(@hints.size()) * ((hint_slice + scan_slice) / hint_slice)
   wait_for_hint = @stream.with_saving(@settings.settle + backlog + margin)
+  var below_top = List<(FolderId, Duration)>()
   for id in @watches.folders() {
-    if @watching(id) is :relied_on { watched.push((id, now - @known_until(id) + wait_for_hint)) }
+    if @watching(id) is :provisional { continue }
+    folder = @tree.folders[id]
+    delay = now - @known_until(id) + wait_for_hint
+    summary.add(folder.path, :watched(delay))
+    if folder.parent == tree.top { below_top.push((id, delay)) }
   }
 
-  // A folder's id is higher than its parent's, so those above it are in the summary by its turn.
-  watched.sort_by_int(((id, _)) => Int(id))
-  for (id, own) in watched {
-    delay = @with_folders_above(id, own, top_delay, summary)
-    summary.add(@tree.folders[id].path, :watched(delay))
-  }
-
+  @allow_for_folders_above(edit summary, top_delay, below_top)
   Delays { round: @schedule.rounds.number, watches: @watches.holders.size, areas: summary.sorted() }
 }
 
-// Adds what a watched folder's `own` delay owes to the folders above it. Its watch hears neither of
-// a move of one of those, nor of its own removal while it's in use, so that news comes from above.
-fn Monitor.with_folders_above(
+// Adds what the delays owe to the folders above. A watch hears neither of a move of one of those,
+// nor of its own folder's removal while that's in use, so such news has to come from above.
+// `below_top` has each folder directly below the top whose watch is relied on, with its own delay.
+fn Monitor.allow_for_folders_above(
   self,
-  id: FolderId,
-  own: Duration,
+  edit summary: Areas,
   top_delay: Duration,
-  summary: Areas,
-) -> Duration {
-  // The folders above it that are in its own area count toward that area anyway.
-  folder = @tree.folders[id]
-  if folder.parent != tree.top { return max(own, summary.worst_above(folder.path)) }
+  below_top: [(FolderId, Duration)],
+) {
+  // The folders above that are in the same area count toward it already.
+  summary.raise_watched_to_areas_above()
 
-  // A move of the top is checked for at every step, so only a removal has to wait for its turn.
-  if not @may_go_unheard(id) or @watching(id) is :provisional { return own }
+  // That leaves the top. Its move is checked for at every step, so only a removal waits for its
+  // turn.
+  for (id, own) in below_top {
+    if not @may_go_unheard(id) { continue }
 
-  // The loop doesn't wake for a pin's check, which can therefore be late by one wait.
-  noticed = if @needs_pin_check(id) {
-    own + pin_check_period + longest_wait
-  } else {
-    max(own, top_delay)
+    // The loop doesn't wake for a pin's check, which can therefore be late by one wait.
+    noticed = if @needs_pin_check(id) {
+      own + pin_check_period + longest_wait
+    } else {
+      max(own, top_delay)
+    }
+
+    // What's in a folder that replaces this one then has to wait for an extra scan.
+    summary.raise(@tree.folders[id].path, noticed + extra_spacing(@pacer.interval()))
   }
-
-  // What's in a folder that replaces this one then has to wait for an extra scan.
-  noticed + extra_spacing(@pacer.interval())
 }
 
 // A change in a watched folder may still be in the kernel's queue, or among the hints.
