@@ -1,25 +1,49 @@
 # watchbudget
-Reports the changes in a tree that has more folders than Linux will let you watch. The busiest
-folders get the kernel watches that you allow, and the rest are scanned in rotation.
+watchbudget reports the changes in a tree that has more folders than Linux will let you watch. It gives
+the kernel watches that you allow to the busiest folders, whose changes are then told at once. It polls
+the rest, which means that it scans them in rotation. You get one stream of changes, and a forecast of
+how late they may be in each part of the tree.
+
+## Running it
+These commands build the program, start it on a small tree, and make a file there a second later:
 
     stet build
-    mkdir -p /tmp/demo/src
-    (sleep 1; echo hello > /tmp/demo/src/a.c) &
-    tmp/main /tmp/demo --watches 100 --polls 500
+    rm -rf tmp/demo && mkdir -p tmp/demo/src
+    (sleep 1; echo hello > tmp/demo/src/a.c) &
+    tmp/main tmp/demo --watches 100 --polls 500
 
-It prints lines of JSON like these until you press Ctrl-C:
+It prints these lines of JSON, and then another `delays` line every 10 s until you press Ctrl-C:
 
     {"event":"ready","folders":2,"entries":1}
     {"event":"delays","round":1,"watches":1,"areas":[{"area":".","worst_delay_ms":71,"watched":0,"polled":1,"unreadable":0},{"area":"src","worst_delay_ms":86,"watched":1,"polled":0,"unreadable":0}]}
     {"event":"created","path":"src/a.c","kind":"file"}
 
+Each `worst_delay_ms` will vary from run to run. So may `round`, `watches`, `watched` and `polled`, since
+the first report comes while the watches are still being given out.
+
+The rest of this page uses these words:
+
+- The **top** is the folder that you name, and every path is relative to it.
+- The **inventory** is the first pass over the whole tree, which later changes are measured against.
+- A **scan** lists one folder and examines each name in it.
+- A **round** is one pass of the rotation, in which each polled folder has one turn to be scanned.
+- A folder's **score** says how busy it has lately been. It earns a point for each second in which it's
+  seen to change, and its points fade with time.
+- An **area** is a folder directly below the top, or at `--area-depth`, with all that's in it. Each folder
+  above that depth is an area by itself, and the top's is named `.`.
+- A **lasting change** is a difference in a name's metadata that's still there when the name is next
+  looked at. Several changes between two looks are reported as one.
+
 | Event | Meaning |
 |-|-|
-| `ready` | The inventory is done, and changes are reported from here on |
-| `created`, `modified`, `removed` | A change to `path`. A rename is a removal and a creation, of all that's inside too |
+| `ready` | The inventory is done, and changes are reported from here on. `folders` counts the top too, and `entries` counts every name below it |
+| `created`, `modified`, `removed` | Something has changed at `path`. A rename is a removal and a creation, of all that's inside too |
 | `unreadable` | Some or all of the folder at `path` can't be read, for `reason`. Its changes follow when it can |
 | `caught_up` | With `--state`, all that changed since the last run has been told, up to the number `seq` |
-| `delays` | For each area, a forecast of the longest that a change made there so far may take to be reported. A sudden flood may outrun it |
+| `delays` | This gives the round's number and how many watches are held. For each area, it counts the folders that are watched, polled and unreadable, and forecasts the longest that a change made there so far may take to be reported. A sudden flood may outrun that |
+
+A change's `kind` is `file`, `folder`, `link` (a symbolic one), `pipe`, `socket`, `char_device` or
+`block_device`, or else `unknown` if the system doesn't say.
 
 | Option | Default | Meaning |
 |-|-|-|
@@ -31,20 +55,21 @@ It prints lines of JSON like these until you press Ctrl-C:
 | `--settle DURATION` | 20ms | How long events are gathered, and then lines held. Use 2s on a disk with coarse times, such as FAT |
 | `--skip NAME` | | Leaves out everything with this name, such as `.git`. It can be repeated |
 | `--pin PATH` | | Keeps a watch on the folder at PATH and on every folder below it. It can be repeated |
-| `--state DIR` | | Remembers in DIR what has been told, and goes on from there |
+| `--state DIR` | | Remembers in DIR what has been told, and goes on from there. Without it, nothing lasts from one run to the next |
 
-When standard output is a regular file, as with `> changes.log`, that file is left out, under whatever
-name it has in the tree. It isn't counted in `entries` and earns its folder no points, and a file that
-it's renamed over is reported as removed. For a pipe, as with `| tee changes.log`, use
+When standard output is a regular file, as with `> changes.log`, that file is called the log. It's left
+out, under whatever name it has in the tree. It isn't counted in `entries` and earns its folder no points,
+and a file that it's renamed over is reported as removed. For a pipe, as with `| tee changes.log`, use
 `--skip changes.log`.
 
-It exits with 1 if the top folder goes away, 2 if it can't start, 3 if its output, its inotify
+The program exits with 1 if the top goes away, 2 if it can't start, 3 if its output, its inotify
 handle or a save fails, and 141 if its reader leaves. After SIGINT, SIGTERM or SIGHUP it writes the
 changes that it has found, however long the reader takes, and ends by that signal. Press Ctrl-C again
 to stop waiting.
 
+## Limits
 On one machine, 300,000 folders with 1.2 million files took 7 s to list and 380 MB to hold, and
-polling them at the default rate took 5% of a core. It has these limits:
+polling them at the default rate took 5% of a core. The program has these limits:
 
 - A write through a memory map or another hard link may take about a minute to be told in a watched
   folder.
@@ -57,7 +82,9 @@ polling them at the default rate took 5% of a core. It has these limits:
 - A tree thousands of levels deep is slow. A chain of 3,000 folders took 83 s to list.
 
 ## Pinning where you work
-    tmp/main ~/src --pin packages/app --pin docs
+This command pins the folder `src` of the tree above, and with it every folder that's made there:
+
+    tmp/main tmp/demo --pin src
 
 A pinned folder doesn't have to earn a watch. It has one by `ready`, or as soon as it's found, and no
 folder that isn't pinned can take it. The others compete by their scores for the watches that are left.
@@ -81,11 +108,19 @@ remember pins.
 
 ## Going on from the last run
 With `--state DIR`, each change has a number, and a run begins by telling what has changed since the
-last one. If DIR is missing or empty, it starts from the tree as it is.
+last one. If DIR is missing or empty, it starts from the tree as it is. These commands change the file
+from above between two runs of a second each:
+
+    rm -rf tmp/state
+    timeout 1 tmp/main tmp/demo --state tmp/state > /dev/null
+    echo again >> tmp/demo/src/a.c
+    timeout 1 tmp/main tmp/demo --state tmp/state
+
+The second run prints these lines, and then its `delays`:
 
     {"event":"ready","folders":2,"entries":2,"resumed":true}
-    {"event":"modified","path":"src/a.c","kind":"file","seq":2}
-    {"event":"caught_up","seq":2}
+    {"event":"modified","path":"src/a.c","kind":"file","seq":1}
+    {"event":"caught_up","seq":1}
 
 Drop any line whose number you've already had, and you hear of each lasting change once. After a stop
 by a signal, or exit 1, nothing is repeated. After any other end, the next run may begin by repeating
@@ -107,25 +142,34 @@ DIR may be inside the tree, where it's left out. On one machine, 100,000 folders
 took 2 s to resume, and 18 MB in DIR. That grows a few times over with changes, and is then rewritten.
 
 ## How it works
-A change is only ever a difference between a fresh look at a name and what was last reported about
-it (src/entries.stet). A kernel event just says where to look, so it doesn't matter whether a watch
-or a scan gets there first. A folder gets its watch just before a scan, and rejoins the rotation as
-soon as it loses it. A polled folder that changes has extra scans while it keeps changing, so that it
-can earn a watch (src/rescans.stet). A pinned folder may get its watch sooner, or keep it through an
-overflow, and is then polled as well until it's scanned. So is any folder whose path may have been
-changing when its watch was asked for, until that has been asked for again. A look that has news checks
-that no folder above it was replaced (src/disk.stet). src/monitor.stet has the loop that ties this
-together.
+The program remembers what it last reported about every name, and a change is only ever a difference
+between that and a fresh look (src/entries.stet, src/tree.stet). A kernel event just says where to look.
+So it doesn't matter whether a watch or a scan gets there first, since the second finds no difference.
+Before a look's news is told, the folders above it are checked, in case one was replaced (src/disk.stet).
 
-With `--state`, a change is added to a journal before its line is written, and marked as told afterward
-(src/journal.stet). The next run loads the tree from that, and its inventory finds the differences.
+That leaves the question of where to look next. A folder is polled until its watch can be relied on, which
+is once it has been asked for just before a scan, the path has shown no sign of a move, and the scan has
+succeeded. A watch that the folder has before then, such as a pinned folder's early one, is only
+provisional. A folder that loses its watch rejoins the rotation at once (src/monitor/watching.stet).
+
+The rounds get most of the scans. The others are extra scans, out of turn, which go to new folders, to
+those that are earning a watch or have just lost one, and now and then to watched ones (src/schedule.stet).
+The scores decide who has the watches (src/scores.stet).
+
+Each change then becomes a line (src/stream.stet). With `--state`, it's added to a journal before its line
+is written, and marked as told afterward (src/journal.stet). The next run loads the tree from that, and its
+inventory finds the differences.
+
+To read the code, start with src/monitor.stet, which has the loop and lists its parts. Each module's tests
+are beside it, and the scripts in test/ try the built program. `stet prove` checks the proofs, and
+`stet test --scripts` runs all the tests.
 
 ## What's proved
 Each proof covers one step, and none joins the steps from the disk to the reader. They take the kernel's
 answers as they come, and say nothing of a run that panics. Nor do they say how soon anything happens.
 
-The inventory is the first pass over the tree, before `ready`. That it finds every folder, and with
-`--state` tells all that changed since the last run, is only tested.
+That the inventory finds every folder, and with `--state` tells all that changed since the last run, is
+only tested.
 
 - **Watches.** The kernel is asked for a watch only while fewer than `--watches` are counted, and
   each is counted until the kernel has been told to remove it.
@@ -160,26 +204,23 @@ The inventory is the first pass over the tree, before `ready`. That it finds eve
   from them, is only tested.
 
 ## What's only tested
-- That no change is lost or repeated from end to end. Model readers follow generated histories on a
-  fake disk, with changes between scans and in the middle of them. Other tests make a change at each
-  moment of a switch, and fail each call to the disk in turn. test/kernel.py tries the real kernel,
-  with churn, an overflowing queue and 50,000 folders, and has it count the watches and the listings.
-- The same with pins, and that the inventory watches a pinned folder before it lists it. test/pins.py
-  tries the real kernel, with churn, an overflowing queue, a move and 100,000 folders.
-- The same from run to run. Generated histories have kills, readers that leave and saves that fail, and
-  other tests cut the power at each write and damage each byte of a small state. test/state.py tries
-  100 real kills under churn, a paused reader, and 100,000 folders. The refusals, the size of DIR and
-  new device numbers are only tested too, the last on the fake disk alone.
-- That no removal is told that didn't happen, and that a folder gets a watch that hears it after a move
-  or a swap. Other tests remove each folder while it's in use. test/moves.py tries those on the real
-  kernel, and an install in a pin.
-- Leaving the log and DIR out. That a look sees nothing of what it's told to leave out is proved, but
-  not that these are the right files.
-- That a signal waits for a slow reader, and stops waiting if it leaves or at a further Ctrl-C.
-  test/output.py tries that on a real pipe, and the log on a real file.
-- The first inventory, `--skip`, the exit codes, and finding the change when a folder is no longer
-  at its path. Unreadable folders are tried only on the fake disk.
-- The scores, the trials, which folders get the watches, and how the extra scans are shared.
-- The delays, through stalls, floods, moves, switches, slow disks and slow saves. They're a forecast,
-  which assumes that looks and saves take as long as they lately did, that extra scans and hints don't
-  slow a round by over a third, and that the output is being read. NOTES.md says what they leave out.
+Whatever spans several steps, or depends on time or on the kernel, is only tested. Most tests run on a fake
+disk in simulated time. There, model readers follow generated histories, and other tests make a change at
+each moment of a switch, fail each call to the disk, cut the power at each write and damage each byte of a
+small state. The scripts try the real kernel, with churn, overflowing queues, moves and swaps, 100 kills,
+a paused reader and up to 100,000 folders, and have it count the watches and the listings. Unreadable
+folders, disks that ignore case and new device numbers are tried only on the fake disk.
+
+- **No change is lost, repeated or made up** from end to end. That covers changes in the middle of a scan,
+  folders that are pinned, moved, replaced or removed while in use, and runs that end in any way.
+- **The watches go to the right folders.** That covers the scores, how a polled folder earns a watch, how
+  the extra scans are shared, that the inventory watches a pinned folder before it lists it, and that a
+  folder ends up with a watch that hears it after a move or a swap.
+- **Changes come within their delays,** through stalls, floods, moves, switches, slow disks and slow
+  saves. The delays are a forecast, which assumes that looks and saves take as long as they lately did,
+  that extra scans and the kernel's events don't slow a round by over a third, and that the output is being
+  read. NOTES.md says what they leave out.
+- **The right things are left out:** skipped names, the log and DIR. That a look sees nothing of what it's
+  told to leave out is proved, but not that these are the right files.
+- **Runs begin and end as this page says.** That covers the inventory, the exit codes, the refusals and the
+  size of DIR, and that a signal waits for a slow reader until it leaves or you press Ctrl-C again.
